@@ -1,0 +1,39 @@
+// Who may do what: a player may do anything with their own rows, and nothing with anyone else's.
+// Other modules look inside rows only through these functions.
+import error
+import server/http
+import server/private_rows { Private, Reader }
+import server/saved_state { Tx }
+import ./state { Prototype, State }
+
+// Who is asking. The field is private, so that handlers can't read a row themselves.
+pub check Viewer { reader: Reader }
+
+pub fn viewer_for(caller: http.SignedIn<Text>) -> Viewer {
+  claim result.reader.owner == caller.id
+
+  Viewer { reader: private_rows.read_as(caller.id) }
+}
+
+// Who a change is for, which a handler can't set.
+pub fn writer_for(tx: Tx) -> Viewer {
+  claim result.reader.owner == tx.user_id
+
+  Viewer { reader: private_rows.read_as(tx.user_id) }
+}
+
+pub fn Viewer.player(self) -> Str { @reader.owner }
+
+pub fn Viewer.key(self, id: Str) -> (Text, Text) { (@player(), id) }
+
+// Returns none if the row is someone else's.
+pub fn Viewer.open<T: Copy>(self, stored: Private<T>) -> T? {
+  claim if result is not none { stored.owner == @reader.owner }
+
+  stored.read(@reader)
+}
+
+// Someone else's prototype gets 404, as if it didn't exist.
+pub fn prototype(state: State, viewer: Viewer, id: Str) -> Prototype {
+  error.found(viewer.open(error.found(state.prototypes.get(viewer.key(id)))))
+}

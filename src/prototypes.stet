@@ -1,0 +1,43 @@
+// The routes for a player's prototypes.
+import json { Json }
+import server/http { Created, Reply, Request, Response, SignedIn }
+import server/private_rows { Private }
+import server/verbs { Verbs }
+import ./access
+import ./state { database, Prototype, PrototypeName }
+import ./stove { Design }
+
+pub fn add_routes(edit router: http.Router<Text>) {
+  router.write("POST /prototypes", create)
+  router.read("GET /prototypes", list)
+}
+
+data PrototypeView is Json { id: Text, name: Text, design: Design }
+
+fn view(id: Str, prototype: Prototype) -> PrototypeView {
+  PrototypeView { id, name: prototype.name, design: prototype.design }
+}
+
+data NewPrototype is Json { name: PrototypeName, design: Design }
+
+fn create(caller: SignedIn<Text>, request: Request, new: NewPrototype) -> Response {
+  database.write(request, caller, (state, tx) => {
+    id = tx.new_id()
+    prototype = Prototype { name: new.name, design: new.design }
+    state.prototypes.insert(access.writer_for(tx).key(id), Private(tx.user_id, prototype))
+    Created(view(id, prototype)).respond()
+  })
+}
+
+data PrototypeList is Json { prototypes: List<PrototypeView> }
+
+// The quota keeps this list short enough to send whole.
+fn list(caller: SignedIn<Text>, request: Request) -> PrototypeList {
+  database.read(request, state => {
+    viewer = access.viewer_for(caller)
+    rows = state.prototypes.all().under(viewer.player()).to_list()
+    PrototypeList {
+      prototypes: rows.filter_map(((key, stored)) => view(key.1, try viewer.open(stored))),
+    }
+  })
+}

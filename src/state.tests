@@ -1,0 +1,43 @@
+// These tests break each rule in `State.rules` on purpose. The routes never do, so nothing else
+// would notice if a rule were weakened or removed.
+
+// Returns whether the rules let `player` make this edit, where Ann has one prototype.
+fn is_allowed(player: Str, make_edit: fn(edit State)) -> Bool {
+  var before = State {}
+  add_prototype(edit before, "ann", 0)
+  var after = copy before, tx = saved_state.fake_tx(player, Moment.epoch())
+  make_edit(edit after)
+  saved_state.run_rules(before, after, edit tx)
+  tx.broken_rule is none
+}
+
+const design = Design { wall_mm: 30, firebox_cm: 16, air_opening_cm2: 100, pot_gap_mm: 20 }
+
+fn add_prototype(edit state: State, owner: Str, number: Int, name: PrototypeName = "Moto") {
+  state.prototypes.put((owner, "{number}"), Private(owner, Prototype { name, design }))
+}
+
+test "a player can change only their own prototypes" {
+  expect is_allowed("bo", state => add_prototype(edit state, "bo", 1))
+  expect not is_allowed("bo", state => add_prototype(edit state, "ann", 1))
+  expect not is_allowed("bo", state => state.prototypes.remove(("ann", "0")))
+
+  planted = Private("ann", Prototype { name: "Moto", design })
+  expect not is_allowed("bo", state => state.prototypes.insert(("bo", "1"), planted))
+}
+
+test "a prototype is never altered" {
+  expect not is_allowed("ann", state => add_prototype(edit state, "ann", 0, "Other"))
+}
+
+test "a player has at most 1,000 prototypes" {
+  expect is_allowed("ann", state => for i in 1..1_000 { add_prototype(edit state, "ann", i) })
+  expect not is_allowed("ann", state => for i in 1..1_001 { add_prototype(edit state, "ann", i) })
+}
+
+test "a removed player's rows are deleted, and nobody else's are" {
+  var state = State {}, tx = saved_state.fake_tx("ann", Moment.epoch())
+  for owner in ["ann", "bo"] { add_prototype(edit state, owner, 0) }
+  state.remove_member(edit tx, "ann")
+  expect state.prototypes.all().keys() == [("bo", "0")]
+}
