@@ -29,7 +29,8 @@ pub data Fire {
 } where low_watts <= high_watts and wall_capacity_j > 0
 
 pub fn light(design: Design, fuel: Fuel, pot: Pot) -> Fire {
-  fuel_watts = design.firebox_cm * fuel.watts_per_cm
+  // A wider bed of fuel is also piled deeper.
+  fuel_watts = design.firebox_cm * fuel.watts_per_cm * (design.firebox_cm + 24) / 44
   air_watts = draft_cm2(design) * watts_per_draft_cm2
   air_percent = air_watts * 100 / fuel_watts
   excess_air = max(air_percent - ample_air_percent, 0)
@@ -41,7 +42,7 @@ pub fn light(design: Design, fuel: Fuel, pot: Pot) -> Fire {
     unburned: unburned(design, fuel, air_percent),
     warm_wall_leak: cold_wall_permille * 12 / (12 + design.wall_mm),
     // This grows with the area of the ring of clay.
-    wall_capacity_j: (design.firebox_cm * 10 + design.wall_mm) * design.wall_mm * 110,
+    wall_capacity_j: (design.firebox_cm * 10 + design.wall_mm) * design.wall_mm * 70,
     pot_capture: pot_capture(design, pot, excess_air),
   }
 }

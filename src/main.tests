@@ -5,6 +5,7 @@ import server/access_test { Customer }
 import server/request_search
 import server/scenarios { Reply, TestClient, anonymous, as_user, day, kill, start, wait }
 import server/two_worlds
+import ./bench
 import ./stove { Design }
 
 fn with_server(scenario: fn()) { scenarios.run(main, scenario) }
@@ -26,6 +27,14 @@ fn prototype_body(name: Str, design: Design) -> Text {
 
 fn build(player: TestClient, name: Str = "Moto", design: Design = rocket) -> Reply {
   player.post("/prototypes", prototype_body(name, design))
+}
+
+test "a new prototype comes with its bench test" with scenarios {
+  with_server(() => {
+    reply = build(sign_up("ann"))
+    expect reply.status() == 201 and reply.json_at("design") == json.encode(rocket)
+    expect reply.json_at("bench") == json.encode(bench.run(rocket))
+  })
 }
 
 test "a measurement that's out of range is refused by name" with scenarios {

@@ -4,6 +4,7 @@ import server/http { Created, Reply, Request, Response, SignedIn }
 import server/private_rows { Private }
 import server/verbs { Verbs }
 import ./access
+import ./bench { BenchTest }
 import ./state { database, Prototype, PrototypeName }
 import ./stove { Design }
 
@@ -12,10 +13,15 @@ pub fn add_routes(edit router: http.Router<Text>) {
   router.read("GET /prototypes", list)
 }
 
-data PrototypeView is Json { id: Text, name: Text, design: Design }
+data PrototypeView is Json { id: Text, name: Text, design: Design, bench: BenchTest }
 
 fn view(id: Str, prototype: Prototype) -> PrototypeView {
-  PrototypeView { id, name: prototype.name, design: prototype.design }
+  PrototypeView {
+    id,
+    name: prototype.name,
+    design: prototype.design,
+    bench: bench.run(prototype.design),
+  }
 }
 
 data NewPrototype is Json { name: PrototypeName, design: Design }
