@@ -11,7 +11,7 @@ pub table Fuel  | joules_per_mg: Int | watts_per_cm: Int | unburned_permille: In
   damp_branches | 13                 | 235               | 55                     | 17
   maize_cobs    | 15                 | 320               | 40                     | 13
   damp_cobs     | 12                 | 265               | 70                     | 13
-  charcoal      | 29                 | 150               | 15                     | 8
+  charcoal      | 29                 | 170               | 15                     | 8
 }
 
 pub table after_rain(fuel: Fuel) -> Fuel {

@@ -29,6 +29,15 @@ fn build(player: TestClient, name: Str = "Moto", design: Design = rocket) -> Rep
   player.post("/prototypes", prototype_body(name, design))
 }
 
+test "anyone can read about the households" with scenarios {
+  with_server(() => {
+    reply = anonymous().get("/households")
+    expect reply.int_at("households.size") == 6
+    expect reply.text_at("households.1.id") == "akinyi"
+    expect reply.text_at("households.1.schedule.2.dishes.0.pot") == "large_sufuria"
+  })
+}
+
 test "a new prototype comes with its bench test" with scenarios {
   with_server(() => {
     reply = build(sign_up("ann"))
