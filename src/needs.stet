@@ -1,0 +1,104 @@
+// What a cook needs of a stove, and whether a prototype gives her that at one meal.
+import json { Json }
+import ./cooking { Firing }
+import ./kitchen { Dish }
+import ./stove { Design }
+import ./village { Household, Occasion, Tolerance }
+
+// When a cook finds out that a need isn't met.
+pub type Noticed = before_lighting | when_dish_fails | after_cooking
+
+// She checks these in order, and complains of the first that isn't met.
+pub table Need  | noticed: Noticed | wish: Str {
+  pot_fits      | :before_lighting | "a stove that her pot sits on"
+  steady_base   | :before_lighting | "a stove that won't tip"
+  fuel_fits     | :before_lighting | "a firebox that takes her fuel"
+  enough_heat   | :when_dish_fails | "a stronger fire"
+  gentle_heat   | :when_dish_fails | "a fire that she can turn down"
+  ready_in_time | :after_cooking   | "the meal to be ready in time"
+  clean_air     | :after_cooking   | "less smoke"
+  left_alone    | :after_cooking   | "a fire that she can leave"
+  thrift        | :after_cooking   | "a stove that spares her fuel"
+}
+
+// A stove's pot rests reach inward, so they hold a pot that's this much narrower than the firebox.
+const pot_rests_cm = 4
+
+// A stove tips under stirring unless it's this much of the pot's width, counting its walls.
+const steady_base_percent = 60
+
+// One meal, as it would go on the prototype and on the old stove.
+pub data Trial {
+  design: Design,
+  occasion: Occasion,
+  tolerance: Tolerance,
+  new: Firing,
+  usual: Firing,
+}
+
+pub fn Trial.of(design: Design, home: Household, occasion: Occasion) -> Trial {
+  Trial {
+    design,
+    occasion,
+    tolerance: home.tolerance,
+    new: cooking.cook(design, occasion.potful),
+    usual: cooking.cook(home.old_stove.design, occasion.potful),
+  }
+}
+
+pub fn Trial.meets(self, need: Need) -> Bool {
+  potful = @occasion.potful
+  match need {
+    :pot_fits => @design.firebox_cm <= potful.pot.width_cm + pot_rests_cm
+    :steady_base => @base_mm() * 10 >= potful.pot.width_cm * steady_base_percent
+    :fuel_fits => @design.firebox_cm >= potful.fuel.piece_cm
+    :enough_heat => @new.doneness is not :undercooked
+    :gentle_heat => @new.doneness is not :scorched
+    :ready_in_time => @new.minutes <= @minutes_allowed()
+    :clean_air => @new.heat.smoke_j * 100 <= @usual.heat.smoke_j * @tolerance.smoke_percent
+    :left_alone => @new.unattended_minutes >= @minutes_away()
+    :thrift => @new.fuel_g * 100 <= @usual.fuel_g * @tolerance.fuel_percent
+  }
+}
+
+fn Trial.base_mm(self) -> Int { @design.firebox_cm * 10 + 2 * @design.wall_mm }
+
+// On a hard day, she doesn't hold the prototype to a schedule that her old stove would miss too.
+fn Trial.minutes_allowed(self) -> Int { max(@occasion.minutes_allowed, @usual.minutes) }
+
+fn Trial.minutes_away(self) -> Int { min(@occasion.minutes_away, @usual.unattended_minutes) }
+
+// A need that the prototype failed to meet for a dish, and what the cook saw on that day.
+pub data Complaint { dish: Dish, need: Need, day: Int, reason: Text }
+pub Complaint is Json
+
+pub fn Trial.complaint(self) -> Complaint? {
+  claim if result is some(found) {
+    found.dish == @occasion.potful.dish and found.day == @occasion.day and not @meets(found.need)
+  }
+
+  claim if result is none {
+    every need: Need { @meets(need) }
+  }
+
+  need = try Need.all.first_where(each_need => not @meets(each_need))
+  dish = @occasion.potful.dish
+  reason = "For {dish.name.replace("_", " ")} she needs {need.wish}: {@evidence(need)}."
+  Complaint { dish, need, day: @occasion.day, reason }
+}
+
+fn Trial.evidence(self, unmet: Need) -> Text {
+  potful = @occasion.potful
+  match unmet {
+    :pot_fits => "her {potful.pot.width_cm} cm pot falls into the {@design.firebox_cm} cm firebox"
+    :steady_base => "her {potful.pot.width_cm} cm pot rocks on a base of {@base_mm()} mm"
+    :fuel_fits => "it takes {potful.fuel.piece_cm} cm, and this one is {@design.firebox_cm} cm wide"
+    :enough_heat => "it still wasn't cooked after {@new.minutes} minutes"
+    :gentle_heat => "it scorched on the lowest flame"
+    :ready_in_time => "it took {@new.minutes} minutes, and she had {@minutes_allowed()}"
+    :clean_air => "it smoked {(@new.heat.smoke_j * 100).ceil_div(@usual.heat.smoke_j)}% as much as her old stove"
+    :left_alone =>
+      "a load lasted {@new.unattended_minutes} minutes, and she's away for {@minutes_away()}"
+    :thrift => "it burned {@new.fuel_g} g, where her old stove burns {@usual.fuel_g} g"
+  }
+}
