@@ -1,6 +1,5 @@
 import ./kitchen { Dish, Fuel, Pot }
-
-const rocket = Design { wall_mm: 30, firebox_cm: 16, air_opening_cm2: 100, pot_gap_mm: 20 }
+import ./samples { roaring, rocket }
 
 fn family_pot(dish: Dish) -> Potful {
   Potful { dish, portions: 5, pot: :sufuria, fuel: :split_wood }
@@ -17,7 +16,6 @@ test "a tiny stove makes tea, but is too weak for ugali" {
 }
 
 test "a roaring stove is quick with tea, but scorches rice" {
-  roaring = Design { ..rocket, firebox_cm: 22, air_opening_cm2: 200, pot_gap_mm: 25 }
   expect cook(roaring, family_pot(:chai)).minutes < cook(rocket, family_pot(:chai)).minutes
   expect cook(roaring, family_pot(:rice)).doneness == :scorched
 }

@@ -1,4 +1,5 @@
-const rocket = Design { wall_mm: 30, firebox_cm: 16, air_opening_cm2: 100, pot_gap_mm: 20 }
+import ./samples { rocket }
+
 const usual = wood_fire(rocket)
 
 fn wood_fire(design: Design) -> Fire { light(design, :split_wood, :sufuria) }

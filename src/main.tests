@@ -6,6 +6,7 @@ import server/request_search
 import server/scenarios { Reply, TestClient, anonymous, as_user, day, kill, start, wait }
 import server/two_worlds
 import ./bench
+import ./samples { rocket }
 import ./stove { Design }
 
 fn with_server(scenario: fn()) { scenarios.run(main, scenario) }
@@ -18,8 +19,6 @@ fn log_in(name: Str) -> TestClient {
   as_user(name)
     .with_login(anonymous().post("/login", "name={name}&password={name}+password", :form))
 }
-
-const rocket = Design { wall_mm: 30, firebox_cm: 16, air_opening_cm2: 100, pot_gap_mm: 20 }
 
 fn prototype_body(name: Str, design: Design) -> Text {
   json.object().put("name", name).put("design", design).finish()

@@ -1,0 +1,80 @@
+// How a cook chooses between the prototype and her old stove, and what comes of it.
+import ./cooking { Firing }
+import ./kitchen { Dish }
+import ./needs { Complaint, Need, Trial }
+import ./village { Occasion }
+
+pub type Outcome =
+  // The meal was cooked on the prototype, perhaps with a grumble.
+  | used(Firing, Complaint?)
+  // The dish failed on the prototype, and she began it again on her old stove.
+  | failed(Firing, Complaint)
+  // She chose her old stove, and never lit the prototype.
+  | rejected(Complaint)
+
+// `usual` is how the meal went on her old stove, or would have gone.
+pub data Meal { occasion: Occasion, usual: Firing, outcome: Outcome }
+
+pub fn Meal.dish(self) -> Dish { @occasion.potful.dish }
+
+pub fn Meal.complaint(self) -> Complaint? {
+  match @outcome {
+    :used(_, complaint) => complaint
+    :failed(_, complaint) | :rejected(complaint) => complaint
+  }
+}
+
+// `earlier` is the meals of this loan so far, which are all that the cook remembers.
+pub fn serve(trial: Trial, earlier: [Meal]) -> Meal {
+  claim result.occasion == trial.occasion and result.usual == trial.usual
+
+  // A meal counts as the prototype's only if her pot and her fuel fit it, and the dish came out.
+  claim if result.outcome is :used(firing, _) {
+    firing == trial.new
+      and firing.doneness is :done
+      and trial.meets(:pot_fits)
+      and trial.meets(:steady_base)
+      and trial.meets(:fuel_fits)
+  }
+
+  // A complaint is about this meal's dish. It's true today, or else it repeats an earlier one.
+  claim if result.complaint() is some(complaint) {
+    complaint.dish == result.dish()
+      and ((complaint.day == trial.occasion.day and not trial.meets(complaint.need))
+        or earlier.any(meal => meal.complaint() == complaint))
+  }
+
+  // A stove that meets every need, and has never let her down with this dish, gets used.
+  claim if every need: Need { trial.meets(need) } {
+    result.outcome is :used(_, none) or earlier.any(meal => meal.complaint()?.dish == result.dish())
+  }
+
+  Meal { occasion: trial.occasion, usual: trial.usual, outcome: choose(trial, earlier) }
+}
+
+fn choose(trial: Trial, earlier: [Meal]) -> Outcome {
+  if grudge(trial, earlier) is some(remembered) { return :rejected(remembered) }
+
+  complaint = trial.complaint() else return :used(trial.new, none)
+  match complaint.need.noticed {
+    :before_lighting => :rejected(complaint)
+    :when_dish_fails => :failed(trial.new, complaint)
+    :after_cooking => :used(trial.new, complaint)
+  }
+}
+
+// The complaint that still keeps her from trying this dish on the prototype. Each letdown makes her
+// wait longer before she gives it another chance.
+fn grudge(trial: Trial, earlier: [Meal]) -> Complaint? {
+  letdowns = earlier.filter_map(meal => meal.letdown_with(trial.occasion.potful.dish))
+  latest = try letdowns.last()
+  retry_day = latest.day + letdowns.size * trial.tolerance.days_before_retry
+  if trial.occasion.day < retry_day { latest } else { none }
+}
+
+fn Meal.letdown_with(self, dish: Dish) -> Complaint? {
+  match @outcome {
+    :used(_, some(complaint)) | :failed(_, complaint) if complaint.dish == dish => complaint
+    else => none
+  }
+}

@@ -1,0 +1,47 @@
+import ./cast
+import ./samples { roaring, rocket, tiny }
+import ./stove { Design }
+import ./village { HouseholdId }
+
+// Plays four weeks, and returns the meals at which the household had this dish.
+fn month_of(dish: Dish, id: HouseholdId, design: Design) -> List<Meal> {
+  home = cast.household(id)
+  var served = List<Meal>()
+  for day in 1..=28 {
+    for occasion in home.occasions(day) {
+      served.push(serve(Trial.of(design, home, occasion), served))
+    }
+  }
+
+  served.filter(meal => meal.dish() == dish)
+}
+
+fn days_lit(served: [Meal]) -> List<Int> {
+  served.filter(meal => meal.outcome is not :rejected(_)).map(meal => meal.occasion.day)
+}
+
+test "a stove that suits a dish is used for it every day" {
+  expect month_of(:chai, :wanjiku, rocket).count(meal => meal.outcome is :used(_, none)) == 28
+}
+
+test "a stove that won't take her fuel is never lit" {
+  for meal in month_of(:chai, :naserian, rocket) {
+    expect meal.outcome is :rejected(Complaint { dish: :chai, need: :fuel_fits, .. })
+    expect meal.complaint()?.day == meal.occasion.day
+  }
+}
+
+test "a late meal is still eaten, but she waits longer after each one before trying again" {
+  breakfasts = month_of(:chai, :wanjiku, tiny)
+  expect breakfasts[0].outcome is :used(_, some(Complaint { need: :ready_in_time, day: 1, .. }))
+  expect breakfasts[1].outcome is :rejected(Complaint { need: :ready_in_time, day: 1, .. })
+  expect breakfasts[5].outcome is :rejected(Complaint { need: :ready_in_time, day: 5, .. })
+  expect days_lit(breakfasts) == [1, 5, 13, 25]
+}
+
+test "a scorched dish fails, and she holds that against the stove for that dish alone" {
+  suppers = month_of(:rice, :mwende, roaring)
+  expect suppers[0].outcome is :failed(_, Complaint { dish: :rice, need: :gentle_heat, .. })
+  expect days_lit(suppers) == [1, 9, 23]
+  expect month_of(:ugali, :mwende, roaring).all(meal => meal.outcome is :used(_, none))
+}

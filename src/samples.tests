@@ -1,0 +1,11 @@
+// Stoves that several modules' tests use.
+import ./stove { Design }
+
+// Efficient, and right for a middling pot. It's too narrow for branches or a large sufuria.
+pub const rocket = Design { wall_mm: 30, firebox_cm: 16, air_opening_cm2: 100, pot_gap_mm: 20 }
+
+// Quick, but it can't be turned down enough for rice.
+pub const roaring = Design { wall_mm: 30, firebox_cm: 22, air_opening_cm2: 200, pot_gap_mm: 25 }
+
+// Frugal, but too slow for a hurried breakfast and too weak for ugali.
+pub const tiny = Design { wall_mm: 40, firebox_cm: 10, air_opening_cm2: 40, pot_gap_mm: 16 }
