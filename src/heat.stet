@@ -1,5 +1,6 @@
 // The account of where a fuel's energy went, in whole joules.
 import json { Json }
+import server/store
 
 pub type Permille = Int where 0 <= it <= 1000
 
@@ -17,6 +18,7 @@ pub type Heat {
   claim @pot_j + @walls_j + @air_j + @smoke_j == @fuel_j
 
 pub Heat is Json
+pub Heat is store.Row
 
 pub fn Heat.new() -> Heat { Heat {} }
 
