@@ -4,6 +4,7 @@ import error
 import server/http
 import server/private_rows { Private, Reader }
 import server/saved_state { Tx }
+import ./loan { Loan }
 import ./state { Prototype, State }
 
 // Who is asking. The field is private, so that handlers can't read a row themselves.
@@ -36,4 +37,14 @@ pub fn Viewer.open<T: Copy>(self, stored: Private<T>) -> T? {
 // Someone else's prototype gets 404, as if it didn't exist.
 pub fn prototype(state: State, viewer: Viewer, id: Str) -> Prototype {
   error.found(viewer.open(error.found(state.prototypes.get(viewer.key(id)))))
+}
+
+pub fn loan(state: State, viewer: Viewer, id: Str) -> Loan {
+  error.found(viewer.open(error.found(state.loans.get(viewer.key(id)))))
+}
+
+pub fn change_loan(edit state: State, viewer: Viewer, id: Str, change: fn(edit Loan)) {
+  var changed = loan(state, viewer, id)
+  change(edit changed)
+  state.loans.put(viewer.key(id), Private(viewer.player(), changed))
 }

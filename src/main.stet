@@ -16,6 +16,7 @@ import server/saved_state
 import ./access
 import ./accounts
 import ./households
+import ./loans
 import ./prototypes
 import ./state { database }
 
@@ -30,6 +31,7 @@ fn add_routes(edit router: http.Router<Text>) {
   accounts.add_routes(edit router)
   households.add_routes(edit router)
   prototypes.add_routes(edit router)
+  loans.add_routes(edit router)
   router.health("/healthz", () => true)
 }
 
@@ -42,6 +44,7 @@ fn main() {
   system.private_file_modes()  // so that this machine's other users can't read what it saves
   host = settings.host("HOST") else "127.0.0.1"
   port = settings.port("PORT") else 8080
+  pace = loans.Pace { day_seconds: settings.int("DAY_SECONDS", 1, 86_400) else 10 }
 
   http_config = http.Config {
     max_body: 65_536,
@@ -50,7 +53,7 @@ fn main() {
 
   // Check the settings first, since opening the data may upgrade it, and that can't be undone.
   http_config.validate(host)
-  with saved_state.Store = database.open() {
+  with saved_state.Store = database.open(), settings.Given = settings.give(pace) {
     // Up to four cores serve requests. They share what's provided above, and each has its own
     // copy of anything that's created inside this call.
     cores.each(config.core_count(port), _ => {

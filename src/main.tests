@@ -7,6 +7,7 @@ import server/scenarios { Reply, TestClient, anonymous, as_user, day, kill, star
 import server/two_worlds
 import ./bench
 import ./samples { rocket }
+import ./stay { Stay }
 import ./stove { Design }
 
 fn with_server(scenario: fn()) { scenarios.run(main, scenario) }
@@ -26,6 +27,32 @@ fn prototype_body(name: Str, design: Design) -> Text {
 
 fn build(player: TestClient, name: Str = "Moto", design: Design = rocket) -> Reply {
   player.post("/prototypes", prototype_body(name, design))
+}
+
+fn lend(player: TestClient, prototype: Str, household: Str = "wanjiku", weeks: Int = 1) -> Reply {
+  body = json.object().put("prototype", prototype).put("household", household).put("weeks", weeks)
+  player.post("/loans", body.finish())
+}
+
+// Builds a stove and lends it, and returns the loan's path.
+fn new_loan(
+  player: TestClient,
+  design: Design = rocket,
+  household: Str = "wanjiku",
+  weeks: Int = 1,
+) -> Text {
+  prototype = build(player, design: design).text_at("id")
+  "/loans/{lend(player, prototype, household, weeks).text_at("id")}"
+}
+
+// The extra second lets the job run.
+fn wait_days(days: Int) { wait(10s * days + 1s) }
+
+// The totals that an undisturbed loan of the rocket stove to Wanjiku has after this many days.
+fn expected_total(days: Int) -> Text {
+  var stay = Stay(rocket, :wanjiku)
+  stay.play_through(days)
+  json.encode(stay.tally())
 }
 
 test "anyone can read about the households" with scenarios {
@@ -71,10 +98,74 @@ test "whatever fails, an acknowledged prototype is kept and a retry doesn't save
   })
 }
 
+test "a loan's days pass by themselves, and then the stove comes back" with scenarios {
+  with_server(() => {
+    ann = sign_up("ann")
+    loan = new_loan(ann)
+    expect ann.get(loan).int_at("days_played") == 0
+    wait_days(3)
+    expect ann.get(loan).json_at("total") == expected_total(3)
+    expect ann.get(loan).json_at("is_out") == "true"
+    wait_days(20)
+    expect ann.get("/loans").json_at("loans.0.total") == expected_total(7)
+    expect ann.get(loan).json_at("is_out") == "false"
+  })
+}
+
+test "DAY_SECONDS can make the days real ones" with scenarios {
+  scenarios.run(main, settings: ["DAY_SECONDS=86400"], () => {
+    ann = sign_up("ann")
+    loan = new_loan(ann)
+    wait(47h)
+    expect ann.get(loan).int_at("days_played") == 1
+  })
+}
+
+test "a household takes one stove at a time from each player, even if two come at once"
+    with scenarios {
+  with_server(() => {
+    (ann, bo) = (sign_up("ann"), sign_up("bo"))
+    prototype = build(ann).text_at("id")
+    statuses = simulate(only: [], () => tasks.map_index(2, _ => lend(ann, prototype).status()))
+    expect statuses.sorted() == [201, 409]
+    expect lend(ann, prototype).text_at("error") == "household_busy"
+    expect lend(ann, prototype, "amina").status() == 201
+    expect lend(bo, prototype).status() == 404
+    expect lend(bo, build(bo).text_at("id")).status() == 201
+    wait_days(7)
+    expect lend(ann, prototype).status() == 201
+  })
+}
+
+test "days that end while the server is down are played when it's back" with scenarios {
+  with_server(() => {
+    ann = sign_up("ann")
+    loan = new_loan(ann)
+    wait_days(1)
+    kill()
+    wait_days(3)
+    start([])
+    wait(1s)
+    expect ann.get(loan).json_at("total") == expected_total(4)
+  })
+}
+
+test "whatever fails, each day is played exactly once" with scenarios {
+  with_server(() => {
+    ann = sign_up("ann")
+    loan = new_loan(ann)
+    simulate(() => wait_days(3))
+    wait(10m)
+    expect ann.get(loan).json_at("total") == expected_total(7)
+  })
+}
+
 // The tests that use this find each route by themselves. If one of them can't make a request work,
 // send that route one here.
 fn set_up_player(name: Str) -> Customer {
   (owner, spare) = (sign_up(name), log_in(name))
+  _ = lend(owner, build(owner, name).text_at("id"), weeks: 2)
+  wait_days(7)
   Customer { people: [owner], leavers: [(spare, spare.new_request("POST", "/logout", ""))] }
 }
 
@@ -87,10 +178,14 @@ test "no sequence of requests breaks a rule" (seed: request_search.Seed) with sc
   request_search.run(with_server, seed, set_up_player)
 }
 
-test "nobody else can tell that Ann has a prototype" with scenarios {
+test "nobody else can tell that Ann has built and lent a stove" with scenarios {
   two_worlds.run(with_server, worlds => {
     (ann, bo) = (set_up_player("ann").people[0], set_up_player("bo").people[0])
-    _ = worlds.secretly(owner: ann, outsiders: [bo, anonymous()], () => build(ann))
+    _ = worlds.secretly(
+      owner: ann,
+      outsiders: [bo, anonymous()],
+      () => lend(ann, build(ann).text_at("id"), "amina"),
+    )
   })
 }
 

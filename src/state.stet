@@ -2,15 +2,38 @@
 import server/private_rows { Private }
 import server/saved_state { Tx }
 import server/store
+import ./access
+import ./loan { Loan }
 import ./stove { Design }
 
 const max_prototypes = 1_000
+const max_loans = 500
 
 pub type PrototypeName = Text where 1 <= it.char_count() <= 80
 pub data Prototype { name: PrototypeName, design: Design }
 
+pub data LoanIndexes {
+  next_day: store.Due,
+  hosted_by: store.Index<(Text, Text)>,  // the player and the household, while the stove is out
+  prototype: store.Index<(Text, Text)>,
+}
+
+pub LoanIndexes is store.Indexes<(Text, Text), Private<Loan>> {
+  fn add_keys(edit self, key: (Text, Text), stored: Private<Loan>) {
+    loan = stored.read_for_index(@next_day)
+    @next_day.add(loan.next_day_ends())
+    @prototype.add((key.0, loan.prototype))
+
+    // Two stoves in one kitchen would both be credited for the same meals.
+    if loan.is_out() { @hosted_by.add_unique((key.0, loan.stay.household.name)) }
+  }
+}
+
 // Every key begins with the player who owns the row.
-pub type State { pub prototypes: store.Table<(Text, Text), Private<Prototype>> = store.Table() }
+pub type State {
+  pub prototypes: store.Table<(Text, Text), Private<Prototype>> = store.Table(),
+  pub loans: store.Table<(Text, Text), Private<Loan>, store.InMemory, LoanIndexes> = store.Table(),
+}
 
 pub State is store.Tables
 
@@ -18,7 +41,8 @@ pub const database = saved_state.Database<State>.new()
 
 // Deletes all that a removed player had. The library calls it as that player.
 pub fn State.remove_member(edit self, edit tx: Tx, _member_id: Str) {
-  State { prototypes: _ } = self  // A new table won't compile until it's listed here.
+  State { prototypes: _, loans: _ } = self  // A new table won't compile until it's listed here.
+  _ = @loans.remove_range(:under(tx.user_id))
   _ = @prototypes.remove_range(:under(tx.user_id))
 }
 
@@ -26,8 +50,9 @@ pub State is saved_state.Stored {
   keeps_members = true
 
   fn rules(before: State, after: State, edit tx: Tx) {
-    State { prototypes: _ } = after  // A new table won't compile until it's listed here.
+    State { prototypes: _, loans: _ } = after  // A new table won't compile until it's listed here.
     guard_prototypes(before, after, edit tx)
+    guard_loans(before, after, edit tx)
   }
 }
 
@@ -49,5 +74,26 @@ fn guard_prototypes(before: State, after: State, edit tx: Tx) {
     "a player's prototypes are within the quota",
     after.prototypes.count_under(tx.user_id) <= max_prototypes,
     message: "You have too many prototypes. Delete one first.",
+  )
+}
+
+fn guard_loans(before: State, after: State, edit tx: Tx) {
+  only_own = after.loans.all_changes(before.loans, (key, _, row) => is_own(tx.user_id, key.0, row))
+  tx.guard_rule("a player can change only their own loans", only_own)
+
+  viewer = access.writer_for(tx)
+  only_grows = after.loans.all_changes(before.loans, (_, was, now) => {
+    (some(earlier), some(later)) = (was, now) else return true
+    viewer.open(earlier) is some(first)
+      and viewer.open(later) is some(second)
+      and second.stay.continues(first.stay)
+  })
+
+  tx.guard_rule("a diary is never rewritten", only_grows)
+
+  tx.guard_rule(
+    "a player's loans are within the quota",
+    after.loans.count_under(tx.user_id) <= max_loans,
+    message: "You have too many loans. Delete one first.",
   )
 }

@@ -1,20 +1,28 @@
 // These tests break each rule in `State.rules` on purpose. The routes never do, so nothing else
 // would notice if a rule were weakened or removed.
+import ./samples { rocket, tiny }
+import ./stay { Stay }
 
-// Returns whether the rules let `player` make this edit, where Ann has one prototype.
+// Returns whether the rules let `player` make this edit, where Ann has one prototype and one loan.
 fn is_allowed(player: Str, make_edit: fn(edit State)) -> Bool {
   var before = State {}
   add_prototype(edit before, "ann", 0)
+  add_loan(edit before, "ann", 0, days: 2)
   var after = copy before, tx = saved_state.fake_tx(player, Moment.epoch())
   make_edit(edit after)
   saved_state.run_rules(before, after, edit tx)
   tx.broken_rule is none
 }
 
-const design = Design { wall_mm: 30, firebox_cm: 16, air_opening_cm2: 100, pot_gap_mm: 20 }
-
 fn add_prototype(edit state: State, owner: Str, number: Int, name: PrototypeName = "Moto") {
-  state.prototypes.put((owner, "{number}"), Private(owner, Prototype { name, design }))
+  state.prototypes.put((owner, "{number}"), Private(owner, Prototype { name, design: rocket }))
+}
+
+fn add_loan(edit state: State, owner: Str, number: Int, days: Size = 0, design: Design = rocket) {
+  var stay = Stay(design, :wanjiku)
+  stay.play_through(days)
+  loan = Loan { prototype: "0", stay, lent_at: Moment.epoch(), day_seconds: 1, days_agreed: days }
+  state.loans.put((owner, "{number}"), Private(owner, loan))
 }
 
 test "a player can change only their own prototypes" {
@@ -22,7 +30,7 @@ test "a player can change only their own prototypes" {
   expect not is_allowed("bo", state => add_prototype(edit state, "ann", 1))
   expect not is_allowed("bo", state => state.prototypes.remove(("ann", "0")))
 
-  planted = Private("ann", Prototype { name: "Moto", design })
+  planted = Private("ann", Prototype { name: "Moto", design: rocket })
   expect not is_allowed("bo", state => state.prototypes.insert(("bo", "1"), planted))
 }
 
@@ -35,9 +43,31 @@ test "a player has at most 1,000 prototypes" {
   expect not is_allowed("ann", state => for i in 1..1_001 { add_prototype(edit state, "ann", i) })
 }
 
+test "a player can change only their own loans" {
+  expect is_allowed("ann", state => state.loans.remove(("ann", "0")))
+  expect not is_allowed("bo", state => state.loans.remove(("ann", "0")))
+  expect not is_allowed("bo", state => add_loan(edit state, "ann", 1))
+}
+
+test "a diary grows, and is never rewritten" {
+  expect is_allowed("ann", state => add_loan(edit state, "ann", 0, days: 3))
+  expect not is_allowed("ann", state => add_loan(edit state, "ann", 0, days: 1))
+  expect not is_allowed("ann", state => add_loan(edit state, "ann", 0, days: 3, design: tiny))
+}
+
+test "a player has at most 500 loans" {
+  expect is_allowed("ann", state => for i in 1..500 { add_loan(edit state, "ann", i) })
+  expect not is_allowed("ann", state => for i in 1..501 { add_loan(edit state, "ann", i) })
+}
+
 test "a removed player's rows are deleted, and nobody else's are" {
   var state = State {}, tx = saved_state.fake_tx("ann", Moment.epoch())
-  for owner in ["ann", "bo"] { add_prototype(edit state, owner, 0) }
+  for owner in ["ann", "bo"] {
+    add_prototype(edit state, owner, 0)
+    add_loan(edit state, owner, 0)
+  }
+
   state.remove_member(edit tx, "ann")
   expect state.prototypes.all().keys() == [("bo", "0")]
+  expect state.loans.all().keys() == [("bo", "0")]
 }

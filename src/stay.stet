@@ -41,3 +41,10 @@ pub fn Stay.play_through(edit self, last_day: Int) {
 pub fn Stay.meals(self) -> List<Meal> { @days.flat_map(day => day) }
 
 pub fn Stay.tally(self) -> Tally { Tally.of(@meals()) }
+
+// Whether this is the same stay as `earlier`, with nothing changed but days added at the end.
+pub fn Stay.continues(self, earlier: Stay) -> Bool {
+  @design == earlier.design
+    and @household == earlier.household
+    and @days.first_items(earlier.days.size) == earlier.days
+}

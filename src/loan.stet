@@ -1,0 +1,25 @@
+// A loan: a stay whose days pass by the clock, until the stove comes back.
+import ./stay { Stay }
+
+pub type DaySeconds = Int where 1 <= it <= 86_400
+
+pub data Loan {
+  prototype: Text,
+  stay: Stay,
+  lent_at: Moment,
+  day_seconds: DaySeconds,  // A loan keeps its pace if the server's setting changes.
+  days_agreed: Size,
+}
+
+pub fn Loan.is_out(self) -> Bool { @stay.days.size < @days_agreed }
+
+pub fn Loan.next_day_ends(self) -> Moment? {
+  if not @is_out() { return none }
+  @lent_at + Duration.from_seconds(@day_seconds * (@stay.days.size + 1))
+}
+
+// Plays every day that has ended, so none is lost if the server was down.
+pub fn Loan.catch_up(edit self, now: Moment) {
+  days_ended = (now - @lent_at).seconds() / @day_seconds
+  @stay.play_through(min(days_ended, @days_agreed))
+}

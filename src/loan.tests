@@ -1,0 +1,22 @@
+import ./samples { rocket }
+
+const lent_at = Moment.epoch() + 24h
+
+fn week_loan() -> Loan {
+  Loan { prototype: "p", stay: Stay(rocket, :wanjiku), lent_at, day_seconds: 10, days_agreed: 7 }
+}
+
+fn days_played(now: Moment) -> Int {
+  var loan = week_loan()
+  loan.catch_up(now)
+  loan.stay.days.size
+}
+
+test "a day is played once it has ended, and never past the end of the loan" {
+  expect week_loan().next_day_ends() == lent_at + 10s
+  expect days_played(lent_at - 1h) == 0
+  expect days_played(lent_at + 9_999ms) == 0
+  expect days_played(lent_at + 10s) == 1
+  expect days_played(lent_at + 69s) == 6
+  expect days_played(lent_at + 1_000_000h) == 7
+}

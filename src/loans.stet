@@ -1,0 +1,103 @@
+// The routes that lend prototypes to households, and the job that plays their days.
+import error
+import json { Json }
+import settings
+import server/http { Created, Reply, Request, Response, SignedIn }
+import server/jobs
+import server/private_rows { Private }
+import server/verbs { Verbs }
+import ./access
+import ./loan { DaySeconds, Loan }
+import ./state { database }
+import ./stay { Stay }
+import ./tally { Tally }
+import ./village { HouseholdId, days_in_week }
+
+// How fast the days of a new loan pass.
+pub data Pace { day_seconds: DaySeconds }
+
+pub fn add_routes(edit router: http.Router<Text>) {
+  router.write("POST /loans", lend)
+  router.read("GET /loans", list)
+  router.read("GET /loans/:id", show)
+  database.background(edit router, operator => {
+    jobs.when_due(
+      database,
+      saved => saved.loans.times(it => it.next_day),
+      (state, tx, key) => {
+        (player, id) = key
+        tx.act_for(operator, player)
+        access.change_loan(edit state, access.writer_for(tx), id, due => due.catch_up(tx.now))
+      },
+    )
+  })
+}
+
+data LoanView is Json {
+  id: Text,
+  prototype: Text,
+  household: HouseholdId,
+  is_out: Bool,
+  days_played: Int,
+  days_agreed: Int,
+  next_day_ends: Moment?,
+  total: Tally,
+}
+
+fn view(id: Str, loan: Loan) -> LoanView {
+  LoanView {
+    id,
+    prototype: loan.prototype,
+    household: loan.stay.household,
+    is_out: loan.is_out(),
+    days_played: loan.stay.days.size,
+    days_agreed: loan.days_agreed,
+    next_day_ends: loan.next_day_ends(),
+    total: loan.stay.tally(),
+  }
+}
+
+// A loan is one row, which is saved again each day, so this keeps it small.
+type Weeks = Int where 1 <= it <= 12
+data NewLoan is Json { prototype: Text, household: HouseholdId, weeks: Weeks = 4 }
+
+fn lend(caller: SignedIn<Text>, request: Request, new: NewLoan) -> Response {
+  pace = settings.Given<Pace>.get()
+  database.write(request, caller, (state, tx) => {
+    viewer = access.writer_for(tx)
+    id = tx.new_id()
+    loan = Loan {
+      prototype: new.prototype,
+      stay: Stay(access.prototype(state, viewer, new.prototype).design, new.household),
+      lent_at: tx.now,
+      day_seconds: pace.day_seconds,
+      days_agreed: new.weeks * days_in_week,
+    }
+
+    row = Private(tx.user_id, loan)
+    if state.loans.has_conflict(viewer.key(id), row) {
+      fail error.conflict("That household already has one of your stoves.", code: "household_busy")
+    }
+
+    state.loans.insert(viewer.key(id), row)
+    Created(view(id, loan)).respond()
+  })
+}
+
+type PageSize = Int where 1 <= it <= 200
+data Wanted is http.Query { from: Text = "", limit: PageSize = 50 }
+data LoanPage is Json { loans: List<LoanView>, next: Text? }
+
+fn list(caller: SignedIn<Text>, request: Request, wanted: Wanted) -> LoanPage {
+  database.read(request, state => {
+    viewer = access.viewer_for(caller)
+    rows = state.loans.all().under(viewer.player()).reversed()
+    page =
+      rows.page(wanted.from, wanted.limit, ((_, id), stored) => view(id, try viewer.open(stored)))
+    LoanPage { loans: page.items, next: page.next }
+  })
+}
+
+fn show(caller: SignedIn<Text>, request: Request, id: Str) -> LoanView {
+  database.read(request, state => view(id, access.loan(state, access.viewer_for(caller), id)))
+}
