@@ -18,6 +18,7 @@ import ./accounts
 import ./households
 import ./loans
 import ./prototypes
+import ./reports
 import ./state { database }
 
 // A saved row can only be read for its owner, once they've signed in or in a change that's made
@@ -32,6 +33,7 @@ fn add_routes(edit router: http.Router<Text>) {
   households.add_routes(edit router)
   prototypes.add_routes(edit router)
   loans.add_routes(edit router)
+  reports.add_routes(edit router)
   router.health("/healthz", () => true)
 }
 

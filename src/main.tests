@@ -6,7 +6,7 @@ import server/request_search
 import server/scenarios { Reply, TestClient, anonymous, as_user, day, kill, start, wait }
 import server/two_worlds
 import ./bench
-import ./samples { rocket }
+import ./samples { roaring, rocket }
 import ./stay { Stay }
 import ./stove { Design }
 
@@ -160,6 +160,44 @@ test "whatever fails, each day is played exactly once" with scenarios {
   })
 }
 
+test "a week's diary reports the fuel, the waiting and the dishes that failed" with scenarios {
+  with_server(() => {
+    ann = sign_up("ann")
+    (liked, disliked) = (new_loan(ann), new_loan(ann, roaring, "mwende"))
+    wait_days(7)
+    expect ann.get("{liked}/diary").json_at("weeks.0.total") == expected_total(7)
+
+    diary = ann.get("{disliked}/diary")
+    expect diary.text_at("weeks.0.failed_dishes.0.dish") == "rice"
+    expect diary.text_at("weeks.0.failed_dishes.0.need") == "gentle_heat"
+    expect diary.text_at("weeks.0.rejections.0.dish") == "uji"
+    expect diary.text_at("weeks.0.rejections.0.need") == "gentle_heat"
+  })
+}
+
+test "a day's page shows each meal's choice and where its heat went" with scenarios {
+  with_server(() => {
+    ann = sign_up("ann")
+    (liked, unlit) = (new_loan(ann), new_loan(ann, household: "naserian"))
+    wait_days(1)
+    for missing in [-1, 0, 2] { expect ann.get("{liked}/days/{missing}").status() == 404 }
+
+    used = ann.get("{liked}/days/1")
+    expect used.text_at("meals.0.outcome") == "used"
+    expect used.int_at("meals.0.saved_g")
+      == used.int_at("meals.0.old_stove.fuel_g") - used.int_at("meals.0.new_stove.fuel_g")
+    arrived_j =
+      ["pot", "walls", "air"].sum(place => used.int_at("meals.0.new_stove.heat.{place}_j"))
+    expect 0 < arrived_j < used.int_at("meals.0.new_stove.heat.fuel_j")
+
+    rejected = ann.get("{unlit}/days/1")
+    expect rejected.text_at("meals.0.outcome") == "rejected" and not rejected.contains("new_stove")
+    expect rejected.text_at("meals.0.complaint.dish") == "chai"
+    expect rejected.text_at("meals.0.complaint.need") == "fuel_fits"
+    expect rejected.int_at("meals.0.saved_g") == 0
+  })
+}
+
 // The tests that use this find each route by themselves. If one of them can't make a request work,
 // send that route one here.
 fn set_up_player(name: Str) -> Customer {
@@ -171,7 +209,7 @@ fn set_up_player(name: Str) -> Customer {
 
 test "each route keeps players apart" with scenarios {
   set_time_limit(5m)
-  access_test.run(with_server, set_up_player)
+  access_test.run(with_server, set_up_player, [:shared("/households")])
 }
 
 test "no sequence of requests breaks a rule" (seed: request_search.Seed) with scenarios {

@@ -1,0 +1,49 @@
+import ./samples { roaring, rocket, tiny }
+import ./stove { Design }
+import ./village { HouseholdId }
+
+fn stay_of(days: Int, design: Design, household: HouseholdId) -> Stay {
+  var stay = Stay(design, household)
+  stay.play_through(days)
+  stay
+}
+
+fn counts(found: [Remark]) -> List<(Dish, Need, Int)> {
+  found.map(remark => (remark.dish, remark.need, remark.meals))
+}
+
+test "a diary has a page for each week that has begun" {
+  expect weeks(stay_of(0, rocket, :wanjiku)).is_empty()
+  expect weeks(stay_of(16, rocket, :wanjiku)).map(page => (page.week, page.days))
+    == [(1, 7), (2, 7), (3, 2)]
+}
+
+test "rejections are grouped by dish and need" {
+  page = weeks(stay_of(7, rocket, :naserian))[0]
+  expect page.entry.starts_with("Your stove stood cold in the corner. We burned ")
+  expect counts(page.rejections) == [
+    (:chai, :fuel_fits, 7),
+    (:uji, :fuel_fits, 7),
+    (:ugali, :fuel_fits, 4),
+    (:githeri, :fuel_fits, 3),
+  ]
+}
+
+test "a failed dish is reported, and so are the rejections that follow it" {
+  page = weeks(stay_of(7, roaring, :mwende))[0]
+  expect counts(page.failed_dishes).has((:rice, :gentle_heat, 1))
+  expect counts(page.rejections).has((:rice, :gentle_heat, 3))
+}
+
+test "the weeks add up to the whole stay" {
+  stay = stay_of(30, each(roaring, rocket, tiny), each(HouseholdId.all))
+  (pages, total) = (weeks(stay), stay.tally())
+  expect pages.sum(page => page.total.meals) == 90
+  expect pages.sum(page => page.total.burned_g) == total.burned_g
+  expect pages.sum(page => page.total.saved_g) == total.saved_g
+  expect pages.sum(page => page.total.waiting_minutes) == total.waiting_minutes
+  for page in pages {
+    expect page.failed_dishes.sum(remark => remark.meals) == page.total.failed
+    expect page.rejections.sum(remark => remark.meals) == page.total.rejected
+  }
+}

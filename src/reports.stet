@@ -1,0 +1,67 @@
+// The routes that report what came of a loan.
+import error
+import json { Json }
+import server/http { Request, SignedIn }
+import server/verbs { Verbs }
+import ./access
+import ./cooking { Firing }
+import ./diary { Week }
+import ./meals { Meal }
+import ./needs { Complaint }
+import ./state { database }
+import ./tally
+import ./village { HouseholdId, Occasion }
+
+pub fn add_routes(edit router: http.Router<Text>) {
+  router.read("GET /loans/:id/diary", show_diary)
+  router.read("GET /loans/:id/days/:day", show_day)
+}
+
+data DiaryView is Json { household: HouseholdId, weeks: List<Week> }
+
+fn show_diary(caller: SignedIn<Text>, request: Request, id: Str) -> DiaryView {
+  database.read(request, state => {
+    stay = access.loan(state, access.viewer_for(caller), id).stay
+    DiaryView { household: stay.household, weeks: diary.weeks(stay) }
+  })
+}
+
+type OutcomeName = used | failed | rejected
+
+// `new_stove` is left out if she never lit it.
+data MealView {
+  occasion: Occasion,
+  outcome: OutcomeName,
+  complaint: Complaint?,
+  saved_g: Int,
+  new_stove: Firing?,
+  old_stove: Firing,
+}
+
+fn view(meal: Meal) -> MealView {
+  MealView {
+    occasion: meal.occasion,
+    outcome: match meal.outcome {
+      :used(_, _) => :used
+      :failed(_, _) => :failed
+      :rejected(_) => :rejected
+    },
+    complaint: meal.complaint(),
+    saved_g: tally.saved_g(meal),
+    new_stove: match meal.outcome {
+      :used(firing, _) | :failed(firing, _) => firing
+      :rejected(_) => none
+    },
+    old_stove: meal.usual,
+  }
+}
+
+type DayNumber = Int where it >= 1
+data DayView is Json { meals: List<MealView> }
+
+fn show_day(caller: SignedIn<Text>, request: Request, id: Str, day: DayNumber) -> DayView {
+  database.read(request, state => {
+    stay = access.loan(state, access.viewer_for(caller), id).stay
+    DayView { meals: error.found(stay.days.get(day - 1)).map(view) }
+  })
+}
