@@ -23,3 +23,11 @@ pub fn Loan.catch_up(edit self, now: Moment) {
   days_ended = (now - @lent_at).seconds() / @day_seconds
   @stay.play_through(min(days_ended, @days_agreed))
 }
+
+// Ends the loan. The days that have ended are kept, and the one that's under way isn't played.
+pub fn Loan.recall(edit self, now: Moment) {
+  claim not @is_out()
+
+  @catch_up(now)
+  @days_agreed = @stay.days.size
+}

@@ -20,3 +20,10 @@ test "a day is played once it has ended, and never past the end of the loan" {
   expect days_played(lent_at + 69s) == 6
   expect days_played(lent_at + 1_000_000h) == 7
 }
+
+test "a recall keeps the days that had ended, even if they hadn't been played yet" {
+  var loan = week_loan()
+  loan.recall(lent_at + 35s)
+  loan.catch_up(lent_at + 1h)
+  expect loan.stay.days.size == 3 and loan.next_day_ends() is none
+}

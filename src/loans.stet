@@ -20,6 +20,8 @@ pub fn add_routes(edit router: http.Router<Text>) {
   router.write("POST /loans", lend)
   router.read("GET /loans", list)
   router.read("GET /loans/:id", show)
+  router.write("POST /loans/:id/recall", recall)
+  router.write("DELETE /loans/:id", delete)
   database.background(edit router, operator => {
     jobs.when_due(
       database,
@@ -100,4 +102,21 @@ fn list(caller: SignedIn<Text>, request: Request, wanted: Wanted) -> LoanPage {
 
 fn show(caller: SignedIn<Text>, request: Request, id: Str) -> LoanView {
   database.read(request, state => view(id, access.loan(state, access.viewer_for(caller), id)))
+}
+
+fn recall(caller: SignedIn<Text>, request: Request, id: Str) -> Response {
+  database.write(request, caller, (state, tx) => {
+    viewer = access.writer_for(tx)
+    access.change_loan(edit state, viewer, id, lent => lent.recall(tx.now))
+    http.json_of(200, view(id, access.loan(state, viewer, id)))
+  })
+}
+
+fn delete(caller: SignedIn<Text>, request: Request, id: Str) -> Response {
+  database.write(request, caller, (state, tx) => {
+    viewer = access.writer_for(tx)
+    _ = access.loan(state, viewer, id)
+    state.loans.remove(viewer.key(id))
+    http.empty(204)
+  })
 }

@@ -198,6 +198,41 @@ test "a day's page shows each meal's choice and where its heat went" with scenar
   })
 }
 
+test "a recall keeps the diary so far, and frees the household" with scenarios {
+  with_server(() => {
+    ann = sign_up("ann")
+    loan = new_loan(ann)
+    wait_days(2)
+    expect ann.post("{loan}/recall", "").json_at("is_out") == "false"
+    expect lend(ann, build(ann).text_at("id")).status() == 201
+    wait_days(7)
+    expect ann.post("{loan}/recall", "").json_at("total") == expected_total(2)
+  })
+}
+
+test "a prototype can be deleted once its loans are" with scenarios {
+  with_server(() => {
+    ann = sign_up("ann")
+    loan = new_loan(ann)
+    prototype = "/prototypes/{ann.get(loan).text_at("prototype")}"
+    expect ann.delete(prototype).text_at("error") == "has_loans"
+    for path in [loan, prototype] {
+      expect ann.delete(path).status() == 204
+      expect ann.delete(path).status() == 404
+    }
+  })
+}
+
+test "a player who leaves with a stove on loan doesn't hold up anyone else's days" with scenarios {
+  with_server(() => {
+    (ann, bo) = (sign_up("ann"), sign_up("bo"))
+    (_, loan) = (new_loan(ann), new_loan(bo))
+    expect ann.delete("/me").status() == 204
+    wait_days(7)
+    expect bo.get(loan).json_at("total") == expected_total(7)
+  })
+}
+
 // The tests that use this find each route by themselves. If one of them can't make a request work,
 // send that route one here.
 fn set_up_player(name: Str) -> Customer {

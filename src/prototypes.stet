@@ -1,4 +1,5 @@
 // The routes for a player's prototypes.
+import error
 import json { Json }
 import server/http { Created, Reply, Request, Response, SignedIn }
 import server/private_rows { Private }
@@ -11,6 +12,7 @@ import ./stove { Design }
 pub fn add_routes(edit router: http.Router<Text>) {
   router.write("POST /prototypes", create)
   router.read("GET /prototypes", list)
+  router.write("DELETE /prototypes/:id", delete)
 }
 
 data PrototypeView is Json { id: Text, name: Text, design: Design, bench: BenchTest }
@@ -45,5 +47,18 @@ fn list(caller: SignedIn<Text>, request: Request) -> PrototypeList {
     PrototypeList {
       prototypes: rows.filter_map(((key, stored)) => view(key.1, try viewer.open(stored))),
     }
+  })
+}
+
+fn delete(caller: SignedIn<Text>, request: Request, id: Str) -> Response {
+  database.write(request, caller, (state, tx) => {
+    viewer = access.writer_for(tx)
+    _ = access.prototype(state, viewer, id)
+    if state.loans.count_by(it => it.prototype, viewer.key(id)) > 0 {
+      fail error.conflict("Delete this prototype's loans first.", code: "has_loans")
+    }
+
+    state.prototypes.remove(viewer.key(id))
+    http.empty(204)
   })
 }

@@ -70,6 +70,12 @@ fn guard_prototypes(before: State, after: State, edit tx: Tx) {
     after.prototypes.all_changes(before.prototypes, (_, was, now) => was is none or now is none)
   tx.guard_rule("a prototype is never altered", never_edited)
 
+  no_loans_left = after.prototypes.all_changes(before.prototypes, (key, _, now) => {
+    now is not none or after.loans.count_by(it => it.prototype, key) == 0
+  })
+
+  tx.guard_rule("a prototype outlasts its loans", no_loans_left)
+
   tx.guard_rule(
     "a player's prototypes are within the quota",
     after.prototypes.count_under(tx.user_id) <= max_prototypes,

@@ -38,6 +38,14 @@ test "a prototype is never altered" {
   expect not is_allowed("ann", state => add_prototype(edit state, "ann", 0, "Other"))
 }
 
+test "a prototype outlasts its loans" {
+  expect not is_allowed("ann", state => state.prototypes.remove(("ann", "0")))
+  expect is_allowed("ann", state => {
+    state.loans.remove(("ann", "0"))
+    state.prototypes.remove(("ann", "0"))
+  })
+}
+
 test "a player has at most 1,000 prototypes" {
   expect is_allowed("ann", state => for i in 1..1_000 { add_prototype(edit state, "ann", i) })
   expect not is_allowed("ann", state => for i in 1..1_001 { add_prototype(edit state, "ann", i) })
