@@ -1,12 +1,4 @@
-import ./samples { roaring, rocket, tiny }
-import ./stove { Design }
-import ./village { HouseholdId }
-
-fn stay_of(days: Int, design: Design, household: HouseholdId) -> Stay {
-  var stay = Stay(design, household)
-  stay.play_through(days)
-  stay
-}
+import ./samples { roaring, rocket, stay_of, tiny }
 
 fn counts(found: [Remark]) -> List<(Dish, Need, Int)> {
   found.map(remark => (remark.dish, remark.need, remark.meals))
@@ -36,7 +28,7 @@ test "a failed dish is reported, and so are the rejections that follow it" {
 }
 
 test "the weeks add up to the whole stay" {
-  stay = stay_of(30, each(roaring, rocket, tiny), each(HouseholdId.all))
+  stay = stay_of(30, each(roaring, rocket, tiny), each(village.HouseholdId.all))
   (pages, total) = (weeks(stay), stay.tally())
   expect pages.sum(page => page.total.meals) == 90
   expect pages.sum(page => page.total.burned_g) == total.burned_g

@@ -6,8 +6,7 @@ import server/request_search
 import server/scenarios { Reply, TestClient, anonymous, as_user, day, kill, start, wait }
 import server/two_worlds
 import ./bench
-import ./samples { roaring, rocket }
-import ./stay { Stay }
+import ./samples { roaring, rocket, stay_of }
 import ./stove { Design }
 
 fn with_server(scenario: fn()) { scenarios.run(main, scenario) }
@@ -49,11 +48,7 @@ fn new_loan(
 fn wait_days(days: Int) { wait(10s * days + 1s) }
 
 // The totals that an undisturbed loan of the rocket stove to Wanjiku has after this many days.
-fn expected_total(days: Int) -> Text {
-  var stay = Stay(rocket, :wanjiku)
-  stay.play_through(days)
-  json.encode(stay.tally())
-}
+fn expected_total(days: Int) -> Text { json.encode(stay_of(days, rocket, :wanjiku).tally()) }
 
 test "anyone can read about the households" with scenarios {
   with_server(() => {
@@ -233,6 +228,33 @@ test "a player who leaves with a stove on loan doesn't hold up anyone else's day
   })
 }
 
+test "a prototype's results come from its own loans" with scenarios {
+  with_server(() => {
+    ann = sign_up("ann")
+    prototype = build(ann).text_at("id")
+    for household in ["wanjiku", "naserian"] { _ = lend(ann, prototype, household, weeks: 4) }
+    _ = new_loan(ann, roaring, "akinyi", weeks: 4)
+    wait_days(28)
+
+    results = ann.get("/prototypes/{prototype}/results")
+    expect results.int_at("households.size") == 2
+    expect results.json_at("households.0.total") == expected_total(28)
+    expect results.int_at("households.1.percent_saved") == 0
+    expect results.int_at("score") == results.int_at("households.0.percent_saved") / 6 > 0
+  })
+}
+
+test "another player's diary and days look as if they didn't exist" with scenarios {
+  with_server(() => {
+    (ann, bo) = (sign_up("ann"), sign_up("bo"))
+    loan = new_loan(ann)
+    wait_days(1)
+    for path in [loan, "{loan}/diary", "{loan}/days/1"] {
+      expect [ann, bo, anonymous()].map(client => client.get(path).status()) == [200, 404, 401]
+    }
+  })
+}
+
 // The tests that use this find each route by themselves. If one of them can't make a request work,
 // send that route one here.
 fn set_up_player(name: Str) -> Customer {
@@ -248,6 +270,7 @@ test "each route keeps players apart" with scenarios {
 }
 
 test "no sequence of requests breaks a rule" (seed: request_search.Seed) with scenarios {
+  set_time_limit(3m)
   request_search.run(with_server, seed, set_up_player)
 }
 

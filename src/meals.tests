@@ -1,19 +1,10 @@
-import ./cast
-import ./samples { roaring, rocket, tiny }
+import ./samples { roaring, rocket, stay_of, tiny }
 import ./stove { Design }
 import ./village { HouseholdId }
 
 // Plays four weeks, and returns the meals at which the household had this dish.
 fn month_of(dish: Dish, id: HouseholdId, design: Design) -> List<Meal> {
-  home = cast.household(id)
-  var served = List<Meal>()
-  for day in 1..=28 {
-    for occasion in home.occasions(day) {
-      served.push(serve(Trial.of(design, home, occasion), served))
-    }
-  }
-
-  served.filter(meal => meal.dish() == dish)
+  stay_of(28, design, id).meals().filter(meal => meal.dish() == dish)
 }
 
 fn days_lit(served: [Meal]) -> List<Int> {

@@ -1,13 +1,15 @@
-// The routes that report what came of a loan.
+// The routes that report what came of a player's loans.
 import error
 import json { Json }
 import server/http { Request, SignedIn }
 import server/verbs { Verbs }
 import ./access
+import ./bench
 import ./cooking { Firing }
 import ./diary { Week }
 import ./meals { Meal }
 import ./needs { Complaint }
+import ./score { Standings }
 import ./state { database }
 import ./tally
 import ./village { HouseholdId, Occasion }
@@ -15,6 +17,7 @@ import ./village { HouseholdId, Occasion }
 pub fn add_routes(edit router: http.Router<Text>) {
   router.read("GET /loans/:id/diary", show_diary)
   router.read("GET /loans/:id/days/:day", show_day)
+  router.read("GET /prototypes/:id/results", show_results)
 }
 
 data DiaryView is Json { household: HouseholdId, weeks: List<Week> }
@@ -63,5 +66,36 @@ fn show_day(caller: SignedIn<Text>, request: Request, id: Str, day: DayNumber) -
   database.read(request, state => {
     stay = access.loan(state, access.viewer_for(caller), id).stay
     DayView { meals: error.found(stay.days.get(day - 1)).map(view) }
+  })
+}
+
+data HouseholdResult { household: HouseholdId, days: Int, percent_saved: Int, total: tally.Tally }
+
+data Results is Json {
+  name: Text,
+  bench_efficiency_percent: Int,
+  score: Int,
+  households: List<HouseholdResult>,
+}
+
+fn show_results(caller: SignedIn<Text>, request: Request, id: Str) -> Results {
+  database.read(request, state => {
+    viewer = access.viewer_for(caller)
+    prototype = access.prototype(state, viewer, id)
+    var standings = Standings()
+    for (_, loan_id) in state.loans.all_with_key(it => it.prototype, viewer.key(id)).keys() {
+      standings.add(access.loan(state, viewer, loan_id).stay)
+    }
+
+    Results {
+      name: prototype.name,
+      bench_efficiency_percent: bench.run(prototype.design).efficiency_percent,
+      score: standings.score(),
+      households: HouseholdId.all.filter_map(household => {
+        stay = try standings.stays.get(household)
+        percent_saved = score.percent_saved(stay)
+        HouseholdResult { household, days: stay.days.size, percent_saved, total: stay.tally() }
+      }),
+    }
   })
 }

@@ -1,7 +1,6 @@
 // These tests break each rule in `State.rules` on purpose. The routes never do, so nothing else
 // would notice if a rule were weakened or removed.
-import ./samples { rocket, tiny }
-import ./stay { Stay }
+import ./samples { rocket, stay_of, tiny }
 
 // Returns whether the rules let `player` make this edit, where Ann has one prototype and one loan.
 fn is_allowed(player: Str, make_edit: fn(edit State)) -> Bool {
@@ -19,8 +18,7 @@ fn add_prototype(edit state: State, owner: Str, number: Int, name: PrototypeName
 }
 
 fn add_loan(edit state: State, owner: Str, number: Int, days: Size = 0, design: Design = rocket) {
-  var stay = Stay(design, :wanjiku)
-  stay.play_through(days)
+  stay = stay_of(days, design, :wanjiku)
   loan = Loan { prototype: "0", stay, lent_at: Moment.epoch(), day_seconds: 1, days_agreed: days }
   state.loans.put((owner, "{number}"), Private(owner, loan))
 }

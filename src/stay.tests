@@ -1,10 +1,4 @@
-import ./samples { roaring, rocket, tiny }
-
-fn month(design: Design, household: HouseholdId) -> Stay {
-  var stay = Stay(design, household)
-  stay.play_through(28)
-  stay
-}
+import ./samples { roaring, rocket, stay_of, tiny }
 
 test "each day is written once, however the playing is split" (
   design: Design,
@@ -14,7 +8,7 @@ test "each day is written once, however the playing is split" (
   var stay = Stay(design, household)
   for stop in stops { stay.play_through(stop % 28) }
   stay.play_through(28)
-  expect stay == month(design, household)
+  expect stay == stay_of(28, design, household)
   for index, day in stay.days {
     expect day.map(meal => meal.occasion.day) == [index + 1, index + 1, index + 1]
   }
@@ -23,7 +17,7 @@ test "each day is written once, however the playing is split" (
 // Cooks again the day that each complaint cites, and looks for the fault.
 fn expect_true_complaints(design: Design, household: HouseholdId) {
   home = cast.household(household)
-  for meal in month(design, household).meals() {
+  for meal in stay_of(28, design, household).meals() {
     complaint = meal.complaint() else continue
     expect complaint.dish == meal.dish() and complaint.day <= meal.occasion.day
     expect home.occasions(complaint.day).any(cited => {
@@ -43,11 +37,11 @@ test "that holds for stoves that are good enough to be lit" {
 
 test "a copy of her old stove is always used, and saves nothing" {
   household = each(HouseholdId.all)
-  total = month(cast.household(household).old_stove.design, household).tally()
+  total = stay_of(28, cast.household(household).old_stove.design, household).tally()
   expect total is Tally { meals: 84, used: 84, saved_g: 0, wasted_g: 0, .. }
 }
 
 test "an efficient stove saves nothing where it isn't chosen" {
-  expect month(rocket, :naserian).tally() is Tally { rejected: 84, saved_g: 0, .. }
-  expect month(rocket, :wanjiku).tally().saved_g > 20_000
+  expect stay_of(28, rocket, :naserian).tally() is Tally { rejected: 84, saved_g: 0, .. }
+  expect stay_of(28, rocket, :wanjiku).tally().saved_g > 20_000
 }

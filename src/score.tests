@@ -1,0 +1,33 @@
+import ./bench
+import ./samples { rocket, stay_of }
+import ./stove { Design }
+
+fn score_of(stays: [Stay]) -> Int {
+  var standings = Standings()
+  for stay in stays { standings.add(stay) }
+  standings.score()
+}
+
+fn village_score(design: Design) -> Int {
+  score_of(HouseholdId.all.map(household => stay_of(28, design, household)))
+}
+
+test "a household counts once, and only after four weeks" {
+  (short, month) = (stay_of(27, rocket, :wanjiku), stay_of(28, rocket, :wanjiku))
+  expect score_of([]) == 0 and score_of([short]) == 0
+  expect score_of([month]) == percent_saved(month) / 6 > 0
+  expect score_of([short, month, month, short]) == score_of([month])
+  expect percent_saved(stay_of(0, rocket, :wanjiku)) == 0
+}
+
+test "the stove that wins on the bench loses in the village" {
+  bench_winner = Design { wall_mm: 35, firebox_cm: 8, air_opening_cm2: 30, pot_gap_mm: 16 }
+  all_rounder = Design { wall_mm: 35, firebox_cm: 18, air_opening_cm2: 90, pot_gap_mm: 16 }
+  expect bench.run(bench_winner).efficiency_percent > bench.run(all_rounder).efficiency_percent
+  expect village_score(bench_winner) == 0
+  expect village_score(all_rounder) == 41
+}
+
+test "a stove that only spoils dishes scores below zero" {
+  expect village_score(Design { ..rocket, air_opening_cm2: 10 }) < 0
+}
