@@ -7,8 +7,9 @@ import ./stay { Stay }
 import ./tally { Tally }
 import ./village { days_in_week }
 
-// How many of a week's meals of one dish had the same need unmet. The reason is the first one's.
-pub data Remark { dish: Dish, need: Need, meals: Int, reason: Text }
+// How many of a week's meals of one dish had the same need unmet. The reason is the first one's,
+// and `seen_on_day` is when she saw that, which may have been in an earlier week.
+pub data Remark { dish: Dish, need: Need, meals: Int, reason: Text, seen_on_day: Int }
 
 pub data Week {
   week: Int,
@@ -76,8 +77,8 @@ fn remarks(complaints: [Complaint]) -> List<Remark> {
     if found.find_where(remark => remark.is_about(complaint)) is some(at) {
       found[at].meals += 1
     } else {
-      Complaint { dish, need, reason, .. } = complaint
-      found.push(Remark { dish, need, meals: 1, reason })
+      Complaint { dish, need, reason, day } = complaint
+      found.push(Remark { dish, need, meals: 1, reason, seen_on_day: day })
     }
   }
 

@@ -1,4 +1,5 @@
 import ./samples { roaring, rocket, stay_of, tiny }
+import ./village { HouseholdId }
 
 fn counts(found: [Remark]) -> List<(Dish, Need, Int)> {
   found.map(remark => (remark.dish, remark.need, remark.meals))
@@ -27,8 +28,13 @@ test "a failed dish is reported, and so are the rejections that follow it" {
   expect counts(page.rejections).has((:rice, :gentle_heat, 3))
 }
 
+test "a rejection from memory cites the day of the letdown" {
+  page = weeks(stay_of(14, tiny, :wanjiku))[1]
+  expect page.rejections[0] is Remark { dish: :chai, need: :ready_in_time, seen_on_day: 5, .. }
+}
+
 test "the weeks add up to the whole stay" {
-  stay = stay_of(30, each(roaring, rocket, tiny), each(village.HouseholdId.all))
+  stay = stay_of(30, each(roaring, rocket, tiny), each(HouseholdId.all))
   (pages, total) = (weeks(stay), stay.tally())
   expect pages.sum(page => page.total.meals) == 90
   expect pages.sum(page => page.total.burned_g) == total.burned_g

@@ -92,7 +92,7 @@ fn Trial.evidence(self, unmet: Need) -> Text {
   match unmet {
     :pot_fits => "her {potful.pot.width_cm} cm pot falls into the {@design.firebox_cm} cm firebox"
     :steady_base => "her {potful.pot.width_cm} cm pot rocks on a base of {@base_mm()} mm"
-    :fuel_fits => "it takes {potful.fuel.piece_cm} cm, and this one is {@design.firebox_cm} cm wide"
+    :fuel_fits => "the pieces need {potful.fuel.piece_cm} cm, and it has {@design.firebox_cm}"
     :enough_heat => "it still wasn't cooked after {@new.minutes} minutes"
     :gentle_heat => "it scorched on the lowest flame"
     :ready_in_time => "it took {@new.minutes} minutes, and she had {@minutes_allowed()}"
