@@ -11,7 +11,7 @@ import ./meals { Meal }
 import ./needs { Complaint }
 import ./score { Standings }
 import ./state { database }
-import ./tally
+import ./tally { Tally }
 import ./village { HouseholdId, Occasion }
 
 pub fn add_routes(edit router: http.Router<Text>) {
@@ -69,7 +69,7 @@ fn show_day(caller: SignedIn<Text>, request: Request, id: Str, day: DayNumber) -
   })
 }
 
-data HouseholdResult { household: HouseholdId, days: Int, percent_saved: Int, total: tally.Tally }
+data HouseholdResult { household: HouseholdId, is_scored: Bool, percent_saved: Int, total: Tally }
 
 data Results is Json {
   name: Text,
@@ -93,8 +93,12 @@ fn show_results(caller: SignedIn<Text>, request: Request, id: Str) -> Results {
       score: standings.score(),
       households: HouseholdId.all.filter_map(household => {
         stay = try standings.stays.get(household)
-        percent_saved = score.percent_saved(stay)
-        HouseholdResult { household, days: stay.days.size, percent_saved, total: stay.tally() }
+        HouseholdResult {
+          household,
+          is_scored: score.is_scored(stay),
+          percent_saved: score.percent_saved(stay),
+          total: score.scored_total(stay),
+        }
       }),
     }
   })

@@ -20,6 +20,11 @@ test "a household counts once, and only after four weeks" {
   expect percent_saved(stay_of(0, rocket, :wanjiku)) == 0
 }
 
+test "a longer loan scores the same as one of four weeks" {
+  expect score_of([stay_of(84, rocket, :mwende)]) == score_of([stay_of(28, rocket, :mwende)])
+  expect scored_total(stay_of(84, rocket, :mwende)) == stay_of(28, rocket, :mwende).tally()
+}
+
 test "the stove that wins on the bench loses in the village" {
   bench_winner = Design { wall_mm: 35, firebox_cm: 8, air_opening_cm2: 30, pot_gap_mm: 16 }
   all_rounder = Design { wall_mm: 35, firebox_cm: 18, air_opening_cm2: 90, pot_gap_mm: 16 }
