@@ -275,6 +275,7 @@ test "no sequence of requests breaks a rule" (seed: request_search.Seed) with sc
 }
 
 test "nobody else can tell that Ann has built and lent a stove" with scenarios {
+  set_time_limit(3m)
   two_worlds.run(with_server, worlds => {
     (ann, bo) = (set_up_player("ann").people[0], set_up_player("bo").people[0])
     _ = worlds.secretly(

@@ -3,6 +3,7 @@
 import exec
 import json { Json }
 import settings
+import tasks
 import unix
 import web
 
@@ -10,17 +11,57 @@ data Login is Json { name: Text, password: Text }
 data Joined is Json { token: Text }
 data Made is Json { id: Text }
 data Prototypes is Json { prototypes: List<Made> }
+data Loan is Json { days_played: Int }
+data Loans is Json { loans: List<Loan> }
+data Total { meals: Int, saved_g: Int }
+data Week { entry: Text, total: Total }
+data Diary is Json { weeks: List<Week> }
 
-const prototype =
+const max_prototypes = 1_000
+const max_loans = 500
+
+const new_prototype =
   `{"name":"Moto","design":{"wall_mm":30,"firebox_cm":16,"air_opening_cm2":100,"pot_gap_mm":20}}`
 
 // Starts the server, and waits until it says that it's ready.
 fn start() -> exec.Child {
   program = settings.program("PROGRAM") else panic("PROGRAM isn't set")
-  options = exec.Start { output: :pipe, error: :inherit, overrides: exec.any_environment() }
+  options = exec.Start {
+    output: :pipe,
+    error: :inherit,
+    settings: [exec.EnvVar { name: "DAY_SECONDS", value: "1" }],
+    overrides: exec.any_environment(),
+  }
+
   :started(server) = exec.start(program, options) else panic("the server didn't start")
   if Exec.stream(server, :output)?.next() is none { panic("the server didn't start") }
   server
+}
+
+fn lend(api: web.Client, prototype: Str) -> Text {
+  body = json.object().put("prototype", prototype).put("household", "wanjiku").put("weeks", 12)
+  api.post_json<Made>("/loans", body.finish()).id
+}
+
+fn wait_for_day(api: web.Client, loan: Str, day: Int) {
+  for _ in 0..300 {
+    if api.get_json<Loan>("/loans/{loan}").days_played >= day { return }
+    _ = tasks.sleep(100ms)
+  }
+
+  panic("the days aren't passing")
+}
+
+// The player starts with one prototype and one loan that's back.
+fn fill_quotas(api: web.Client, prototype: Str) {
+  for _ in 1..max_prototypes { _ = api.post_json<Made>("/prototypes", new_prototype) }
+  for _ in 1..max_loans {
+    _ = api.post_json<Loan>("/loans/{lend(api, prototype)}/recall", `{}`)
+  }
+
+  prototypes = api.get_json<Prototypes>("/prototypes").prototypes
+  if prototypes.size != max_prototypes { panic("some prototypes aren't listed") }
+  if api.get_json<Loans>("/loans?limit=200").loans.size != 200 { panic("the page isn't full") }
 }
 
 fn main() {
@@ -29,12 +70,20 @@ fn main() {
   login = Login { name: "ann", password: "a long password" }
   token = api.post_json<Joined>("/join", json.encode(login)).token
   api.auth = web.bearer_from_secret(copy token, url)
-  made = api.post_json<Made>("/prototypes", prototype)
+  prototype = api.post_json<Made>("/prototypes", new_prototype).id
+  loan = lend(api, prototype)
+  wait_for_day(api, loan, 7)
+  week = api.get_json<Diary>("/loans/{loan}/diary").weeks[0]
+  if week.total.meals != 21 or week.total.saved_g <= 0 { panic("the first week is wrong") }
 
-  // The prototype is really on the disk.
+  // The diary is really on the disk, and the days go on after a crash.
   _ = exec.stop(server, :kill, 0s)
   server = start()
-  if api.get_json<Prototypes>("/prototypes").prototypes != [made] { panic("the prototype is lost") }
+  if api.get_json<Diary>("/loans/{loan}/diary").weeks[0] != week { panic("the diary is lost") }
+  wait_for_day(api, loan, 9)
+
+  _ = api.post_json<Loan>("/loans/{loan}/recall", `{}`)
+  fill_quotas(api, prototype)
 
   // On Windows, :term is a kill.
   stopped = exec.stop(server, :term, 10s)
