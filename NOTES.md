@@ -12,3 +12,15 @@
 4. My diary adds up: each day of a loan is in it once, and what's written is never rewritten.
 5. A household has only one of my stoves at a time, so no meal is counted twice.
 6. Nobody else can see or change my prototypes, loans or diaries.
+
+## Other rules
+- A meal is one dish in one pot, and the stove starts cold. There are three a day.
+- Rain and guests depend only on the household and the day of the loan, so every prototype faces the same days.
+- A cook complains only of the first need that isn't met, in this order: the pot fits, the base is steady, the fuel fits, enough heat, gentle heat, ready in time, smoke, leaving the fire, and thrift.
+- She rejects a stove on sight for the first three. The next two fail the dish, and she gives up on a weak fire after an hour. With the last four the meal is still cooked on the new stove, and its savings count.
+- After a failure or a grumble, she rejects the stove for that dish for her `days_before_retry`, times the number of such letdowns. A new loan starts with no grudges.
+- She doesn't hold the new stove to a schedule that her old one would miss that day.
+- A meal's savings are what the old stove would have burned on that same meal, less what the new one did. They can be negative. A failed dish saves nothing, and its fuel is reported as wasted.
+- One prototype can be with several households at once. Lending it to the same household again adds nothing to its score.
+- Days that end while the server is down are played when it's back. A recall drops the day that's under way. A loan keeps the day length that it began with.
+- A player can keep 1,000 prototypes and 500 loans. A prototype's name has 1 to 80 characters.

@@ -1,6 +1,13 @@
 // Stoves That Get Used: players design cookstoves and lend them to invented households.
 //
 // What must never happen, and what stops it:
+// - Savings are credited for a meal that wasn't cooked on the prototype. The claims on
+//   `meals.serve` and `Tally.of` refuse that.
+// - More heat arrives than the fuel gave. The claims on `Heat` and `cooking.cook` refuse that.
+// - A rejection lacks its dish or its need. It can't be made without a `Complaint`, and the claims
+//   on `meals.serve` and `diary.write_week` say that it's the right one, and that it's reported.
+// - A diary is rewritten. The claim on `Stay` refuses that, and so does `State.rules`.
+// - A household has two of a player's stoves at once. A unique index in state.stet refuses that.
 // - Someone reads another player's rows. access.stet's claims refuse that, whichever route tries.
 // - Someone changes another player's rows. `State.rules` refuses that, whichever route tries.
 
