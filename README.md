@@ -55,7 +55,7 @@ At each meal your stove is `used` (perhaps with a grumble), `failed` (she starts
 ## What's proved, and what isn't
 
 **Proved**
-- The heat that reaches the pot, the walls and the air never exceeds what was in the fuel that the meal is charged for. The rest is exactly what left as smoke.
+- The heat that reaches the pot, the walls and the air never exceeds what was in the fuel that the meal is charged for. With the smoke, it adds up to exactly what the fuel gave.
 - Total savings come only from meals that were cooked on your stove. Less the fuel wasted on failed dishes, they equal the usual fuel minus the fuel burned.
 - A meal counts as cooked on your stove only if the dish came out, and the cook's checks of the pot, the base and the fuel passed.
 - Every rejection names its meal's dish and a need. Either the stove fails the cook's check of that need that day, or she is repeating an earlier meal's complaint. A week's page lists the dish and the need of each rejection among its meals.

@@ -46,22 +46,22 @@ fn write_week(week: Int, days: Int, served: [Meal]) -> Week {
     days,
     entry: "{verdict(total)} {fuel_and_time(total)}",
     total,
-    failed_dishes: remarks(served.filter_map(meal => if meal.outcome is :failed(_, why) {
-      why
-    } else {
-      none
-    })),
-    rejections: remarks(served.filter_map(meal => if meal.outcome is :rejected(why) {
-      why
-    } else {
-      none
-    })),
-    grumbles: remarks(served.filter_map(meal => if meal.outcome is :used(_, why) {
-      why
-    } else {
-      none
-    })),
+    failed_dishes: remarks(served.filter_map(failure)),
+    rejections: remarks(served.filter_map(rejection)),
+    grumbles: remarks(served.filter_map(grumble)),
   }
+}
+
+fn failure(meal: Meal) -> Complaint? {
+  if meal.outcome is :failed(_, why) { why } else { none }
+}
+
+fn rejection(meal: Meal) -> Complaint? {
+  if meal.outcome is :rejected(why) { why } else { none }
+}
+
+fn grumble(meal: Meal) -> Complaint? {
+  if meal.outcome is :used(_, why) { why } else { none }
 }
 
 fn Remark.is_about(self, complaint: Complaint) -> Bool {
