@@ -1,4 +1,6 @@
 import ./cast
+import ./heat { Heat, Shares }
+import ./samples { rocket }
 import ./village { HouseholdId }
 
 fn sized(wall_mm: Int, firebox_cm: Int, air_opening_cm2: Int, pot_gap_mm: Int) -> Design {
@@ -40,6 +42,76 @@ test "a stove that only just fits is accepted" {
 test "a complaint's words name the dish, the need and what was seen" {
   expect trial(:akinyi, :fish_stew, sized(30, 16, 100, 20)).complaint()?.reason
     == "For fish stew she needs a stove that won't tip: her 38 cm pot rocks on a base of 220 mm."
+}
+
+fn smoke(joules: Size) -> Heat {
+  var account = Heat()
+  account.burn(joules, Shares { unburned: 1000, walls: 0, pot: 0 })
+  account
+}
+
+// Round figures, so that the tests below don't depend on the physics.
+const old_firing = Firing {
+  doneness: :done,
+  fuel_g: 500,
+  minutes: 20,
+  unattended_minutes: 25,
+  heat: smoke(1_000),
+}
+
+// This is at the limit of each need that she notices after cooking.
+const borderline = Firing {
+  doneness: :done,
+  fuel_g: 550,
+  minutes: 30,
+  unattended_minutes: 15,
+  heat: smoke(1_200),
+}
+
+// What Wanjiku says of her chai, which is cooked in a 20 cm pot on 10 cm pieces of wood.
+fn reason(new: Firing, usual: Firing = old_firing, design: Design = rocket) -> Text? {
+  chai = trial(:wanjiku, :chai, design).occasion
+  occasion = Occasion { ..chai, minutes_allowed: 30, minutes_away: 15 }
+  tolerance = Tolerance { smoke_percent: 120, fuel_percent: 110, days_before_retry: 4 }
+  Trial { design, occasion, tolerance, new, usual }.complaint()?.reason
+}
+
+test "a stove that's rejected on sight is told which measurement is wrong" {
+  expect reason(borderline, design: sized(10, 10, 100, 20)) is none
+  expect reason(borderline, design: sized(10, 25, 100, 20))
+    == "For chai she needs a stove that her pot sits on: her 20 cm pot falls into the 25 cm firebox."
+  expect reason(borderline, design: sized(9, 10, 100, 20))
+    == "For chai she needs a stove that won't tip: her 20 cm pot rocks on a base of 118 mm."
+  expect reason(borderline, design: sized(30, 9, 100, 20))
+    == "For chai she needs a firebox that takes her fuel: the pieces need 10 cm, and it has 9."
+}
+
+test "a failed dish's reason says how it failed" {
+  expect reason(Firing { ..borderline, doneness: :undercooked, minutes: 62 })
+    == "For chai she needs a stronger fire: it still wasn't cooked after 62 minutes."
+  expect reason(Firing { ..borderline, doneness: :scorched })
+    == "For chai she needs a fire that she can turn down: it scorched on the lowest flame."
+}
+
+test "she grumbles one step past each limit, and gives the figures" {
+  expect reason(borderline) is none
+  expect reason(Firing { ..borderline, minutes: 31 })
+    == "For chai she needs the meal to be ready in time: it took 31 minutes, and she had 30."
+  expect reason(Firing { ..borderline, heat: smoke(1_201) })
+    == "For chai she needs less smoke: it smoked 121% as much as her old stove."
+  expect reason(Firing { ..borderline, unattended_minutes: 14 })
+    == "For chai she needs a fire that she can leave: a load lasted 14 minutes, and she's away for 15."
+  expect reason(Firing { ..borderline, fuel_g: 551 })
+    == "For chai she needs a stove that spares her fuel: it burned 551 g, where her old stove burns 500 g."
+}
+
+test "on a day when her old stove would miss her schedule, its times are the limits" {
+  usual = Firing { ..old_firing, minutes: 40, unattended_minutes: 10 }
+  expect reason(usual, usual) is none
+  expect reason(Firing { ..usual, minutes: 41 }, usual)
+    == "For chai she needs the meal to be ready in time: it took 41 minutes, and she had 40."
+  expect reason(Firing { ..usual, unattended_minutes: 9 }, usual)
+    == "For chai she needs a fire that she can leave: a load lasted 9 minutes, and she's away for 10."
 }
 
 test "no cook asks more of a prototype than her old stove gives her" {
