@@ -49,7 +49,66 @@ pub fn serve(trial: Trial, earlier: [Meal]) -> Meal {
     result.outcome is :used(_, none) or earlier.any(meal => meal.complaint()?.dish == result.dish())
   }
 
+  // She repeats her last letdown while her grudge lasts. Otherwise she goes by today's trial alone.
+  claim is_her_choice(result.outcome, trial, earlier)
+
+  // No fault passes in silence.
+  claim if result.complaint() is none {
+    every need: Need { trial.meets(need) }
+  }
+
+  // No grudge lasts forever. A stove that fits is lit again, however often it has been rejected.
+  spec longest_grudge =
+    earlier.count(meal => meal.outcome is not :rejected(_)) * trial.tolerance.days_before_retry
+  claim if result.outcome is :rejected(why)
+      and trial.meets(:pot_fits)
+      and trial.meets(:steady_base)
+      and trial.meets(:fuel_fits) {
+    trial.occasion.day < why.day + longest_grudge
+  }
+
   Meal { occasion: trial.occasion, usual: trial.usual, outcome: choose(trial, earlier) }
+}
+
+pub spec fn is_her_choice(outcome: Outcome, trial: Trial, earlier: [Meal]) -> Bool {
+  letdowns = earlier.filter_map(meal => letdown(meal, trial.occasion.potful.dish))
+  if letdowns.last() is some(latest)
+      and trial.occasion.day - latest.day < letdowns.size * trial.tolerance.days_before_retry {
+    outcome == :rejected(latest)
+  } else {
+    is_fresh_verdict(outcome, trial)
+  }
+}
+
+// A complaint about this dish, from a meal for which she lit the stove. A rejection isn't one, so a
+// grudge can't keep itself going.
+spec fn letdown(meal: Meal, dish: Dish) -> Complaint? {
+  if meal.outcome is not :rejected(_) and meal.complaint()?.dish == dish {
+    meal.complaint()
+  } else {
+    none
+  }
+}
+
+// This names the needs itself, so that a slip in their `noticed` column is caught.
+spec fn is_fresh_verdict(outcome: Outcome, trial: Trial) -> Bool {
+  match outcome {
+    :rejected(why) =>
+      is_first_fault(why, trial) and why.need is :pot_fits | :steady_base | :fuel_fits
+    :failed(firing, why) =>
+      firing == trial.new and is_first_fault(why, trial) and why.need is :enough_heat | :gentle_heat
+    :used(firing, some(why)) => firing == trial.new
+      and is_first_fault(why, trial)
+      and why.need is :ready_in_time | :clean_air | :left_alone | :thrift
+    :used(firing, none) => firing == trial.new and every need: Need { trial.meets(need) }
+  }
+}
+
+spec fn is_first_fault(complaint: Complaint, trial: Trial) -> Bool {
+  complaint.dish == trial.occasion.potful.dish
+    and complaint.day == trial.occasion.day
+    and not trial.meets(complaint.need)
+    and every need: Need { Int(need) >= Int(complaint.need) or trial.meets(need) }
 }
 
 fn choose(trial: Trial, earlier: [Meal]) -> Outcome {

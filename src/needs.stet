@@ -77,6 +77,13 @@ pub fn Trial.complaint(self) -> Complaint? {
     found.dish == @occasion.potful.dish and found.day == @occasion.day and not @meets(found.need)
   }
 
+  // It's the first need that isn't met.
+  claim if result is some(found) {
+    every need: Need {
+      if Int(need) < Int(found.need) { @meets(need) }
+    }
+  }
+
   claim if result is none {
     every need: Need { @meets(need) }
   }

@@ -32,6 +32,20 @@ test "each need is the one that some stove fails" {
   expect unmet(:wanjiku, :ugali, sized(30, 16, 100, 20)) is none
 }
 
+test "she checks her needs in the order that NOTES.md gives" {
+  expect Need.all == [
+    :pot_fits,
+    :steady_base,
+    :fuel_fits,
+    :enough_heat,
+    :gentle_heat,
+    :ready_in_time,
+    :clean_air,
+    :left_alone,
+    :thrift,
+  ]
+}
+
 test "a stove that only just fits is accepted" {
   expect trial(:wanjiku, :chai, sized(30, 24, 150, 20)).meets(:pot_fits)
   expect trial(:naserian, :chai, sized(30, 17, 100, 20)).meets(:fuel_fits)
