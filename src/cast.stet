@@ -4,6 +4,8 @@ import ./stove { Design }
 import ./village { Habit, Household, HouseholdId, OldStove, Sitting, Tolerance }
 
 pub fn household(id: HouseholdId) -> Household {
+  claim result.id == id
+
   match id {
     :wanjiku => wanjiku
     :akinyi => akinyi

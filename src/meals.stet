@@ -50,7 +50,7 @@ pub fn serve(trial: Trial, earlier: [Meal]) -> Meal {
   }
 
   // She repeats her last letdown while her grudge lasts. Otherwise she goes by today's trial alone.
-  claim is_her_choice(result.outcome, trial, earlier)
+  claim is_served(result, trial, earlier)
 
   // No fault passes in silence.
   claim if result.complaint() is none {
@@ -70,7 +70,14 @@ pub fn serve(trial: Trial, earlier: [Meal]) -> Meal {
   Meal { occasion: trial.occasion, usual: trial.usual, outcome: choose(trial, earlier) }
 }
 
-pub spec fn is_her_choice(outcome: Outcome, trial: Trial, earlier: [Meal]) -> Bool {
+pub spec fn is_served(meal: Meal, trial: Trial, earlier: [Meal]) -> Bool {
+  opaque
+  meal.occasion == trial.occasion
+    and meal.usual == trial.usual
+    and is_her_choice(meal.outcome, trial, earlier)
+}
+
+spec fn is_her_choice(outcome: Outcome, trial: Trial, earlier: [Meal]) -> Bool {
   letdowns = earlier.filter_map(meal => letdown(meal, trial.occasion.potful.dish))
   if letdowns.last() is some(latest)
       and trial.occasion.day - latest.day < letdowns.size * trial.tolerance.days_before_retry {

@@ -37,6 +37,13 @@ pub data Trial {
 }
 
 pub fn Trial.of(design: Design, home: Household, occasion: Occasion) -> Trial {
+  // Both stoves cook the same potful, and it's this cook who judges them.
+  claim result.design == design
+    and result.occasion == occasion
+    and result.tolerance == home.tolerance
+  claim result.new == cooking.cook(design, occasion.potful)
+  claim result.usual == cooking.cook(home.old_stove.design, occasion.potful)
+
   Trial {
     design,
     occasion,
@@ -55,10 +62,15 @@ pub fn Trial.meets(self, need: Need) -> Bool {
     :enough_heat => @new.doneness is not :undercooked
     :gentle_heat => @new.doneness is not :scorched
     :ready_in_time => @new.minutes <= @minutes_allowed()
-    :clean_air => @new.heat.smoke_j * 100 <= @usual.heat.smoke_j * @tolerance.smoke_percent
+    :clean_air => is_within(@new.heat.smoke_j, @usual.heat.smoke_j, @tolerance.smoke_percent)
     :left_alone => @new.unattended_minutes >= @minutes_away()
-    :thrift => @new.fuel_g * 100 <= @usual.fuel_g * @tolerance.fuel_percent
+    :thrift => is_within(@new.fuel_g, @usual.fuel_g, @tolerance.fuel_percent)
   }
+}
+
+// The claims ask `meets` about any trial at all, so this mustn't overflow.
+fn is_within(amount: Size, usual: Size, percent: u16) -> Bool {
+  i128(amount) * 100 <= i128(usual) * percent
 }
 
 fn Trial.base_mm(self) -> Int { @design.firebox_cm * 10 + 2 * @design.wall_mm }

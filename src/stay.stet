@@ -1,11 +1,15 @@
 // A stove's stay with one household, and the record of each day of it.
+part proofs/stay
+
 import server/store
 import ./cast
+import ./cooking { Firing }
+import ./kitchen { Potful }
 import ./meals { Meal }
-import ./needs { Trial }
+import ./needs { Complaint, Trial }
 import ./stove { Design }
 import ./tally { Tally }
-import ./village { HouseholdId }
+import ./village { Household, HouseholdId, Occasion }
 
 pub type Stay {
   pub readonly design: Design,
@@ -16,21 +20,43 @@ pub type Stay {
   claim every method {
     @days.size >= (old @days).size and @days[..(old @days).size] == old @days
   }
+  claim every method { @design == old @design and @household == old @household }
+  // This isn't a claim on the value, since that would be tested as each stay is loaded, and
+  // retuning the model would then make the saved diaries unreadable.
+  claim every method {
+    if (old self).is_faithful() { @is_faithful() }
+  }
 
 pub Stay is store.Row
 pub Stay is Equal
 
-pub fn Stay.new(design: Design, household: HouseholdId) -> Stay { Stay { design, household } }
+pub fn Stay.new(design: Design, household: HouseholdId) -> Stay {
+  claim result.design == design and result.household == household and result.days.is_empty()
+  claim result.is_faithful()
+
+  Stay { design, household }
+}
 
 // Plays each day up to `last_day` that hasn't been played yet.
 pub fn Stay.play_through(edit self, last_day: Int) {
   claim @days.size == max((old @days).size, last_day)
 
   home = cast.household(@household)
+  spec was_faithful = @is_faithful()
   var served = @meals()
   while @days.size < last_day {
+    invariant served == @days.flat_map(day => day)
+    invariant if was_faithful { follows_calendar(@days, home) }
+    invariant if was_faithful { were_served(served, @design, home) }
+
     breakfast = served.size
-    for occasion in home.occasions(@days.size + 1) {
+    occasions = home.occasions(@days.size + 1)
+    for at, occasion in occasions {
+      invariant served.size == breakfast + at
+      invariant served[..breakfast] == @days.flat_map(day => day)
+      invariant served[breakfast..].map(meal => meal.occasion) == occasions[..at]
+      invariant if was_faithful { were_served(served, @design, home) }
+
       served.push(meals.serve(Trial.of(@design, home, occasion), served))
     }
 
@@ -47,4 +73,26 @@ pub fn Stay.continues(self, earlier: Stay) -> Bool {
   @design == earlier.design
     and @household == earlier.household
     and @days.first_items(earlier.days.size) == earlier.days
+}
+
+// Each day has this household's meals for that day, and each meal is what its cook made of this
+// design, given all the meals before it.
+pub spec fn Stay.is_faithful(self) -> Bool {
+  home = cast.household(@household)
+  follows_calendar(@days, home) and were_served(@days.flat_map(day => day), @design, home)
+}
+
+spec fn follows_calendar(days: [List<Meal>], home: Household) -> Bool {
+  every index, day in days {
+    home.occasions(index + 1) returns _
+      and day.map(meal => meal.occasion) == home.occasions(index + 1)
+  }
+}
+
+spec fn were_served(served: [Meal], design: Design, home: Household) -> Bool {
+  meal = served.last() else return true
+  earlier = served[..served.size - 1]
+  were_served(earlier, design, home)
+    and Trial.of(design, home, meal.occasion) returns _
+    and meals.is_served(meal, Trial.of(design, home, meal.occasion), earlier)
 }

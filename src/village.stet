@@ -57,6 +57,7 @@ pub data Occasion {
 // the day, so that every prototype faces the same trial.
 pub fn Household.occasions(self, day: Int) -> List<Occasion> {
   require day >= 1
+  claim result.size == @schedule.size and every occasion in result { occasion.day == day }
 
   var luck = random.stream(@id.name.bytes.sum(letter => Int(letter)), day)
   fuel = if luck.below(100) < @rainy_days_percent { kitchen.after_rain(@fuel) } else { @fuel }

@@ -1,0 +1,86 @@
+// The spec's three rules, for every meal of a whole stay. Nothing calls this code.
+part of stay
+
+// A meal counts as the prototype's only if this design cooks that potful through, and it's compared
+// with the same potful on this household's old stove.
+pub proof fn used_meals_were_cooked(stay: Stay) {
+  require stay.is_faithful()
+  claim every meal in stay.days.flat_map(day => day) {
+    if meal.outcome is :used(firing, _) {
+      firing == cooking.cook(stay.design, meal.occasion.potful)
+        and firing.doneness is :done
+        and meal.usual
+          == cooking.cook(cast.household(stay.household).old_stove.design, meal.occasion.potful)
+    }
+  }
+
+  each_was_served(stay.days.flat_map(day => day), stay.design, cast.household(stay.household))
+}
+
+// Neither stove gives more heat than was in the fuel that the meal is charged for.
+pub proof fn heat_came_from_fuel(stay: Stay) {
+  require stay.is_faithful()
+  claim every meal in stay.days.flat_map(day => day) {
+    is_paid_for(meal.usual, meal.occasion.potful) and match meal.outcome {
+      :used(firing, _) | :failed(firing, _) => is_paid_for(firing, meal.occasion.potful)
+      :rejected(_) => true
+    }
+  }
+
+  each_was_served(stay.days.flat_map(day => day), stay.design, cast.household(stay.household))
+}
+
+spec fn is_paid_for(firing: Firing, potful: Potful) -> Bool {
+  firing.heat.pot_j + firing.heat.walls_j + firing.heat.air_j
+    <= firing.fuel_g * 1000 * potful.fuel.joules_per_mg
+}
+
+// A complaint names its meal's dish. Even if it's repeated from memory, the household had that dish
+// on the day that it cites, and this design failed that need then.
+pub proof fn complaints_are_true(stay: Stay) {
+  require stay.is_faithful()
+
+  spec home = cast.household(stay.household)
+  claim every meal in stay.days.flat_map(day => day) {
+    if meal.complaint() is some(complaint) {
+      complaint.dish == meal.dish()
+        and 1 <= complaint.day <= stay.days.size
+        and any cited in home.occasions(complaint.day) {
+          is_true_of(cited, complaint, stay.design, home)
+        }
+    }
+  }
+
+  complaints_were_seen(stay.days.flat_map(day => day), stay.design, home)
+}
+
+spec fn is_true_of(cited: Occasion, complaint: Complaint, design: Design, home: Household) -> Bool {
+  cited.day == complaint.day
+    and cited.potful.dish == complaint.dish
+    and Trial.of(design, home, cited) returns _
+    and not Trial.of(design, home, cited).meets(complaint.need)
+}
+
+proof fn each_was_served(served: [Meal], design: Design, home: Household) {
+  require were_served(served, design, home)
+  claim every at, meal in served {
+    Trial.of(design, home, meal.occasion) returns _
+      and meals.is_served(meal, Trial.of(design, home, meal.occasion), served[..at])
+  }
+
+  if served.size > 0 { each_was_served(served[..served.size - 1], design, home) }
+}
+
+proof fn complaints_were_seen(served: [Meal], design: Design, home: Household) {
+  require were_served(served, design, home)
+  claim every meal in served {
+    if meal.complaint() is some(complaint) {
+      complaint.dish == meal.dish()
+        and any seen in served { is_true_of(seen.occasion, complaint, design, home) }
+    }
+  }
+
+  if served.size > 0 {
+    complaints_were_seen(served[..served.size - 1], design, home)
+  }
+}
