@@ -4,7 +4,7 @@ import ./kitchen { Dish }
 import ./meals { Meal }
 import ./needs { Complaint, Need }
 import ./stay { Stay }
-import ./tally { Tally }
+import ./tally { Figure, Tally }
 import ./village { days_in_week }
 
 // How many of a week's meals of one dish had the same need unmet. The reason is the first one's,
@@ -24,21 +24,96 @@ pub data Week {
 pub Week is Json
 
 pub fn weeks(stay: Stay) -> List<Week> {
+  // Week 1 reports days 1 to 7, week 2 days 8 to 14, and so on to the last day.
+  claim result.size == (stay.days.size + 6) / 7
+  claim every index, page in result { page.is_week_of(stay, index) }
+
+  // No day is lost or counted twice, and each figure adds up to the whole stay's.
+  claim result.sum(page => page.days) == stay.days.size
+  claim every figure: Figure {
+    result.sum(page => figure.of_tally(page.total)) == figure.of_tally(stay.tally())
+  }
+
+  spec all_weeks = stay.days.chunks(7).remaining()
   var written = List<Week>()
   for days in stay.days.chunks(days_in_week) {
+    spec done = min(written.size * 7, stay.days.size)
+
+    invariant written.size <= all_weeks.size and _rest.remaining() == all_weeks[written.size..]
+    invariant written.sum(page => page.days) == done
+    invariant every index, page in written { page.is_week_of(stay, index) }
+    invariant every figure: Figure {
+      written.sum(page => figure.of_tally(page.total))
+        == stay.days[..done].flat_map(day => day).sum(meal => figure.of_meal(meal))
+    }
+
+    prove days == stay.days[done..min(done + 7, stay.days.size)]
     written.push(write_week(written.size + 1, days.size, days.flat_map(day => day)))
   }
 
   written
 }
 
+spec fn Week.is_week_of(self, stay: Stay, index: Int) -> Bool {
+  if not 0 <= index * 7 < stay.days.size { return false }
+  days = stay.days[index * 7..min(index * 7 + 7, stay.days.size)]
+  @week == index + 1 and @days == days.size and @reports(days.flat_map(day => day))
+}
+
+spec fn Week.reports(self, served: [Meal]) -> Bool {
+  opaque
+  @total.is_total_of(served)
+    and summarizes(@failed_dishes, served.filter_map(meal => if meal.outcome is :failed(_, why) {
+      why
+    } else {
+      none
+    }))
+    and summarizes(@rejections, served.filter_map(meal => if meal.outcome is :rejected(why) {
+      why
+    } else {
+      none
+    }))
+    and summarizes(@grumbles, served.filter_map(meal => if meal.outcome is :used(_, why) {
+      why
+    } else {
+      none
+    }))
+}
+
+// Each complaint is counted once, under its dish and need. Each remark quotes its first complaint.
+spec fn summarizes(found: [Remark], complaints: [Complaint]) -> Bool {
+  opaque
+  found.sum(remark => remark.meals) == complaints.size
+    and every why in complaints { found.any(remark => has_topic(remark, why)) }
+    and every remark in found {
+      remark.meals == complaints.count(why => has_topic(remark, why))
+        and complaints.first_where(why => has_topic(remark, why)) is some(first)
+        and remark.reason == first.reason
+        and remark.seen_on_day == first.day
+    }
+}
+
+spec fn has_topic(remark: Remark, why: Complaint) -> Bool {
+  remark.dish == why.dish and remark.need == why.need
+}
+
 fn write_week(week: Int, days: Int, served: [Meal]) -> Week {
+  claim result.week == week and result.days == days and result.reports(served)
+
   // No rejection goes unexplained.
   claim every meal in served {
     if meal.outcome is :rejected(complaint) {
       result.rejections.any(remark => remark.is_about(complaint))
     }
   }
+
+  // None is made up, and the lists agree with the page's own totals.
+  claim every remark in result.rejections {
+    served.any(meal => meal.outcome is :rejected(why) and has_topic(remark, why))
+  }
+
+  claim result.rejections.sum(remark => remark.meals) == result.total.rejected
+  claim result.failed_dishes.sum(remark => remark.meals) == result.total.failed
 
   total = Tally.of(served)
   Week {
@@ -71,9 +146,25 @@ fn Remark.is_about(self, complaint: Complaint) -> Bool {
 fn remarks(complaints: [Complaint]) -> List<Remark> {
   claim every complaint in complaints { result.any(remark => remark.is_about(complaint)) }
   claim result.sum(remark => remark.meals) == complaints.size
+  claim summarizes(result, complaints)
 
   var found = List<Remark>()
-  for complaint in complaints {
+  for done, complaint in complaints {
+    invariant every later, remark in found {
+      every other in found[..later] { other.dish != remark.dish or other.need != remark.need }
+    }
+
+    invariant every why in complaints[..done] { found.any(remark => has_topic(remark, why)) }
+    invariant every remark in found {
+      remark.meals == complaints[..done].count(why => has_topic(remark, why))
+    }
+
+    invariant every remark in found {
+      complaints.first_where(why => has_topic(remark, why)) is some(first)
+        and remark.reason == first.reason
+        and remark.seen_on_day == first.day
+    }
+
     if found.find_where(remark => remark.is_about(complaint)) is some(at) {
       found[at].meals += 1
     } else {

@@ -1,4 +1,6 @@
-import ./samples { roaring, rocket, stay_of, tiny }
+import ./cast
+import ./meals { Outcome }
+import ./samples { firing, roaring, rocket, stay_of, tiny }
 import ./village { HouseholdId }
 
 fn counts(found: [Remark]) -> List<(Dish, Need, Int)> {
@@ -44,4 +46,25 @@ test "the weeks add up to the whole stay" {
     expect page.failed_dishes.sum(remark => remark.meals) == page.total.failed
     expect page.rejections.sum(remark => remark.meals) == page.total.rejected
   }
+}
+
+// Her old stove takes 500 g and 20 minutes for each of these meals.
+fn entry(outcomes: List<Outcome>) -> Text {
+  occasion = cast.household(:wanjiku).occasions(1)[0]
+  write_week(1, 1, outcomes.map(outcome => Meal {
+    occasion,
+    usual: firing(500, 20),
+    outcome,
+  })).entry
+}
+
+test "an entry puts the week's figures into words" {
+  why = Complaint { dish: :chai, need: :enough_heat, day: 1, reason: "" }
+  (used, failed) = (Outcome.used(firing(200, 15), none), Outcome.failed(firing(70, 60), why))
+  expect entry([used, used])
+    == "I cooked every meal on your stove. We burned 0.4 kg of fuel (usually 1.0 kg) and waited 30 minutes for our food (usually 40)."
+  expect entry([used, used, failed, :rejected(why)])
+    == "I cooked 2 of our 4 meals on your stove. I had to start 1 dish again on my old one. We burned 1.5 kg of fuel (usually 2.0 kg) and waited 130 minutes for our food (usually 80)."
+  expect entry([failed, failed])
+    .starts_with("I cooked 0 of our 2 meals on your stove. I had to start 2 dishes again")
 }

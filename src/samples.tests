@@ -1,4 +1,6 @@
 // Stoves and stays that several modules' tests use.
+import ./cooking { Firing }
+import ./heat { Heat }
 import ./stay { Stay }
 import ./stove { Design }
 import ./village { HouseholdId }
@@ -16,4 +18,8 @@ pub fn stay_of(days: Int, design: Design, household: HouseholdId) -> Stay {
   var stay = Stay(design, household)
   stay.play_through(days)
   stay
+}
+
+pub fn firing(fuel_g: Size, minutes: Size) -> Firing {
+  Firing { doneness: :done, fuel_g, minutes, unattended_minutes: 0, heat: Heat() }
 }

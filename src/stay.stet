@@ -66,7 +66,11 @@ pub fn Stay.play_through(edit self, last_day: Int) {
 
 pub fn Stay.meals(self) -> List<Meal> { @days.flat_map(day => day) }
 
-pub fn Stay.tally(self) -> Tally { Tally.of(@meals()) }
+pub fn Stay.tally(self) -> Tally {
+  claim result.is_total_of(@days.flat_map(day => day))
+
+  Tally.of(@meals())
+}
 
 // Whether this is the same stay as `earlier`, with nothing changed but days added at the end.
 pub fn Stay.continues(self, earlier: Stay) -> Bool {

@@ -30,6 +30,7 @@ pub fn Tally.of(served: [Meal]) -> Tally {
   claim if result.used == 0 { result.saved_g == 0 }
 
   claim result.used + result.failed + result.rejected == result.meals == served.size
+  claim result.is_total_of(served)
 
   Tally {
     meals: served.size,
@@ -42,6 +43,55 @@ pub fn Tally.of(served: [Meal]) -> Tally {
     wasted_g: served.sum(wasted_g),
     waiting_minutes: served.sum(waiting_minutes),
     usual_waiting_minutes: served.sum(meal => meal.usual.minutes),
+  }
+}
+
+// What each figure means. It calls none of the functions below, so that a slip in one is caught.
+pub spec fn Tally.is_total_of(self, served: [Meal]) -> Bool {
+  every figure: Figure {
+    figure.of_tally(self) == served.sum(meal => figure.of_meal(meal))
+  }
+}
+
+// Names each of a Tally's fields, so that one claim can cover them all.
+pub type Figure =
+  | meals
+  | used
+  | failed
+  | rejected
+  | burned_g
+  | usual_g
+  | saved_g
+  | wasted_g
+  | waiting_minutes
+  | usual_waiting_minutes
+
+pub spec fn Figure.of_tally(self, total: Tally) -> Int {
+  match self {
+    :meals => total.meals
+    :used => total.used
+    :failed => total.failed
+    :rejected => total.rejected
+    :burned_g => total.burned_g
+    :usual_g => total.usual_g
+    :saved_g => total.saved_g
+    :wasted_g => total.wasted_g
+    :waiting_minutes => total.waiting_minutes
+    :usual_waiting_minutes => total.usual_waiting_minutes
+  }
+}
+
+pub spec fn Figure.of_meal(self, meal: Meal) -> Int {
+  match (self, meal.outcome) {
+    (:meals, _) | (:used, :used(_, _)) | (:failed, :failed(_, _)) | (:rejected, :rejected(_)) => 1
+    (:burned_g, :used(firing, _)) | (:wasted_g, :failed(firing, _)) => firing.fuel_g
+    (:burned_g, :failed(firing, _)) => firing.fuel_g + meal.usual.fuel_g
+    (:burned_g, :rejected(_)) | (:usual_g, _) => meal.usual.fuel_g
+    (:saved_g, :used(firing, _)) => meal.usual.fuel_g - firing.fuel_g
+    (:waiting_minutes, :used(firing, _)) => firing.minutes
+    (:waiting_minutes, :failed(firing, _)) => firing.minutes + meal.usual.minutes
+    (:waiting_minutes, :rejected(_)) | (:usual_waiting_minutes, _) => meal.usual.minutes
+    else => 0
   }
 }
 

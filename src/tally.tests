@@ -1,12 +1,7 @@
 import ./cast
-import ./cooking { Firing }
-import ./heat { Heat }
 import ./meals { Outcome }
 import ./needs { Complaint }
-
-fn firing(fuel_g: Size, minutes: Size) -> Firing {
-  Firing { doneness: :done, fuel_g, minutes, unattended_minutes: 0, heat: Heat() }
-}
+import ./samples { firing }
 
 test "a thrifty meal, a hungry one, a failure and a rejection add up as they do by hand" {
   occasion = cast.household(:wanjiku).occasions(1)[0]
