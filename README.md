@@ -27,7 +27,7 @@ A week takes 70 seconds. Then read her diary, and see how the stove is doing:
 >
 > For ugali she needs a stove that won't tip: her 38 cm pot rocks on a base of 170 mm.
 
-A prototype's **score** is the percentage of fuel that it saves in a loan's first four weeks, less what its failed dishes waste, averaged over all six households. One that hasn't had it for four weeks counts as 0. Anything over 35 is very good.
+A prototype's **score** is the percentage of fuel that it saves in a loan's first four weeks, less what its failed dishes waste, averaged over all six households. One that hasn't had it for four weeks counts as 0. Each household's percentage is rounded toward zero, and then so is their average, so 12.9 is 12 and -12.9 is -12. Anything over 35 is very good.
 
 | Measurement | Range | Too little | Too much |
 |-|-|-|-|

@@ -36,3 +36,18 @@ test "the stove that wins on the bench loses in the village" {
 test "a stove that only spoils dishes scores below zero" {
   expect village_score(Design { ..rocket, air_opening_cm2: 10 }) < 0
 }
+
+test "a percentage and the score are rounded toward zero, for a loss as for a gain" {
+  choked = Design { ..rocket, air_opening_cm2: 10 }
+  (chebet, amina) = (stay_of(28, choked, :chebet), stay_of(28, choked, :amina))
+  expect scored_total(chebet) is Tally { saved_g: 0, wasted_g: 6_240, usual_g: 48_271, .. }
+  expect percent_saved(chebet) == -12                             // from -12.93
+  expect percent_saved(amina) == -16 and score_of([amina]) == -2  // from -2.67
+
+  wanjiku = stay_of(28, rocket, :wanjiku)
+  expect scored_total(wanjiku) is Tally { saved_g: 27_906, wasted_g: 0, usual_g: 59_811, .. }
+  expect percent_saved(wanjiku) == 46 and score_of([wanjiku]) == 7  // from 46.66 and 7.67
+
+  // Each percentage is rounded before they're averaged: 46.66 and 13.86 make 59, and not 60.
+  expect score_of([wanjiku, stay_of(28, rocket, :akinyi)]) == 9
+}
