@@ -88,18 +88,50 @@ fn guard_loans(before: State, after: State, edit tx: Tx) {
   tx.guard_rule("a player can change only their own loans", only_own)
 
   viewer = access.writer_for(tx)
-  only_grows = after.loans.all_changes(before.loans, (_, was, now) => {
-    (some(earlier), some(later)) = (was, now) else return true
-    viewer.open(earlier) is some(first)
-      and viewer.open(later) is some(second)
-      and second.stay.continues(first.stay)
+  is_of_prototype = after.loans.all_changes(before.loans, (key, was, now) => {
+    (none, some(added)) = (was, now) else return true
+    viewer.open(added) is some(lent)
+      and after.prototypes.get((key.0, lent.prototype)) is some(stored)
+      and viewer.open(stored)?.design == lent.stay.design
   })
 
+  tx.guard_rule("a new loan has the design of a prototype that exists", is_of_prototype)
+
+  only_grows = all_loan_edits(before, after, viewer, (was, now) => now.stay.continues(was.stay))
   tx.guard_rule("a diary is never rewritten", only_grows)
+
+  same_terms = all_loan_edits(before, after, viewer, (was, now) => {
+    now.prototype == was.prototype
+      and now.lent_at == was.lent_at
+      and now.day_seconds == was.day_seconds
+  })
+
+  tx.guard_rule("a loan keeps its prototype, its start and its pace", same_terms)
+
+  stays_back = all_loan_edits(before, after, viewer, (was, now) => {
+    was.is_out() or (not now.is_out() and now.stay.days.size == was.stay.days.size)
+  })
+
+  tx.guard_rule("a loan that has come back never goes out again", stays_back)
 
   tx.guard_rule(
     "a player's loans are within the quota",
     after.loans.count_under(tx.user_id) <= max_loans,
     message: "You have too many loans. Delete one first.",
   )
+}
+
+// Whether `rule` allows each edit of a loan. It isn't asked about those that were added or removed.
+inline fn all_loan_edits(
+  before: State,
+  after: State,
+  viewer: access.Viewer,
+  rule: fn(Loan, Loan) -> Bool,
+) -> Bool {
+  after.loans.all_changes(before.loans, (_, was, now) => {
+    (some(earlier), some(later)) = (was, now) else return true
+    viewer.open(earlier) is some(first)
+      and viewer.open(later) is some(second)
+      and rule(first, second)
+  })
 }

@@ -2,31 +2,45 @@
 // would notice if a rule were weakened or removed.
 import ./samples { rocket, stay_of, tiny }
 
-// Returns whether the rules let `player` make this edit, where Ann has one prototype and one loan.
-fn is_allowed(player: Str, make_edit: fn(edit State)) -> Bool {
+// Returns the rule that refuses this edit by `player`. Ann has the prototype "0", and its loan "0"
+// has run for two of `days_agreed` days.
+fn broken_rule(player: Str, make_edit: fn(edit State), days_agreed: Size = 7) -> Text? {
   var before = State {}
   add_prototype(edit before, "ann", 0)
-  add_loan(edit before, "ann", 0, days: 2)
+  put_loan(edit before, "ann", 0, Loan { ..loan_of(2), days_agreed })
   var after = copy before, tx = saved_state.fake_tx(player, Moment.epoch())
   make_edit(edit after)
   saved_state.run_rules(before, after, edit tx)
-  tx.broken_rule is none
+  "{try tx.broken_rule}"
+}
+
+fn is_allowed(player: Str, make_edit: fn(edit State)) -> Bool {
+  broken_rule(player, make_edit) is none
 }
 
 fn add_prototype(edit state: State, owner: Str, number: Int, name: PrototypeName = "Moto") {
   state.prototypes.put((owner, "{number}"), Private(owner, Prototype { name, design: rocket }))
 }
 
-fn add_loan(edit state: State, owner: Str, number: Int, days: Size = 0, design: Design = rocket) {
+// A loan that came back after this many days.
+fn loan_of(days: Size, design: Design = rocket) -> Loan {
   stay = stay_of(days, design, :wanjiku)
-  loan = Loan { prototype: "0", stay, lent_at: Moment.epoch(), day_seconds: 1, days_agreed: days }
-  state.loans.put((owner, "{number}"), Private(owner, loan))
+  Loan { prototype: "0", stay, lent_at: Moment.epoch(), day_seconds: 1, days_agreed: days }
+}
+
+fn put_loan(edit state: State, owner: Str, number: Int, lent: Loan) {
+  state.loans.put((owner, "{number}"), Private(owner, lent))
+}
+
+fn add_loan(edit state: State, owner: Str, number: Int, days: Size = 0, design: Design = rocket) {
+  put_loan(edit state, owner, number, loan_of(days, design))
 }
 
 test "a player can change only their own prototypes" {
   expect is_allowed("bo", state => add_prototype(edit state, "bo", 1))
   expect not is_allowed("bo", state => add_prototype(edit state, "ann", 1))
-  expect not is_allowed("bo", state => state.prototypes.remove(("ann", "0")))
+  expect broken_rule("bo", state => state.prototypes.remove(("ann", "0")))
+    == "a player can change only their own prototypes"
 
   planted = Private("ann", Prototype { name: "Moto", design: rocket })
   expect not is_allowed("bo", state => state.prototypes.insert(("bo", "1"), planted))
@@ -52,13 +66,48 @@ test "a player has at most 1,000 prototypes" {
 test "a player can change only their own loans" {
   expect is_allowed("ann", state => state.loans.remove(("ann", "0")))
   expect not is_allowed("bo", state => state.loans.remove(("ann", "0")))
-  expect not is_allowed("bo", state => add_loan(edit state, "ann", 1))
+  expect broken_rule("bo", state => add_loan(edit state, "ann", 1))
+    == "a player can change only their own loans"
 }
 
 test "a diary grows, and is never rewritten" {
   expect is_allowed("ann", state => add_loan(edit state, "ann", 0, days: 3))
   expect not is_allowed("ann", state => add_loan(edit state, "ann", 0, days: 1))
   expect not is_allowed("ann", state => add_loan(edit state, "ann", 0, days: 3, design: tiny))
+}
+
+test "a new loan has the design of a prototype that exists" {
+  rule = "a new loan has the design of a prototype that exists"
+  expect is_allowed("ann", state => add_loan(edit state, "ann", 1))
+  expect broken_rule("ann", state => add_loan(edit state, "ann", 1, design: tiny)) == rule
+  expect broken_rule("bo", state => add_loan(edit state, "bo", 1)) == rule
+
+  stray = Loan { ..loan_of(0), prototype: "1" }
+  expect broken_rule("ann", state => put_loan(edit state, "ann", 1, stray)) == rule
+}
+
+test "a loan keeps its prototype, its start and its pace" {
+  altered = each(
+    Loan { ..loan_of(2), prototype: "1" },
+    Loan { ..loan_of(2), lent_at: Moment.epoch() - 1h },
+    Loan { ..loan_of(2), day_seconds: 2 },
+  )
+
+  refusal = broken_rule("ann", state => {
+    add_prototype(edit state, "ann", 1)
+    put_loan(edit state, "ann", 0, altered)
+  })
+
+  expect refusal == "a loan keeps its prototype, its start and its pace"
+}
+
+test "a loan that has come back never goes out again, or gains a day" {
+  expect broken_rule("ann", state => state.loans.remove(("ann", "0")), days_agreed: 2) is none
+
+  longer = each(Loan { ..loan_of(2), days_agreed: 3 }, loan_of(3))
+  expect is_allowed("ann", state => put_loan(edit state, "ann", 0, longer))
+  expect broken_rule("ann", state => put_loan(edit state, "ann", 0, longer), days_agreed: 2)
+    == "a loan that has come back never goes out again"
 }
 
 test "a player has at most 500 loans" {
