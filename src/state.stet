@@ -51,8 +51,71 @@ pub State is saved_state.Stored {
 
   fn rules(before: State, after: State, edit tx: Tx) {
     State { prototypes: _, loans: _ } = after  // A new table won't compile until it's listed here.
-    guard_prototypes(before, after, edit tx)
-    guard_loans(before, after, edit tx)
+
+    own_prototypes = after.prototypes.all_changes(
+      before.prototypes,
+      (key, _, row) => is_own(tx.user_id, key.0, row),
+    )
+    kept_own_prototypes =
+      tx.keeps_rule("a player can change only their own prototypes", own_prototypes)
+    proved require kept_own_prototypes
+
+    never_edited =
+      after.prototypes.all_changes(before.prototypes, (_, was, now) => was is none or now is none)
+    kept_never_edited = tx.keeps_rule("a prototype is never altered", never_edited)
+    proved require kept_never_edited
+
+    no_loans_left = after.prototypes.all_changes(before.prototypes, (key, _, now) => {
+      now is not none or after.loans.count_by(it => it.prototype, key) == 0
+    })
+
+    kept_no_loans_left = tx.keeps_rule("a prototype outlasts its loans", no_loans_left)
+    proved require kept_no_loans_left
+
+    own_loans =
+      after.loans.all_changes(before.loans, (key, _, row) => is_own(tx.user_id, key.0, row))
+    kept_own_loans = tx.keeps_rule("a player can change only their own loans", own_loans)
+    proved require kept_own_loans
+
+    viewer = access.writer_for(tx)
+    is_of_prototype = after.loans.all_changes(before.loans, (key, was, now) => {
+      (none, some(added)) = (was, now) else return true
+      viewer.open(added) is some(lent)
+        and after.prototypes.get((key.0, lent.prototype)) is some(stored)
+        and viewer.open(stored)?.design == lent.stay.design
+    })
+
+    kept_is_of_prototype =
+      tx.keeps_rule("a new loan has the design of a prototype that exists", is_of_prototype)
+    proved require kept_is_of_prototype
+
+    only_grows = all_loan_edits(before, after, viewer, (was, now) => now.stay.continues(was.stay))
+    kept_only_grows = tx.keeps_rule("a diary is never rewritten", only_grows)
+    proved require kept_only_grows
+
+    same_terms = all_loan_edits(before, after, viewer, (was, now) => {
+      now.prototype == was.prototype
+        and now.lent_at == was.lent_at
+        and now.day_seconds == was.day_seconds
+    })
+
+    kept_same_terms =
+      tx.keeps_rule("a loan keeps its prototype, its start and its pace", same_terms)
+    proved require kept_same_terms
+
+    stays_back = all_loan_edits(before, after, viewer, (was, now) => {
+      was.is_out() or (not now.is_out() and now.stay.days.size == was.stay.days.size)
+    })
+
+    kept_stays_back = tx.keeps_rule("a loan that has come back never goes out again", stays_back)
+    proved require kept_stays_back
+
+    // Checking this would mean playing each day twice, so it's only proved.
+    if not tx.skips_proof {
+      proved require keeps_stays_faithful(before, after, viewer)
+    }
+
+    guard_quotas(after, edit tx)
   }
 }
 
@@ -61,58 +124,12 @@ fn is_own<T>(player: Str, key_owner: Str, row: Private<T>?) -> Bool {
   key_owner == player and (row is not some(stored) or stored.owner == player)
 }
 
-fn guard_prototypes(before: State, after: State, edit tx: Tx) {
-  only_own =
-    after.prototypes.all_changes(before.prototypes, (key, _, row) => is_own(tx.user_id, key.0, row))
-  tx.guard_rule("a player can change only their own prototypes", only_own)
-
-  never_edited =
-    after.prototypes.all_changes(before.prototypes, (_, was, now) => was is none or now is none)
-  tx.guard_rule("a prototype is never altered", never_edited)
-
-  no_loans_left = after.prototypes.all_changes(before.prototypes, (key, _, now) => {
-    now is not none or after.loans.count_by(it => it.prototype, key) == 0
-  })
-
-  tx.guard_rule("a prototype outlasts its loans", no_loans_left)
-
+fn guard_quotas(after: State, edit tx: Tx) {
   tx.guard_rule(
     "a player's prototypes are within the quota",
     after.prototypes.count_under(tx.user_id) <= max_prototypes,
     message: "You have too many prototypes. Delete one first.",
   )
-}
-
-fn guard_loans(before: State, after: State, edit tx: Tx) {
-  only_own = after.loans.all_changes(before.loans, (key, _, row) => is_own(tx.user_id, key.0, row))
-  tx.guard_rule("a player can change only their own loans", only_own)
-
-  viewer = access.writer_for(tx)
-  is_of_prototype = after.loans.all_changes(before.loans, (key, was, now) => {
-    (none, some(added)) = (was, now) else return true
-    viewer.open(added) is some(lent)
-      and after.prototypes.get((key.0, lent.prototype)) is some(stored)
-      and viewer.open(stored)?.design == lent.stay.design
-  })
-
-  tx.guard_rule("a new loan has the design of a prototype that exists", is_of_prototype)
-
-  only_grows = all_loan_edits(before, after, viewer, (was, now) => now.stay.continues(was.stay))
-  tx.guard_rule("a diary is never rewritten", only_grows)
-
-  same_terms = all_loan_edits(before, after, viewer, (was, now) => {
-    now.prototype == was.prototype
-      and now.lent_at == was.lent_at
-      and now.day_seconds == was.day_seconds
-  })
-
-  tx.guard_rule("a loan keeps its prototype, its start and its pace", same_terms)
-
-  stays_back = all_loan_edits(before, after, viewer, (was, now) => {
-    was.is_out() or (not now.is_out() and now.stay.days.size == was.stay.days.size)
-  })
-
-  tx.guard_rule("a loan that has come back never goes out again", stays_back)
 
   tx.guard_rule(
     "a player's loans are within the quota",
@@ -134,4 +151,16 @@ inline fn all_loan_edits(
       and viewer.open(later) is some(second)
       and rule(first, second)
   })
+}
+
+// Each of the player's stays is faithful to the model, unless it was played under an older one.
+spec fn keeps_stays_faithful(before: State, after: State, viewer: access.Viewer) -> Bool {
+  every key: (Text, Text) {
+    if before.is_faithful_at(key, viewer) { after.is_faithful_at(key, viewer) }
+  }
+}
+
+spec fn State.is_faithful_at(self, key: (Text, Text), viewer: access.Viewer) -> Bool {
+  stored = @loans.row(key) else return true
+  viewer.open(stored) is not some(lent) or lent.stay.is_faithful()
 }
