@@ -20,6 +20,18 @@ pub fn Loan.next_day_ends(self) -> Moment? {
 
 // Plays every day that has ended, so none is lost if the server was down.
 pub fn Loan.catch_up(edit self, now: Moment) {
+  // No day is played before it has ended, or after the loan has.
+  claim if @stay.days.size > old @stay.days.size {
+    @stay.days.size <= @days_agreed and @stay.days.size * @day_seconds <= (now - @lent_at).seconds()
+  }
+
+  // No day that has ended is left unplayed.
+  claim if @is_out() {
+    (now - @lent_at).seconds() < (@stay.days.size + 1) * @day_seconds
+  }
+
+  claim @days_agreed == old @days_agreed
+
   days_ended = (now - @lent_at).seconds() / @day_seconds
   @stay.play_through(min(days_ended, @days_agreed))
 }

@@ -116,6 +116,60 @@ test "DAY_SECONDS can make the days real ones" with scenarios {
   })
 }
 
+test "a loan keeps its pace when the server restarts with another DAY_SECONDS" with scenarios {
+  (setting, new_days) = each(("DAY_SECONDS=6", 5), ("DAY_SECONDS=25", 1))
+  with_server(() => {
+    ann = sign_up("ann")
+    earlier = new_loan(ann)
+    wait_days(1)
+    start([setting])
+    later = new_loan(ann, household: "amina")
+    wait_days(3)
+    expect ann.get(earlier).json_at("total") == expected_total(4)
+    expect ann.get(later).int_at("days_played") == new_days
+    expect ann.post("{earlier}/recall", "").int_at("days_played") == 4
+  })
+}
+
+// Follows `next` from the page at `from` to the last one, and returns the ids on each.
+fn loan_pages(player: TestClient, limit: Int, from: Str = "") -> List<List<Text>> {
+  page = player.get("/loans?limit={limit}&from={from}")
+  ids = List.filled_by(page.int_at("loans.size"), i => page.text_at("loans.{i}.id"))
+  var pages: List<List<Text>> = [ids]
+  if page.body.contains(`"next":`) { pages += loan_pages(player, limit, page.text_at("next")) }
+  pages
+}
+
+test "the pages of loans have each of a player's own once, newest first" with scenarios {
+  with_server(() => {
+    (ann, bo) = (sign_up("ann"), sign_up("bo"))
+    (anns, bos) = (build(ann).text_at("id"), build(bo).text_at("id"))
+    ids = ["wanjiku", "akinyi", "naserian", "mwende", "amina"]
+      .map(household => {
+        expect lend(bo, bos, household).status() == 201
+        lend(ann, anns, household).text_at("id")
+      })
+      .reversed()
+
+    for limit in 1..=6 {
+      expect loan_pages(ann, limit) == ids.chunks(limit).map(page => copy page)
+    }
+
+    for limit in [0, 201] { expect ann.get("/loans?limit={limit}").status() == 400 }
+
+    // Her cursor shows Bo none of her loans.
+    next = ann.get("/loans?limit=2").text_at("next")
+    expect loan_pages(bo, 2, next) == loan_pages(bo, 2)
+
+    // It keeps its place though loans come and go, days pass and the server restarts.
+    expect ann.delete("/loans/{ids[1]}").status() == 204
+    expect lend(ann, anns, "chebet").status() == 201
+    wait_days(1)
+    start([])
+    expect loan_pages(ann, 2, next).flat_map(page => page) == ids[2..]
+  })
+}
+
 test "a household takes one stove at a time from each player, even if two come at once"
     with scenarios {
   with_server(() => {
@@ -202,6 +256,27 @@ test "a recall keeps the diary so far, and frees the household" with scenarios {
     expect lend(ann, build(ann).text_at("id")).status() == 201
     wait_days(7)
     expect ann.post("{loan}/recall", "").json_at("total") == expected_total(2)
+  })
+}
+
+test "a prototype that's lent and deleted at once is either on loan or gone" with scenarios {
+  with_server(() => {
+    ann = sign_up("ann")
+    prototype = build(ann).text_at("id")
+    statuses = simulate(only: [], () => tasks.map_index(2, i => {
+      if i == 0 {
+        lend(ann, prototype).status()
+      } else {
+        ann.delete("/prototypes/{prototype}").status()
+      }
+    }))
+
+    left = [
+      ann.get("/loans").int_at("loans.size"),
+      ann.get("/prototypes").int_at("prototypes.size"),
+    ]
+    expect (statuses == [201, 409] and left == [1, 1])
+      or (statuses == [404, 204] and left == [0, 0])
   })
 }
 
