@@ -47,6 +47,8 @@ data LoanView is Json {
 }
 
 fn view(id: Str, loan: Loan) -> LoanView {
+  claim result.total.is_total_of(loan.stay.days.flat_map(day => day))
+
   LoanView {
     id,
     prototype: loan.prototype,

@@ -6,6 +6,7 @@ import server/request_search
 import server/scenarios { Reply, TestClient, anonymous, as_user, day, kill, start, wait }
 import server/two_worlds
 import ./bench
+import ./diary as diaries
 import ./samples { roaring, rocket, stay_of }
 import ./stove { Design }
 
@@ -224,6 +225,29 @@ test "a week's diary reports the fuel, the waiting and the dishes that failed" w
   })
 }
 
+test "every week and day that's sent is the model's own" with scenarios {
+  with_server(() => {
+    ann = sign_up("ann")
+    loan = new_loan(ann, roaring, "mwende", weeks: 2)
+    wait_days(9)
+    stay = stay_of(9, roaring, :mwende)
+    expect ann.get("{loan}/diary").json_at("weeks") == json.encode(diaries.weeks(stay))
+    for index, served in stay.days {
+      page = ann.get("{loan}/days/{index + 1}")
+      expect page.int_at("meals.size") == served.size
+      for at, meal in served {
+        expect page.int_at("meals.{at}.occasion.day") == index + 1
+        expect page.text_at("meals.{at}.occasion.potful.dish") == meal.dish().name
+        expect page.json_at("meals.{at}.old_stove") == json.encode(meal.usual)
+        expect (page.text_at("meals.{at}.outcome") == "failed") == (meal.outcome is :failed(_, _))
+        if meal.complaint() is some(why) {
+          expect page.json_at("meals.{at}.complaint") == json.encode(why)
+        }
+      }
+    }
+  })
+}
+
 test "a day's page shows each meal's choice and where its heat went" with scenarios {
   with_server(() => {
     ann = sign_up("ann")
@@ -316,6 +340,24 @@ test "a prototype's results come from its own loans" with scenarios {
     expect results.json_at("households.0.total") == expected_total(28)
     expect results.int_at("households.1.percent_saved") == 0
     expect results.int_at("score") == results.int_at("households.0.percent_saved") / 6 > 0
+  })
+}
+
+test "the results leave out a loan's fifth week, and don't score a short loan" with scenarios {
+  with_server(() => {
+    ann = sign_up("ann")
+    prototype = build(ann).text_at("id")
+    for (household, weeks) in [("wanjiku", 5), ("chebet", 3)] {
+      _ = lend(ann, prototype, household, weeks)
+    }
+
+    wait_days(35)
+
+    results = ann.get("/prototypes/{prototype}/results")
+    expect results.json_at("households.0.total") == expected_total(28)
+    expect [0, 1].map(at => results.json_at("households.{at}.is_scored")) == ["true", "false"]
+    expect results.int_at("households.1.percent_saved") > 6
+    expect results.int_at("score") == results.int_at("households.0.percent_saved") / 6
   })
 }
 

@@ -3,14 +3,15 @@ import error
 import json { Json }
 import server/http { Request, SignedIn }
 import server/verbs { Verbs }
-import ./access
+import ./access { Viewer }
 import ./bench
 import ./cooking { Firing }
 import ./diary { Week }
 import ./meals { Meal }
 import ./needs { Complaint }
 import ./score { Standings }
-import ./state { database }
+import ./state { database, State }
+import ./stay { Stay }
 import ./tally { Tally }
 import ./village { HouseholdId, Occasion }
 
@@ -42,6 +43,18 @@ data MealView {
 }
 
 fn view(meal: Meal) -> MealView {
+  // The savings that a meal shows are the gap between its two firings, and only if it shows "used".
+  claim (result.outcome is :used) == (meal.outcome is :used(_, _))
+  claim if meal.outcome is :used(firing, _) {
+    result.new_stove == firing and result.saved_g == meal.usual.fuel_g - firing.fuel_g
+  } else {
+    result.saved_g == 0
+  }
+
+  claim if meal.outcome is :rejected(why) {
+    result.outcome is :rejected and result.complaint == why
+  }
+
   MealView {
     occasion: meal.occasion,
     outcome: match meal.outcome {
@@ -82,11 +95,7 @@ fn show_results(caller: SignedIn<Text>, request: Request, id: Str) -> Results {
   database.read(request, state => {
     viewer = access.viewer_for(caller)
     prototype = access.prototype(state, viewer, id)
-    var standings = Standings()
-    for (_, loan_id) in state.loans.all_with_key(it => it.prototype, viewer.key(id)).keys() {
-      standings.add(access.loan(state, viewer, loan_id).stay)
-    }
-
+    standings = standings_of(state, viewer, id)
     Results {
       name: prototype.name,
       bench_efficiency_percent: bench.run(prototype.design).efficiency_percent,
@@ -102,4 +111,46 @@ fn show_results(caller: SignedIn<Text>, request: Request, id: Str) -> Results {
       }),
     }
   })
+}
+
+fn standings_of(state: State, viewer: Viewer, prototype: Str) -> Standings {
+  // A stove is credited only with the stays of its own loans.
+  claim if succeeds {
+    every _, stay in result.stays {
+      any key: (Text, Text) { stay_with(state, viewer, prototype, key) == stay }
+    }
+  }
+
+  // None of those is passed over for a shorter one.
+  claim if succeeds {
+    every key: (Text, Text) {
+      if stay_with(state, viewer, prototype, key) is some(stay) {
+        result.stays.get(stay.household) is some(kept) and kept.days.size >= stay.days.size
+      }
+    }
+  }
+
+  var standings = Standings()
+  keys = state.loans.all_with_key(it => it.prototype, viewer.key(prototype)).keys()
+  for done, (_, loan_id) in keys {
+    invariant every _, stay in standings.stays {
+      any key in keys[..done] { stay_with(state, viewer, prototype, key) == stay }
+    }
+
+    invariant every key in keys[..done] {
+      if stay_with(state, viewer, prototype, key) is some(stay) {
+        standings.stays.get(stay.household) is some(kept) and kept.days.size >= stay.days.size
+      }
+    }
+
+    standings.add(access.loan(state, viewer, loan_id).stay)
+  }
+
+  standings
+}
+
+// The stay at `key`, if that's the viewer's loan of this prototype.
+spec fn stay_with(state: State, viewer: Viewer, prototype: Str, key: (Text, Text)) -> Stay? {
+  lent = try viewer.open(try state.loans.row(key))
+  if key.0 == viewer.player() and lent.prototype == prototype { lent.stay } else { none }
 }
