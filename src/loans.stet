@@ -6,9 +6,9 @@ import server/http { Created, Reply, Request, Response, SignedIn }
 import server/jobs
 import server/private_rows { Private }
 import server/verbs { Verbs }
-import ./access
+import ./access { Viewer }
 import ./loan { DaySeconds, Loan }
-import ./state { database }
+import ./state { database, State }
 import ./stay { Stay }
 import ./tally { Tally }
 import ./village { HouseholdId, days_in_week }
@@ -35,7 +35,7 @@ pub fn add_routes(edit router: http.Router<Text>) {
   })
 }
 
-data LoanView is Json {
+pub data LoanView is Json {
   id: Text,
   prototype: Text,
   household: HouseholdId,
@@ -103,14 +103,18 @@ fn list(caller: SignedIn<Text>, request: Request, wanted: Wanted) -> LoanPage {
 }
 
 fn show(caller: SignedIn<Text>, request: Request, id: Str) -> LoanView {
-  database.read(request, state => view(id, access.loan(state, access.viewer_for(caller), id)))
+  database.read(request, state => loan_reply(state, access.viewer_for(caller), id))
+}
+
+pub fn loan_reply(state: State, viewer: Viewer, id: Str) -> LoanView {
+  view(id, access.loan(state, viewer, id))
 }
 
 fn recall(caller: SignedIn<Text>, request: Request, id: Str) -> Response {
   database.write(request, caller, (state, tx) => {
     viewer = access.writer_for(tx)
     access.change_loan(edit state, viewer, id, lent => lent.recall(tx.now))
-    http.json_of(200, view(id, access.loan(state, viewer, id)))
+    http.json_of(200, loan_reply(state, viewer, id))
   })
 }
 

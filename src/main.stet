@@ -24,6 +24,7 @@ import ./access
 import ./accounts
 import ./households
 import ./loans
+import ./privacy
 import ./prototypes
 import ./reports
 import ./state { database }

@@ -393,6 +393,7 @@ test "no sequence of requests breaks a rule" (seed: request_search.Seed) with sc
 
 test "nobody else can tell that Ann has built and lent a stove" with scenarios {
   set_time_limit(3m)
+  has_diary = each(false, true)
   two_worlds.run(with_server, worlds => {
     (ann, bo) = (set_up_player("ann").people[0], set_up_player("bo").people[0])
     _ = worlds.secretly(
@@ -400,6 +401,9 @@ test "nobody else can tell that Ann has built and lent a stove" with scenarios {
       outsiders: [bo, anonymous()],
       () => lend(ann, build(ann).text_at("id"), "amina"),
     )
+
+    if has_diary { wait_days(2) }
+    worlds.also_get(["/loans/:id/days/1", "/loans?limit=1"])
   })
 }
 

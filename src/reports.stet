@@ -21,13 +21,15 @@ pub fn add_routes(edit router: http.Router<Text>) {
   router.read("GET /prototypes/:id/results", show_results)
 }
 
-data DiaryView is Json { household: HouseholdId, weeks: List<Week> }
+pub data DiaryView is Json { household: HouseholdId, weeks: List<Week> }
 
 fn show_diary(caller: SignedIn<Text>, request: Request, id: Str) -> DiaryView {
-  database.read(request, state => {
-    stay = access.loan(state, access.viewer_for(caller), id).stay
-    DiaryView { household: stay.household, weeks: diary.weeks(stay) }
-  })
+  database.read(request, state => diary_reply(state, access.viewer_for(caller), id))
+}
+
+pub fn diary_reply(state: State, viewer: Viewer, id: Str) -> DiaryView {
+  stay = access.loan(state, viewer, id).stay
+  DiaryView { household: stay.household, weeks: diary.weeks(stay) }
 }
 
 type OutcomeName = used | failed | rejected
@@ -72,14 +74,16 @@ fn view(meal: Meal) -> MealView {
   }
 }
 
-type DayNumber = Int where it >= 1
-data DayView is Json { meals: List<MealView> }
+pub type DayNumber = Int where it >= 1
+pub data DayView is Json { meals: List<MealView> }
 
 fn show_day(caller: SignedIn<Text>, request: Request, id: Str, day: DayNumber) -> DayView {
-  database.read(request, state => {
-    stay = access.loan(state, access.viewer_for(caller), id).stay
-    DayView { meals: error.found(stay.days.get(day - 1)).map(view) }
-  })
+  database.read(request, state => day_reply(state, access.viewer_for(caller), id, day))
+}
+
+pub fn day_reply(state: State, viewer: Viewer, id: Str, day: DayNumber) -> DayView {
+  stay = access.loan(state, viewer, id).stay
+  DayView { meals: error.found(stay.days.get(day - 1)).map(view) }
 }
 
 data HouseholdResult { household: HouseholdId, is_scored: Bool, percent_saved: Int, total: Tally }
