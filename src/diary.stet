@@ -62,22 +62,13 @@ spec fn Week.is_week_of(self, stay: Stay, index: Int) -> Bool {
 
 spec fn Week.reports(self, served: [Meal]) -> Bool {
   opaque
+  failed = served.filter_map(meal => if meal.outcome is :failed(_, why) { why } else { none })
+  rejected = served.filter_map(meal => if meal.outcome is :rejected(why) { why } else { none })
+  grumbled = served.filter_map(meal => if meal.outcome is :used(_, why) { why } else { none })
   @total.is_total_of(served)
-    and summarizes(@failed_dishes, served.filter_map(meal => if meal.outcome is :failed(_, why) {
-      why
-    } else {
-      none
-    }))
-    and summarizes(@rejections, served.filter_map(meal => if meal.outcome is :rejected(why) {
-      why
-    } else {
-      none
-    }))
-    and summarizes(@grumbles, served.filter_map(meal => if meal.outcome is :used(_, why) {
-      why
-    } else {
-      none
-    }))
+    and summarizes(@failed_dishes, failed)
+    and summarizes(@rejections, rejected)
+    and summarizes(@grumbles, grumbled)
 }
 
 // Each complaint is counted once, under its dish and need. Each remark quotes its first complaint.

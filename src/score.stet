@@ -1,8 +1,8 @@
 // A prototype's score: how much of the whole village's fuel it saves.
+import ./meals { Meal }
 import ./stay { Stay }
 import ./tally { Figure, Tally }
 import ./village { HouseholdId }
-import ./meals { Meal }
 
 // Cooks try anything once and give up slowly, so stoves are compared over the same span of days.
 const scored_days = 28
@@ -25,7 +25,6 @@ pub fn percent_saved(stay: Stay) -> Int {
   prove Figure.usual_g.of_tally(total) == served.sum(meal => Figure.usual_g.of_meal(meal))
   prove Figure.saved_g.of_tally(total) == served.sum(meal => Figure.saved_g.of_meal(meal))
   prove Figure.wasted_g.of_tally(total) == served.sum(meal => Figure.wasted_g.of_meal(meal))
-  prove total.usual_g == served.sum(meal => meal.usual.fuel_g)
   prove total.saved_g - total.wasted_g == served.sum(meal => grams_earned(meal))
   (total.saved_g - total.wasted_g) * 100 / total.usual_g
 }

@@ -46,14 +46,15 @@ pub fn Stay.play_through(edit self, last_day: Int) {
   var served = @meals()
   while @days.size < last_day {
     invariant served == @days.flat_map(day => day)
-    invariant if was_faithful { follows_calendar(@days, home) }
-    invariant if was_faithful { were_served(served, @design, home) }
+
+    // The stay is faithful again at the end of each day.
+    invariant if was_faithful {
+      follows_calendar(@days, home) and were_served(served, @design, home)
+    }
 
     breakfast = served.size
     occasions = home.occasions(@days.size + 1)
     for at, occasion in occasions {
-      invariant served.size == breakfast + at
-      invariant served[..breakfast] == @days.flat_map(day => day)
       invariant served[breakfast..].map(meal => meal.occasion) == occasions[..at]
       invariant if was_faithful { were_served(served, @design, home) }
 
