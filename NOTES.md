@@ -12,6 +12,8 @@
 4. My diary adds up: each day of a loan is in it once, and what's written is never rewritten.
 5. A household has only one of my stoves at a time, so no meal is counted twice.
 6. Nobody else can see or change my prototypes, loans or diaries.
+7. A loan is always of the prototype that I lent, with its design, so no stove is credited with another's meals.
+8. A loan that has come back never goes out again.
 
 ## Other rules
 - A meal is one dish in one pot, and the stove starts cold. There are three a day.
@@ -23,4 +25,5 @@
 - A meal's savings are what the old stove would have burned on that same meal, less what the new one did. They can be negative. A failed dish saves nothing, and its fuel is reported as wasted.
 - One prototype can be with several households at once. Lending it to the same household again adds nothing to its score.
 - Days that end while the server is down are played when it's back. A recall drops the day that's under way. A loan keeps the day length that it began with.
+- `GET /loans` lists the newest first, 50 to a page unless `limit` asks for 1 to 200.
 - A player can keep 1,000 prototypes and 500 loans. A prototype's name has 1 to 80 characters.

@@ -54,24 +54,44 @@ At each meal your stove is `used` (perhaps with a grumble), `failed` (she starts
 
 ## What's proved, and what isn't
 
-**Proved**
+**Proved of every meal of a loan**
+- Each day has that household's meals for that day. Each is worked out for the loan's own design and for that household's old stove, on the same potful.
 - The heat that reaches the pot, the walls and the air never exceeds what was in the fuel that the meal is charged for. With the smoke, it adds up to exactly what the fuel gave.
-- Total savings come only from meals that were cooked on your stove. Less the fuel wasted on failed dishes, they equal the usual fuel minus the fuel burned.
-- A meal counts as cooked on your stove only if the dish came out, and the cook's checks of the pot, the base and the fuel passed.
-- Every rejection names its meal's dish and a need. Either the stove fails the cook's check of that need that day, or she is repeating an earlier meal's complaint. A week's page lists the dish and the need of each rejection among its meals.
-- A stove that passes every check, and has had no complaint about a dish, is used for that dish.
-- Playing more days never changes the days that were played.
-- A saved prototype or loan can only be opened for its owner. That trusts the library's sign-in.
+- A meal counts as cooked on your stove only if the dish came out, and the cook's checks of the pot, the base and the fuel passed. A failed dish wastes just what your stove burned under it.
+- Every rejection, failure and grumble names its meal's dish, and a need whose check your stove fails for that dish on the day that's cited.
+- A grudge lasts as long as NOTES.md says, and rejections don't prolong it. A cook with no grudge complains of the first check that fails, and uses your stove without a word if none does.
 
-**Checked on every change to the data**
-- Players change only their own rows, prototypes aren't altered, and diaries aren't rewritten.
+**Proved of what you read**
+- Savings come only from meals that were cooked on your stove. Less the fuel wasted on failed dishes, they equal the usual fuel minus the fuel burned.
+- The diary has each day once, in its own week. The weeks' meals, fuel, savings and waiting add up to the loan's total.
+- A week lists all of its failed dishes, rejections and grumbles by dish and need, with the right counts, and no others.
+- The score is worked out as above, from the longest of that prototype's own loans to each household. It can't be above 0 unless a meal was cooked on the stove.
+
+**Proved of every route and job**, and also checked at each change to the data
+- Players change only their own rows. A prototype isn't altered, or deleted while it has loans.
+- A new loan has the design of one of your prototypes. It keeps that prototype and design, its household, its start and its day length.
+- Days that were played are never changed, and a loan that has come back never goes out again or gains a day.
+
+**Also proved**
+- When a loan catches up with the clock, it plays each of its agreed days that has ended, and no other.
+- A saved prototype or loan can only be opened for its owner.
+- A loan's page, its diary and its days, and the refusals of those, don't depend on another player's prototypes or loans. That says nothing of how long a reply takes.
+
+**Where the proofs stop**
+- They trust the library's store and sign-in, and are about calls that return. That cooking never crashes is only tested.
+- They take the cook's nine checks and each household's calendar as given.
+- They end at the functions that work out a total, a diary or a score. Calling those for the right player, and putting their answers in the JSON, is only tested.
+- Saved meals aren't worked out again. So if the model's figures are changed, what's proved of every meal applies to the loans that begin after that.
+
+**Only checked at each change to the data**
 - A household has only one of a player's stoves at a time.
+- A player's prototypes and loans are within the quotas.
 
 **Only tested**
-- The physics' trade-offs, each need's threshold, and how long a cook waits before trying again.
-- That the right stove and household are fed to the model, that a repeated complaint was true on the day that it cites, and that days are sorted into the right weeks.
-- Waiting times, the score and the routes' JSON.
-- That each day is played once and on time, through crashes and disk faults.
+- The physics' trade-offs, the menus, rain and guests, and each need's threshold and place in the order.
+- The words and figures in a complaint's reason and in a diary's entry.
+- The pages of `GET /loans`, and that the lists, the results and the writes give away nothing of other players.
+- That the days are played on time, through crashes, disk faults and a restart with another `DAY_SECONDS`.
 
 The model's figures are invented, and haven't been compared with measurements of real stoves.
 
@@ -82,3 +102,4 @@ In src/, each line builds on the ones before it.
 - **Cooks:** village, cast (the six households), needs, meals.
 - **Records:** tally, stay, diary, score, loan.
 - **Server:** state, access, the routes (accounts, households, prototypes, loans, reports) and main.
+- **Proofs that nothing calls:** proofs/stay and privacy. The other claims are beside their code.

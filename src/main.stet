@@ -1,14 +1,22 @@
 // Stoves That Get Used: players design cookstoves and lend them to invented households.
 //
 // What must never happen, and what stops it:
+// - A meal is played for the wrong stove, household or day. `Stay.is_faithful` says that it isn't,
+//   and `State.rules` proves that every change keeps that true. proofs/stay.stet then carries the
+//   next three rules from one meal to a whole stay.
 // - Savings are credited for a meal that wasn't cooked on the prototype. The claims on
-//   `meals.serve` and `Tally.of` refuse that.
+//   `meals.serve`, `Tally.of` and `Standings.score` refuse that.
 // - More heat arrives than the fuel gave. The claims on `Heat` and `cooking.cook` refuse that.
 // - A rejection lacks its dish or its need. It can't be made without a `Complaint`, and the claims
 //   on `meals.serve` and `diary.write_week` say that it's the right one, and that it's reported.
+// - A diary loses a day or repeats one. The claims on `diary.weeks` refuse that.
 // - A diary is rewritten. The claim on `Stay` refuses that, and so does `State.rules`.
+// - A stove is credited with another's meals. `State.rules` ties each loan to its prototype, and
+//   the claims on `reports.standings_of` say that only those loans are scored.
+// - A loan that has come back goes out again. `State.rules` refuses that.
 // - A household has two of a player's stoves at once. A unique index in state.stet refuses that.
 // - Someone reads another player's rows. access.stet's claims refuse that, whichever route tries.
+//   privacy.stet and the `two_worlds` test look for replies that hint at them.
 // - Someone changes another player's rows. `State.rules` refuses that, whichever route tries.
 
 import cores
