@@ -45,3 +45,14 @@ test "an efficient stove saves nothing where it isn't chosen" {
   expect stay_of(28, rocket, :naserian).tally() is Tally { rejected: 84, saved_g: 0, .. }
   expect stay_of(28, rocket, :wanjiku).tally().saved_g > 20_000
 }
+
+// The proved rule that a diary is never rewritten is only as strict as `continues`.
+test "a stay doesn't continue one with another design, household or past" {
+  unplayed = Stay(rocket, :wanjiku)
+  played = stay_of(2, rocket, :wanjiku)
+  expect played.continues(unplayed) and played.continues(played)
+  expect not unplayed.continues(played)
+  expect not Stay(tiny, :wanjiku).continues(unplayed)
+  expect not Stay(rocket, :amina).continues(unplayed)
+  expect not Stay { ..played, days: played.days.reversed() }.continues(played)
+}
