@@ -36,3 +36,9 @@ test "a scorched dish fails, and she holds that against the stove for that dish 
   expect days_lit(suppers) == [1, 9, 23]
   expect month_of(:ugali, :mwende, roaring).all(meal => meal.outcome is :used(_, none))
 }
+
+// Githeri simmers for 120 minutes, and Wanjiku allows it 180.
+test "a pot that boils in the last minute of her hour is cooked, and not thrown out" {
+  slow = Design { wall_mm: 30, firebox_cm: 10, air_opening_cm2: 21, pot_gap_mm: 20 }
+  expect month_of(:githeri, :wanjiku, slow)[0].outcome is :used(Firing { minutes: 180, .. }, _)
+}
