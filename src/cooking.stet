@@ -11,6 +11,7 @@ const food_joules_per_gram_degree = 4
 const joules_to_evaporate_gram = 2_260
 
 // A cook gives up on a pot that isn't cooking after this long.
+pub type WaitMinutes = Int where 1 <= it <= 240
 pub const longest_wait_minutes = 60
 
 // How much fuel a firebox holds, for each square of its width in cm.
@@ -29,7 +30,11 @@ pub data Firing {
 
 pub Firing is Json
 
-pub fn cook(design: Design, potful: Potful) -> Firing {
+pub fn cook(
+  design: Design,
+  potful: Potful,
+  patience: WaitMinutes = longest_wait_minutes,
+) -> Firing {
   // No more heat arrives anywhere than was in the fuel that the cook is charged for.
   claim result.heat.pot_j + result.heat.walls_j + result.heat.air_j
     <= result.fuel_g * 1000 * potful.fuel.joules_per_mg
@@ -46,7 +51,7 @@ pub fn cook(design: Design, potful: Potful) -> Firing {
   demand_j = (pot.loss_watts + dish.watts) * 60  // for each minute of cooking
 
   var account = Heat(), fuel_mg = 0, held_j = 0, surplus_j = 0, waited = 0, cooked = 0
-  while cooked < dish.minutes and waited < longest_wait_minutes {
+  while cooked < dish.minutes and waited < patience {
     invariant account.fuel_j == fuel_mg * fuel.joules_per_mg
     invariant held_j >= 0 and account.pot_j >= held_j + cooked * dish.watts * 60
 

@@ -61,3 +61,23 @@ test "so can the most extreme stoves" {
     }
   }
 }
+
+// A far more patient cook finds out how long each dish really takes to start cooking.
+test "a cook gives up only on a pot that would keep her waiting longer than she will" (
+  design: Design,
+  drawn: Potful,
+) {
+  for dish in Dish.all {
+    potful = Potful { ..drawn, dish }
+    patient = cook(design, potful, patience: 240)
+    wait = if patient.doneness is :undercooked { 240 } else { patient.minutes - dish.minutes }
+    for patience in [wait - 1, wait, wait + 1, longest_wait_minutes].filter(n => 1 <= n < 240) {
+      firing = cook(design, potful, patience)
+      if wait <= patience {
+        expect firing == patient
+      } else {
+        expect firing.doneness is :undercooked and firing.minutes == patience
+      }
+    }
+  }
+}
