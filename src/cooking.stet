@@ -51,7 +51,7 @@ pub fn cook(
   demand_j = (pot.loss_watts + dish.watts) * 60  // for each minute of cooking
 
   var account = Heat(), fuel_mg = 0, held_j = 0, surplus_j = 0, waited = 0, cooked = 0
-  while cooked < dish.minutes and waited < patience {
+  while cooked < dish.minutes {
     invariant account.fuel_j == fuel_mg * fuel.joules_per_mg
     invariant held_j >= 0 and account.pot_j >= held_j + cooked * dish.watts * 60
 
@@ -59,12 +59,15 @@ pub fn cook(
     shares = lit.shares(account.walls_j)
     watts = if is_hot { simmering_watts(lit, shares, demand_j) } else { lit.high_watts }
     burned_mg = (watts * 60).ceil_div(fuel.joules_per_mg)
-    earlier_j = account.pot_j
-    account.burn(burned_mg * fuel.joules_per_mg, shares)
-    fuel_mg += burned_mg
+    var next = account
+    next.burn(burned_mg * fuel.joules_per_mg, shares)
+    gained_j = next.pot_j - account.pot_j
+    is_cooking = is_hot and gained_j >= demand_j
+    if not is_cooking and waited >= patience { break }
 
-    gained_j = account.pot_j - earlier_j
-    if is_hot and gained_j >= demand_j {
+    account = next
+    fuel_mg += burned_mg
+    if is_cooking {
       cooked += 1
       surplus_j += gained_j - demand_j
     } else {
