@@ -136,3 +136,25 @@ test "no cook asks more of a prototype than her old stove gives her" {
     }
   }
 }
+
+fn reason_on(day: Int, id: HouseholdId, meal: Size, design: Design) -> Text? {
+  home = cast.household(id)
+  Trial.of(design, home, home.occasions(day)[meal]).complaint()?.reason
+}
+
+// Chebet's third day has rain and guests, so her old stove misses her schedule too.
+test "a late meal's reason gives the time that she really had" {
+  expect reason_on(3, :chebet, 0, sized(105, 26, 467, 96))
+    == "For chai she needs the meal to be ready in time: it took 31 minutes, and she had 18 (her old stove takes 20)."
+}
+
+test "a hungry fire's reason gives the time that she's really away" {
+  expect reason_on(3, :chebet, 2, sized(57, 16, 95, 16))
+    == "For githeri she needs a fire that she can leave: a load lasted 13 minutes, and she's away for 18 (her old stove's lasts 15)."
+}
+
+// No stove could have cooked it by then, since githeri simmers for two hours.
+test "a weak fire isn't blamed for failing to cook githeri in an hour" {
+  expect reason_on(1, :wanjiku, 1, sized(84, 10, 19, 17))
+    == "For githeri she needs a stronger fire: it hadn't begun to cook after 60 minutes."
+}
