@@ -158,3 +158,36 @@ test "a weak fire isn't blamed for failing to cook githeri in an hour" {
   expect reason_on(1, :wanjiku, 1, sized(84, 10, 19, 17))
     == "For githeri she needs a stronger fire: it hadn't begun to cook after 60 minutes."
 }
+
+// Each way in which a reason may truthfully give a figure about this meal.
+fn true_statements(tried: Trial) -> List<Text> {
+  Trial { design, occasion, new, usual, .. } = tried
+  [
+    "her {occasion.potful.pot.width_cm} cm pot",
+    "the {design.firebox_cm} cm firebox",
+    "a base of {design.wall_mm + design.firebox_cm * 10 + design.wall_mm} mm",
+    "the pieces need {occasion.potful.fuel.piece_cm} cm, and it has {design.firebox_cm}",
+    "it hadn't begun to cook after {cooking.longest_wait_minutes} minutes",
+    "it took {new.minutes} minutes",
+    "she had {occasion.minutes_allowed}",
+    "her old stove takes {usual.minutes}",
+    "it smoked {(new.heat.smoke_j * 100).ceil_div(usual.heat.smoke_j)}% as much",
+    "a load lasted {new.unattended_minutes} minutes",
+    "she's away for {occasion.minutes_away}",
+    "her old stove's lasts {usual.unattended_minutes}",
+    "it burned {new.fuel_g} g",
+    "her old stove burns {usual.fuel_g} g",
+  ]
+}
+
+test "every figure in a reason is true of that meal" (design: Design, id: HouseholdId) {
+  home = cast.household(id)
+  for occasion in List.filled_by(28, day => day + 1).flat_map(day => home.occasions(day)) {
+    tried = Trial.of(design, home, occasion)
+    for need in Need.all.filter(each_need => not tried.meets(each_need)) {
+      var unexplained = tried.evidence(need)
+      for statement in true_statements(tried) { unexplained = unexplained.replace(statement, "…") }
+      expect not unexplained.bytes.any(byte => byte.is_digit())
+    }
+  }
+}
