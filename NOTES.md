@@ -21,7 +21,7 @@
 - A cook complains only of the first need that isn't met, in this order: the pot fits, the base is steady, the fuel fits, enough heat, gentle heat, ready in time, smoke, leaving the fire, and thrift.
 - She rejects a stove on sight for the first three. The next two fail the dish. She gives up on a weak fire if the dish hasn't begun to cook within an hour. With the last four the meal is still cooked on the new stove, and its savings count.
 - After a failure or a grumble, she rejects the stove for that dish for her `days_before_retry`, times the number of such letdowns. A new loan starts with no grudges.
-- She doesn't hold the new stove to a schedule that her old one would miss that day.
+- She doesn't hold the new stove to a schedule that her old one would miss that day. Her old stove's time is then the limit, and a reason gives both.
 - A meal's savings are what the old stove would have burned on that same meal, less what the new one did. They can be negative. A failed dish saves nothing, and its fuel is reported as wasted.
 - One prototype can be with several households at once. Lending it to the same household again adds nothing to its score.
 - Days that end while the server is down are played when it's back. A recall drops the day that's under way. A loan keeps the day length that it began with.

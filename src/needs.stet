@@ -112,12 +112,20 @@ fn Trial.evidence(self, unmet: Need) -> Text {
     :pot_fits => "her {potful.pot.width_cm} cm pot falls into the {@design.firebox_cm} cm firebox"
     :steady_base => "her {potful.pot.width_cm} cm pot rocks on a base of {@base_mm()} mm"
     :fuel_fits => "the pieces need {potful.fuel.piece_cm} cm, and it has {@design.firebox_cm}"
-    :enough_heat => "it still wasn't cooked after {@new.minutes} minutes"
+    :enough_heat => "it hadn't begun to cook after {@new.minutes} minutes"
     :gentle_heat => "it scorched on the lowest flame"
-    :ready_in_time => "it took {@new.minutes} minutes, and she had {@minutes_allowed()}"
+    :ready_in_time => {
+      late = "it took {@new.minutes} minutes, and she had {@occasion.minutes_allowed}"
+      if @usual.minutes <= @occasion.minutes_allowed { return late }
+      "{late} (her old stove takes {@usual.minutes})"
+    }
     :clean_air => "it smoked {(@new.heat.smoke_j * 100).ceil_div(@usual.heat.smoke_j)}% as much as her old stove"
-    :left_alone =>
-      "a load lasted {@new.unattended_minutes} minutes, and she's away for {@minutes_away()}"
+    :left_alone => {
+      away = @occasion.minutes_away
+      short = "a load lasted {@new.unattended_minutes} minutes, and she's away for {away}"
+      if @usual.unattended_minutes >= away { return short }
+      "{short} (her old stove's lasts {@usual.unattended_minutes})"
+    }
     :thrift => "it burned {@new.fuel_g} g, where her old stove burns {@usual.fuel_g} g"
   }
 }

@@ -102,7 +102,7 @@ test "a stove that's rejected on sight is told which measurement is wrong" {
 
 test "a failed dish's reason says how it failed" {
   expect reason(Firing { ..borderline, doneness: :undercooked, minutes: 62 })
-    == "For chai she needs a stronger fire: it still wasn't cooked after 62 minutes."
+    == "For chai she needs a stronger fire: it hadn't begun to cook after 62 minutes."
   expect reason(Firing { ..borderline, doneness: :scorched })
     == "For chai she needs a fire that she can turn down: it scorched on the lowest flame."
 }
@@ -123,9 +123,9 @@ test "on a day when her old stove would miss her schedule, its times are the lim
   usual = Firing { ..old_firing, minutes: 40, unattended_minutes: 10 }
   expect reason(usual, usual) is none
   expect reason(Firing { ..usual, minutes: 41 }, usual)
-    == "For chai she needs the meal to be ready in time: it took 41 minutes, and she had 40."
+    == "For chai she needs the meal to be ready in time: it took 41 minutes, and she had 30 (her old stove takes 40)."
   expect reason(Firing { ..usual, unattended_minutes: 9 }, usual)
-    == "For chai she needs a fire that she can leave: a load lasted 9 minutes, and she's away for 10."
+    == "For chai she needs a fire that she can leave: a load lasted 9 minutes, and she's away for 15 (her old stove's lasts 10)."
 }
 
 test "no cook asks more of a prototype than her old stove gives her" {
