@@ -56,7 +56,7 @@ At each meal your stove is `used` (perhaps with a grumble), `failed` (she starts
 
 **Proved of every meal of a loan**
 - Each day has that household's meals for that day. Each is worked out for the loan's own design and for that household's old stove, on the same potful.
-- The heat that reaches the pot, the walls and the air never exceeds what was in the fuel that the meal is charged for. With the smoke, it adds up to exactly what the fuel gave.
+- The heat that reaches the pot, the walls and the air never exceeds what was in the fuel that the meal is charged for. With the smoke, it adds up to exactly what the fuel gave, and the meal is charged for just that fuel, rounded up to a gram.
 - A meal counts as cooked on your stove only if the dish came out, and the cook's checks of the pot, the base and the fuel passed. A failed dish wastes just what your stove burned under it.
 - Every rejection, failure and grumble names its meal's dish, and a need whose check your stove fails for that dish on the day that's cited.
 - A grudge lasts as long as NOTES.md says, and rejections don't prolong it. A cook with no grudge complains of the first check that fails, and uses your stove without a word if none does.

@@ -39,6 +39,12 @@ pub fn cook(
   claim result.heat.pot_j + result.heat.walls_j + result.heat.air_j
     <= result.fuel_g * 1000 * potful.fuel.joules_per_mg
 
+  // Nor is she charged for fuel that wasn't burned, beyond rounding up to a gram.
+  claim result.fuel_g == result.heat.fuel_j.ceil_div(1000 * potful.fuel.joules_per_mg)
+
+  // She never gives up early.
+  claim if result.doneness is :undercooked { result.minutes >= patience }
+
   // No dish is done on less heat or time than it takes.
   claim if result.doneness is :done {
     result.heat.pot_j >= joules_to_boil(potful) + potful.dish.minutes * potful.dish.watts * 60

@@ -17,7 +17,8 @@ pub proof fn used_meals_were_cooked(stay: Stay) {
   each_was_served(stay.days.flat_map(day => day), stay.design, cast.household(stay.household))
 }
 
-// Neither stove gives more heat than was in the fuel that the meal is charged for.
+// Neither stove gives more heat than was in the fuel that the meal is charged for, and that's just
+// the fuel that it burned.
 pub proof fn heat_came_from_fuel(stay: Stay) {
   require stay.is_faithful()
   claim every meal in stay.days.flat_map(day => day) {
@@ -32,7 +33,8 @@ pub proof fn heat_came_from_fuel(stay: Stay) {
 
 spec fn is_paid_for(firing: Firing, potful: Potful) -> Bool {
   firing.heat.pot_j + firing.heat.walls_j + firing.heat.air_j
-    <= firing.fuel_g * 1000 * potful.fuel.joules_per_mg
+      <= firing.fuel_g * 1000 * potful.fuel.joules_per_mg
+    and firing.fuel_g == firing.heat.fuel_j.ceil_div(1000 * potful.fuel.joules_per_mg)
 }
 
 // A complaint names its meal's dish. Even if it's repeated from memory, the household had that dish
