@@ -73,12 +73,13 @@ At each meal your stove is `used` (perhaps with a grumble), `failed` (she starts
 - Days that were played are never changed, and a loan that has come back never goes out again or gains a day.
 
 **Also proved**
+- The heat model can't crash, whatever the design, dish, pot and fuel.
 - When a loan catches up with the clock, it plays each of its agreed days that has ended, and no other.
 - A saved prototype or loan can only be opened for its owner.
 - A loan's page, its diary and its days, and the refusals of those, don't depend on another player's prototypes or loans. That says nothing of how long a reply takes.
 
 **Where the proofs stop**
-- They trust the library's store and sign-in, and are about calls that return. That cooking never crashes is only tested.
+- They trust the library's store and sign-in, and are about calls that return. Outside the heat model, that nothing crashes is only tested.
 - They take the cook's nine checks and each household's calendar as given.
 - They end at the functions that work out a total, a diary or a score. Calling those for the right player, and putting their answers in the JSON, is only tested.
 - Saved meals aren't worked out again. So if the model's figures are changed, what's proved of every meal applies to the loans that begin after that.

@@ -35,6 +35,9 @@ pub fn cook(
   potful: Potful,
   patience: WaitMinutes = longest_wait_minutes,
 ) -> Firing {
+  // A panic here would stop a loan's days for good.
+  claim never panics
+
   // No more heat arrives anywhere than was in the fuel that the cook is charged for.
   claim result.heat.pot_j + result.heat.walls_j + result.heat.air_j
     <= result.fuel_g * 1000 * potful.fuel.joules_per_mg
@@ -59,6 +62,9 @@ pub fn cook(
   var account = Heat(), fuel_mg = 0, held_j = 0, surplus_j = 0, waited = 0, cooked = 0
   while cooked < dish.minutes {
     invariant account.fuel_j == fuel_mg * fuel.joules_per_mg
+    invariant 0 <= waited <= patience and 0 <= cooked <= dish.minutes
+    invariant waited + cooked <= fuel_mg and account.fuel_j <= (waited + cooked) * 1_300_000
+    invariant 0 <= surplus_j <= account.pot_j and held_j <= boiling_j
     invariant held_j >= 0 and account.pot_j >= held_j + cooked * dish.watts * 60
 
     is_hot = held_j == boiling_j

@@ -29,6 +29,11 @@ pub data Fire {
 } where low_watts <= high_watts and wall_capacity_j > 0
 
 pub fn light(design: Design, fuel: Fuel, pot: Pot) -> Fire {
+  // Every fire is strong enough to warm a pot, and too small for a meal's sums to overflow.
+  claim 80 <= result.high_watts <= 20_000 and result.low_watts >= 1
+  claim result.unburned <= 600 and result.pot_capture >= 5
+  claim result.warm_wall_leak <= cold_wall_permille and result.wall_capacity_j <= 5_000_000
+
   // A wider bed of fuel is also piled deeper.
   fuel_watts = design.firebox_cm * fuel.watts_per_cm * (design.firebox_cm + 24) / 44
   air_watts = draft_cm2(design) * watts_per_draft_cm2
@@ -50,6 +55,8 @@ pub fn light(design: Design, fuel: Fuel, pot: Pot) -> Fire {
 // Air comes in by the opening and leaves by the ring under the pot, so the tighter of the two
 // counts for most.
 fn draft_cm2(design: Design) -> Int {
+  claim 1 <= result <= 500
+
   inlet = design.air_opening_cm2
   outlet = design.firebox_cm * design.pot_gap_mm * 314 / 1000
   inlet * outlet / (inlet * inlet + outlet * outlet).isqrt()
@@ -64,15 +71,22 @@ fn unburned(design: Design, fuel: Fuel, air_percent: Int) -> Permille {
 
 // Hot gas gives the pot most when it's pressed close, can't miss the pot, and isn't diluted.
 fn pot_capture(design: Design, pot: Pot, excess_air: Int) -> Permille {
+  require 0 <= excess_air <= 5_000
+  claim result >= 5
+
   pot_area = pot.width_cm * pot.width_cm
   close = 520 * 80 / (80 + design.pot_gap_mm)
   covered = close * pot_area / (pot_area + design.firebox_cm * design.firebox_cm / 3)
+  prove covered >= 90
   undiluted = covered * 700 / (700 + excess_air)
   undiluted * pot.uptake_percent / 100
 }
 
 // Where the fuel's energy goes, once the walls have taken `walls_j`.
 pub fn Fire.shares(self, walls_j: Size) -> Shares {
+  claim result.unburned == @unburned and result.pot == @pot_capture
+  claim if @warm_wall_leak <= cold_wall_permille { result.walls <= cold_wall_permille }
+
   room_left = max(@wall_capacity_j - walls_j, 0)
   soaking = (cold_wall_permille - @warm_wall_leak) * room_left / @wall_capacity_j
   Shares { unburned: @unburned, walls: @warm_wall_leak + soaking, pot: @pot_capture }

@@ -38,6 +38,11 @@ pub fn Heat.burn(edit self, fuel_j: Size, shares: Shares) {
 
 // How much of `amount`, in joules or in watts, reaches the pot.
 pub fn Shares.to_pot(self, amount: Size) -> Size {
+  claim result <= amount
+
+  // Some of even the feeblest fire's minute gets there.
+  claim if amount >= 4_800 and @unburned <= 600 and @walls <= 500 and @pot >= 5 { result > 0 }
+
   share_of(share_of(share_of(amount, 1000 - @unburned), 1000 - @walls), @pot)
 }
 
