@@ -14,6 +14,7 @@
 6. Nobody else can see or change my prototypes, loans or diaries.
 7. A loan is always of the prototype that I lent, with its design, so no stove is credited with another's meals.
 8. A loan that has come back never goes out again.
+9. No day is played before it has ended, or beyond the days that were agreed.
 
 ## Other rules
 - A meal is one dish in one pot, and the stove starts cold. There are three a day.

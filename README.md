@@ -71,10 +71,11 @@ At each meal your stove is `used` (perhaps with a grumble), `failed` (she starts
 - Players change only their own rows. A prototype isn't altered, or deleted while it has loans.
 - A new loan has the design of one of your prototypes. It keeps that prototype and design, its household, its start and its day length.
 - Days that were played are never changed, and a loan that has come back never goes out again or gains a day.
+- No day is played before it has ended, or beyond the loan's `days_agreed`.
 
 **Also proved**
 - The heat model can't crash, whatever the design, dish, pot and fuel.
-- When a loan catches up with the clock, it plays each of its agreed days that has ended, and no other.
+- When a loan catches up with the clock or is recalled, it plays each of its agreed days that has ended, and no other. Its `next_day_ends` is just when the next one can be played.
 - A saved prototype or loan can only be opened for its owner.
 - A loan's page, its diary and its days, and the refusals of those, don't depend on another player's prototypes or loans. That says nothing of how long a reply takes.
 

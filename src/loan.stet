@@ -32,6 +32,13 @@ pub fn Loan.catch_up(edit self, now: Moment) {
 
   claim @days_agreed == old @days_agreed
 
+  // The job wakes at `next_day_ends`, and that's just when there's a day to play. This leaves out
+  // the last Moment of all, in the year 20237, to which any later time is clamped.
+  claim if now < now + 1us {
+    (@stay.days.size > old @stay.days.size)
+      == ((old self).next_day_ends() is some(due) and due <= now)
+  }
+
   days_ended = (now - @lent_at).seconds() / @day_seconds
   @stay.play_through(min(days_ended, @days_agreed))
 }
@@ -39,6 +46,8 @@ pub fn Loan.catch_up(edit self, now: Moment) {
 // Ends the loan. The days that have ended are kept, and the one that's under way isn't played.
 pub fn Loan.recall(edit self, now: Moment) {
   claim not @is_out()
+  claim @stay.days.size
+    == max(old @stay.days.size, min(old @days_agreed, (now - @lent_at).seconds() / @day_seconds))
 
   @catch_up(now)
   @days_agreed = @stay.days.size

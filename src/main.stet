@@ -14,6 +14,7 @@
 // - A stove is credited with another's meals. `State.rules` ties each loan to its prototype, and
 //   the claims on `reports.standings_of` say that only those loans are scored.
 // - A loan that has come back goes out again. `State.rules` refuses that.
+// - A day is played before it has ended, or after the loan has. `State.rules` refuses that.
 // - A household has two of a player's stoves at once. A unique index in state.stet refuses that.
 // - Someone reads another player's rows. access.stet's claims refuse that, whichever route tries.
 //   privacy.stet and the `two_worlds` test look for replies that hint at them.

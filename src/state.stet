@@ -110,6 +110,16 @@ pub State is saved_state.Stored {
     kept_stays_back = tx.keeps_rule("a loan that has come back never goes out again", stays_back)
     proved require kept_stays_back
 
+    in_time = after.loans.all_changes(before.loans, (_, was, now) => {
+      lent = viewer.open(now else return true) else return false
+      played = if was is some(stored) { viewer.open(stored)?.stay.days.size else 0 } else { 0 }
+      ended = (tx.now - lent.lent_at).seconds() / lent.day_seconds
+      lent.stay.days.size <= max(played, min(ended, lent.days_agreed))
+    })
+
+    kept_in_time = tx.keeps_rule("a loan gains only agreed days that have ended", in_time)
+    proved require kept_in_time
+
     // Checking this would mean playing each day twice, so it's only proved.
     if not tx.skips_proof {
       proved require keeps_stays_faithful(before, after, viewer)

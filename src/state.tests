@@ -3,12 +3,17 @@
 import ./samples { rocket, stay_of, tiny }
 
 // Returns the rule that refuses this edit by `player`. Ann has the prototype "0", and its loan "0"
-// has run for two of `days_agreed` days.
-fn broken_rule(player: Str, make_edit: fn(edit State), days_agreed: Size = 7) -> Text? {
+// has been played for two of `days_agreed` days. It was lent `age` ago, at a day a second.
+fn broken_rule(
+  player: Str,
+  make_edit: fn(edit State),
+  days_agreed: Size = 7,
+  age: Duration = 5s,
+) -> Text? {
   var before = State {}
   add_prototype(edit before, "ann", 0)
   put_loan(edit before, "ann", 0, Loan { ..loan_of(2), days_agreed })
-  var after = copy before, tx = saved_state.fake_tx(player, Moment.epoch())
+  var after = copy before, tx = saved_state.fake_tx(player, Moment.epoch() + age)
   make_edit(edit after)
   saved_state.run_rules(before, after, edit tx)
   "{try tx.broken_rule}"
@@ -108,6 +113,20 @@ test "a loan that has come back never goes out again, or gains a day" {
   expect is_allowed("ann", state => put_loan(edit state, "ann", 0, longer))
   expect broken_rule("ann", state => put_loan(edit state, "ann", 0, longer), days_agreed: 2)
     == "a loan that has come back never goes out again"
+}
+
+test "a loan gains only agreed days that have ended" {
+  rule = "a loan gains only agreed days that have ended"
+  number = each(0, 1)  // Ann's loan, and a new one.
+  expect is_allowed("ann", state => add_loan(edit state, "ann", number, days: 5))
+  expect broken_rule("ann", state => add_loan(edit state, "ann", number, days: 6)) == rule
+
+  overstayed = Loan { ..loan_of(5), days_agreed: 4 }
+  expect broken_rule("ann", state => put_loan(edit state, "ann", number, overstayed)) == rule
+}
+
+test "a loan can be recalled after the clock is set back" {
+  expect broken_rule("ann", state => add_loan(edit state, "ann", 0, days: 2), age: -1h) is none
 }
 
 test "a player has at most 500 loans" {
