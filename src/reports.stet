@@ -53,9 +53,16 @@ fn view(meal: Meal) -> MealView {
     result.saved_g == 0
   }
 
-  claim if meal.outcome is :rejected(why) {
-    result.outcome is :rejected and result.complaint == why
+  // No complaint is hidden, and a dish that failed isn't passed off as one that she never tried.
+  claim match meal.outcome {
+    :used(_, grumble) => result.complaint == grumble
+    :failed(firing, why) =>
+      result.outcome is :failed and result.complaint == why and result.new_stove == firing
+    :rejected(why) =>
+      result.outcome is :rejected and result.complaint == why and result.new_stove is none
   }
+
+  claim result.occasion == meal.occasion and result.old_stove == meal.usual
 
   MealView {
     occasion: meal.occasion,
