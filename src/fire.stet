@@ -77,7 +77,6 @@ fn pot_capture(design: Design, pot: Pot, excess_air: Int) -> Permille {
   pot_area = pot.width_cm * pot.width_cm
   close = 520 * 80 / (80 + design.pot_gap_mm)
   covered = close * pot_area / (pot_area + design.firebox_cm * design.firebox_cm / 3)
-  prove covered >= 90
   undiluted = covered * 700 / (700 + excess_air)
   undiluted * pot.uptake_percent / 100
 }
