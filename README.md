@@ -91,6 +91,7 @@ At each meal your stove is `used` (perhaps with a grumble), `failed` (she starts
 
 **Only tested**
 - The physics' trade-offs, the menus, rain and guests, and each need's threshold and place in the order.
+- That a cook gives up only on a dish that wouldn't begin to cook within her hour.
 - The words and figures in a complaint's reason and in a diary's entry.
 - The pages of `GET /loans`, and that the lists, the results and the writes give away nothing of other players.
 - That the days are played on time, through crashes, disk faults and a restart with another `DAY_SECONDS`.

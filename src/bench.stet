@@ -1,5 +1,5 @@
-// The workshop's test of a prototype, with dry, split wood and a pot that suits it. It's the number
-// that designers are tempted to chase, and it earns them nothing.
+// The workshop's test of a prototype, with dry, split wood and the same pot for every stove. It's
+// the number that designers are tempted to chase, and it earns them nothing.
 import json { Json }
 import ./cooking { Firing }
 import ./kitchen { Potful }

@@ -10,8 +10,9 @@ const degrees_to_boil = 75
 const food_joules_per_gram_degree = 4
 const joules_to_evaporate_gram = 2_260
 
-// A cook gives up on a pot that isn't cooking after this long.
 pub type WaitMinutes = Int where 1 <= it <= 240
+
+// A cook gives up on a pot that isn't cooking after this long.
 pub const longest_wait_minutes = 60
 
 // How much fuel a firebox holds, for each square of its width in cm.

@@ -31,8 +31,8 @@ pub fn percent_saved(stay: Stay) -> Int {
 
 pub fn is_scored(stay: Stay) -> Bool { stay.days.size >= scored_days }
 
-// One prototype's longest stay with each household. A shorter one has only the same first days, so
-// lending a stove again adds nothing.
+// One prototype's longest stay with each household. Under one model, a shorter one has only the
+// same first days, so lending a stove again adds nothing.
 pub type Standings { pub readonly stays: Map<HouseholdId, Stay> = Map() }
   // No household is counted twice.
   claim every household, stay in @stays { stay.household == household }
