@@ -63,10 +63,12 @@ pub fn cook(
   var account = Heat(), fuel_mg = 0, held_j = 0, surplus_j = 0, waited = 0, cooked = 0
   while cooked < dish.minutes {
     invariant account.fuel_j == fuel_mg * fuel.joules_per_mg
+    invariant held_j >= 0 and account.pot_j >= held_j + cooked * dish.watts * 60
+
+    // Each minute burns some fuel, and under 1.3 MJ of it, so nothing overflows or divides by zero.
     invariant 0 <= waited <= patience and 0 <= cooked <= dish.minutes
     invariant waited + cooked <= fuel_mg and account.fuel_j <= (waited + cooked) * 1_300_000
     invariant 0 <= surplus_j <= account.pot_j and held_j <= boiling_j
-    invariant held_j >= 0 and account.pot_j >= held_j + cooked * dish.watts * 60
 
     is_hot = held_j == boiling_j
     shares = lit.shares(account.walls_j)
