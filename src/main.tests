@@ -361,6 +361,40 @@ test "the results leave out a loan's fifth week, and don't score a short loan" w
   })
 }
 
+const village: List<Text> = ["wanjiku", "akinyi", "naserian", "mwende", "amina", "chebet"]
+
+// Lends a prototype to each of these households for four weeks, and returns the loans' ids.
+fn lend_to_all(player: TestClient, prototype: Str, households: [Text] = village) -> List<Text> {
+  households.map(household => lend(player, prototype, household, weeks: 4).text_at("id"))
+}
+
+fn results_of(player: TestClient, prototype: Str) -> Reply {
+  player.get("/prototypes/{prototype}/results")
+}
+
+fn percents(results: Reply) -> List<Int> {
+  List.filled_by(results.int_at("households.size"), at => {
+    results.int_at("households.{at}.percent_saved")
+  })
+}
+
+fn has_score(results: Reply) -> Bool { results.body.contains(`"score":`) }
+
+test "throwing away bad results doesn't earn a score" with scenarios {
+  with_server(() => {
+    ann = sign_up("ann")
+    uneven = Design { wall_mm: 68, firebox_cm: 20, air_opening_cm2: 216, pot_gap_mm: 36 }
+    prototype = build(ann, design: uneven).text_at("id")
+    loans = lend_to_all(ann, prototype)
+    wait_days(28)
+    whole = results_of(ann, prototype)
+    expect percents(whole) == [22, 30, 25, -10, -25, 0] and whole.int_at("score") == 7
+
+    for at in [4, 3] { expect ann.delete("/loans/{loans[at]}").status() == 204 }
+    expect not has_score(results_of(ann, prototype))
+  })
+}
+
 test "another player's diary and days look as if they didn't exist" with scenarios {
   with_server(() => {
     (ann, bo) = (sign_up("ann"), sign_up("bo"))
