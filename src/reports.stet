@@ -98,30 +98,37 @@ data HouseholdResult { household: HouseholdId, is_scored: Bool, percent_saved: I
 data Results is Json {
   name: Text,
   bench_efficiency_percent: Int,
-  score: Int,
+  score: Int?,
   households: List<HouseholdResult>,
 }
 
 fn show_results(caller: SignedIn<Text>, request: Request, id: Str) -> Results {
-  database.read(request, state => {
-    viewer = access.viewer_for(caller)
-    prototype = access.prototype(state, viewer, id)
-    standings = standings_of(state, viewer, id)
-    Results {
-      name: prototype.name,
-      bench_efficiency_percent: bench.run(prototype.design).efficiency_percent,
-      score: standings.score(),
-      households: HouseholdId.all.filter_map(household => {
-        stay = try standings.stays.get(household)
-        HouseholdResult {
-          household,
-          is_scored: score.is_scored(stay),
-          percent_saved: score.percent_saved(stay),
-          total: score.scored_total(stay),
-        }
-      }),
-    }
-  })
+  database.read(request, state => results_reply(state, access.viewer_for(caller), id))
+}
+
+fn results_reply(state: State, viewer: Viewer, id: Str) -> Results {
+  // A score speaks for the whole village, so leaving a household out never earns a number.
+  claim if succeeds {
+    (result.score is not none)
+      == every household: HouseholdId { has_four_weeks(state, viewer, id, household) }
+  }
+
+  prototype = access.prototype(state, viewer, id)
+  standings = standings_of(state, viewer, id)
+  Results {
+    name: prototype.name,
+    bench_efficiency_percent: bench.run(prototype.design).efficiency_percent,
+    score: standings.score(),
+    households: HouseholdId.all.filter_map(household => {
+      stay = try standings.stays.get(household)
+      HouseholdResult {
+        household,
+        is_scored: score.is_scored(stay),
+        percent_saved: score.percent_saved(stay),
+        total: score.scored_total(stay),
+      }
+    }),
+  }
 }
 
 fn standings_of(state: State, viewer: Viewer, prototype: Str) -> Standings {
@@ -164,4 +171,18 @@ fn standings_of(state: State, viewer: Viewer, prototype: Str) -> Standings {
 spec fn stay_with(state: State, viewer: Viewer, prototype: Str, key: (Text, Text)) -> Stay? {
   lent = try viewer.open(try state.loans.row(key))
   if key.0 == viewer.player() and lent.prototype == prototype { lent.stay } else { none }
+}
+
+// Whether the viewer has a loan of this prototype to this household, with 28 days played.
+spec fn has_four_weeks(
+  state: State,
+  viewer: Viewer,
+  prototype: Str,
+  household: HouseholdId,
+) -> Bool {
+  any key: (Text, Text) {
+    stay_with(state, viewer, prototype, key) is some(stay)
+      and stay.household == household
+      and stay.days.size >= 28
+  }
 }
