@@ -1,7 +1,6 @@
 # Notes
 
 ## Open questions
-- **Should a stove be scored before all six households have had it?** Here a missing household counts as 0, so deleting a loan that lost fuel raises the score. There could be no score until all six have had their four weeks.
 - **Which loan should count after the model is changed?** Here it's the longest to each household, and the oldest of those, so a player has to delete that loan to be scored by the new model. The newest of four weeks could count instead.
 
 ## Rules that must always hold
@@ -15,6 +14,7 @@
 8. A loan that has come back never goes out again.
 9. No day is played before it has ended, or beyond the days that were agreed.
 10. While a join code is set, nobody gets an account without it.
+11. A score always speaks for all six households, so leaving one out never earns me a number.
 
 ## Other rules
 - A meal is one dish in one pot, and the stove starts cold. There are three a day.

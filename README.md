@@ -27,7 +27,7 @@ A week takes 70 seconds. Then read her diary, and see how the stove is doing:
 >
 > For ugali she needs a stove that won't tip: her 38 cm pot rocks on a base of 170 mm.
 
-A prototype's **score** is the percentage of fuel that it saves in a loan's first four weeks, less what its failed dishes waste, averaged over all six households. One that hasn't had it for four weeks counts as 0. Each household's percentage is rounded toward zero, and then so is their average, so 12.9 is 12 and -12.9 is -12. Anything over 35 is very good.
+A prototype's **score** is the percentage of fuel that it saves in a loan's first four weeks, less what its failed dishes waste, averaged over all six households. There's a score only while all six have a loan of it with at least 28 days played. Until then the results leave `score` out, and `waiting_for` lists the households that are missing. Each household's percentage is rounded toward zero, and then so is their average, so 12.9 is 12 and -12.9 is -12. Anything over 35 is very good.
 
 | Measurement | Range | Too little | Too much |
 |-|-|-|-|
@@ -65,6 +65,7 @@ At each meal your stove is `used` (perhaps with a grumble), `failed` (she starts
 - Savings come only from meals that were cooked on your stove. Less the fuel wasted on failed dishes, they equal the usual fuel minus the fuel burned.
 - The diary has each day once, in its own week. The weeks' meals, fuel, savings and waiting add up to the loan's total.
 - A week lists all of its failed dishes, rejections and grumbles by dish and need, with the right counts, and no others.
+- There's a score just when all six households have a loan of that prototype with 28 days played, and `waiting_for` has just those that don't.
 - The score is worked out as above, from the longest of that prototype's own loans to each household. It can't be above 0 unless a meal was cooked on the stove.
 
 **Proved of every route and job**, and also checked at each change to the data

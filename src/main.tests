@@ -339,7 +339,9 @@ test "a prototype's results come from its own loans" with scenarios {
     expect results.int_at("households.size") == 2
     expect results.json_at("households.0.total") == expected_total(28)
     expect results.int_at("households.1.percent_saved") == 0
-    expect results.int_at("score") == results.int_at("households.0.percent_saved") / 6 > 0
+    expect results.int_at("households.0.percent_saved") == 46
+    expect waiting_for(results) == ["akinyi", "mwende", "amina", "chebet"]
+      and not has_score(results)
   })
 }
 
@@ -357,7 +359,7 @@ test "the results leave out a loan's fifth week, and don't score a short loan" w
     expect results.json_at("households.0.total") == expected_total(28)
     expect [0, 1].map(at => results.json_at("households.{at}.is_scored")) == ["true", "false"]
     expect results.int_at("households.1.percent_saved") > 6
-    expect results.int_at("score") == results.int_at("households.0.percent_saved") / 6
+    expect waiting_for(results) == village[1..] and not has_score(results)
   })
 }
 
@@ -378,6 +380,10 @@ fn percents(results: Reply) -> List<Int> {
   })
 }
 
+fn waiting_for(results: Reply) -> List<Text> {
+  json.decode<List<Text>>(results.json_at("waiting_for"))
+}
+
 fn has_score(results: Reply) -> Bool { results.body.contains(`"score":`) }
 
 test "throwing away bad results doesn't earn a score" with scenarios {
@@ -385,13 +391,39 @@ test "throwing away bad results doesn't earn a score" with scenarios {
     ann = sign_up("ann")
     uneven = Design { wall_mm: 68, firebox_cm: 20, air_opening_cm2: 216, pot_gap_mm: 36 }
     prototype = build(ann, design: uneven).text_at("id")
+    unlent = results_of(ann, prototype)
+    expect percents(unlent) == [] and waiting_for(unlent) == village and not has_score(unlent)
+
     loans = lend_to_all(ann, prototype)
-    wait_days(28)
+    wait_days(27)
+    early = results_of(ann, prototype)
+    expect percents(early).size == 6 and waiting_for(early) == village and not has_score(early)
+
+    wait_days(1)
     whole = results_of(ann, prototype)
+    expect waiting_for(whole) == []
     expect percents(whole) == [22, 30, 25, -10, -25, 0] and whole.int_at("score") == 7
 
     for at in [4, 3] { expect ann.delete("/loans/{loans[at]}").status() == 204 }
-    expect not has_score(results_of(ann, prototype))
+    partial = results_of(ann, prototype)
+    expect waiting_for(partial) == ["mwende", "amina"] and not has_score(partial)
+    expect [0, 1, 2, 3].map(at => partial.json_at("households.{at}"))
+      == [0, 1, 2, 5].map(at => whole.json_at("households.{at}"))
+
+    _ = lend_to_all(ann, prototype, ["amina", "mwende"])
+    wait_days(28)
+    expect results_of(ann, prototype).int_at("score") == 7
+  })
+}
+
+test "a stove that nobody lights has a score, of 0" with scenarios {
+  with_server(() => {
+    ann = sign_up("ann")
+    smallest = Design { wall_mm: 2, firebox_cm: 8, air_opening_cm2: 10, pot_gap_mm: 3 }
+    prototype = build(ann, design: smallest).text_at("id")
+    _ = lend_to_all(ann, prototype)
+    wait_days(28)
+    expect results_of(ann, prototype).int_at("score") == 0
   })
 }
 

@@ -99,6 +99,7 @@ data Results is Json {
   name: Text,
   bench_efficiency_percent: Int,
   score: Int?,
+  waiting_for: List<HouseholdId>,
   households: List<HouseholdResult>,
 }
 
@@ -113,12 +114,24 @@ fn results_reply(state: State, viewer: Viewer, id: Str) -> Results {
       == every household: HouseholdId { has_four_weeks(state, viewer, id, household) }
   }
 
+  claim if succeeds {
+    every household: HouseholdId {
+      result.waiting_for.has(household) == not has_four_weeks(state, viewer, id, household)
+    }
+  }
+
   prototype = access.prototype(state, viewer, id)
   standings = standings_of(state, viewer, id)
+  prove every household: HouseholdId {
+    has_four_weeks(state, viewer, id, household)
+      == (standings.stays.get(household) is some(stay) and stay.days.size >= 28)
+  }
+
   Results {
     name: prototype.name,
     bench_efficiency_percent: bench.run(prototype.design).efficiency_percent,
     score: standings.score(),
+    waiting_for: standings.waiting_for(),
     households: HouseholdId.all.filter_map(household => {
       stay = try standings.stays.get(household)
       HouseholdResult {

@@ -56,19 +56,33 @@ pub fn Standings.add(edit self, take stay: Stay) {
   @stays[household] = stay
 }
 
-// The mean over all households, where one that hasn't had the stove long enough counts as 0.
-pub fn Standings.score(self) -> Int {
-  claim result
-    == @stays.values().sum(stay => if stay.days.size >= 28 { percent_earned(stay) } else { 0 }) / 6
+// The households that haven't had the stove long enough.
+pub fn Standings.waiting_for(self) -> List<HouseholdId> {
+  claim every household: HouseholdId {
+    result.has(household) == not (@stays.get(household) is some(stay) and stay.days.size >= 28)
+  }
+
+  HouseholdId.all.filter(household => not (@stays.get(household) is some(stay) and is_scored(stay)))
+}
+
+// The mean over all households, or none while any of them is still waited for.
+pub fn Standings.score(self) -> Int? {
+  claim (result is not none)
+    == every household: HouseholdId { @stays.get(household) is some(stay) and stay.days.size >= 28 }
+
+  claim if result is some(mean) {
+    mean == @stays.values().sum(stay => percent_earned(stay)) / 6
+  }
 
   // However efficient a stove is, it can't score until a meal is cooked on it.
-  claim if result > 0 {
+  claim if result is some(mean) and mean > 0 {
     any _, stay in @stays {
       first_four_weeks(stay).any(meal => meal.outcome is :used(_, _))
     }
   }
 
-  @stays.values().filter(is_scored).sum(percent_saved) / HouseholdId.all.size
+  if not @waiting_for().is_empty() { return none }
+  @stays.values().sum(percent_saved) / HouseholdId.all.size
 }
 
 spec fn first_four_weeks(stay: Stay) -> [Meal] {
