@@ -56,3 +56,21 @@ test "a stay doesn't continue one with another design, household or past" {
   expect not Stay(rocket, :amina).continues(unplayed)
   expect not Stay { ..played, days: played.days.reversed() }.continues(played)
 }
+
+// Four weeks as they were saved under older figures, when a cook gave up a minute sooner.
+pub fn stale_stay(design: Design, household: HouseholdId) -> Stay {
+  home = cast.household(household)
+  var stay = Stay(design, household)
+  for day in 1..=28 {
+    var served = stay.meals()
+    occasions = home.occasions(day)
+    for occasion in occasions {
+      new = cooking.cook(design, occasion.potful, patience: 59)
+      served.push(meals.serve(Trial { ..Trial.of(design, home, occasion), new }, served))
+    }
+
+    stay.days.push(copy served.last_items(occasions.size))
+  }
+
+  stay
+}

@@ -1,0 +1,35 @@
+import server/private_rows { Private }
+import server/saved_state
+import ./loan { Loan }
+import ./samples { stay_of }
+import ./state { Prototype }
+import ./stay { stale_stay }
+import ./stove { Design }
+
+// Ann's results for a prototype that has a loan for each of these stays. Their ids are "0", "1" and
+// so on, in the order that they were lent.
+fn results_of(design: Design, stays: [Stay]) -> Results {
+  var saved = State {}
+  saved.prototypes.put(("ann", "p"), Private("ann", Prototype { name: "Moto", design }))
+  for at, stay in stays {
+    lent = Loan {
+      prototype: "p",
+      stay,
+      lent_at: Moment.epoch(),
+      day_seconds: 1,
+      days_agreed: stay.days.size,
+    }
+
+    saved.loans.put(("ann", "{at}"), Private("ann", lent))
+  }
+
+  results_reply(saved, access.writer_for(saved_state.fake_tx("ann", Moment.epoch())), "p")
+}
+
+test "lending again corrects a result that was played under older figures" {
+  slow = Design { wall_mm: 30, firebox_cm: 10, air_opening_cm2: 21, pot_gap_mm: 20 }
+  stale = stale_stay(slow, :wanjiku)
+  (before, after) = (stay_of(27, slow, :wanjiku), stay_of(28, slow, :wanjiku))
+  expect results_of(slow, [stale, before]).households[0].percent_saved == 1
+  expect results_of(slow, [stale, after]).households[0].percent_saved == 7
+}
