@@ -9,7 +9,7 @@ import ./cooking { Firing }
 import ./diary { Week }
 import ./meals { Meal }
 import ./needs { Complaint }
-import ./score { Standings }
+import ./score { Standing, Standings }
 import ./state { database, State }
 import ./stay { Stay }
 import ./tally { Tally }
@@ -93,7 +93,13 @@ pub fn day_reply(state: State, viewer: Viewer, id: Str, day: DayNumber) -> DayVi
   DayView { meals: error.found(stay.days.get(day - 1)).map(view) }
 }
 
-data HouseholdResult { household: HouseholdId, is_scored: Bool, percent_saved: Int, total: Tally }
+data HouseholdResult {
+  household: HouseholdId,
+  loan: Text,
+  is_scored: Bool,
+  percent_saved: Int,
+  total: Tally,
+}
 
 data Results is Json {
   name: Text,
@@ -120,11 +126,46 @@ fn results_reply(state: State, viewer: Viewer, id: Str) -> Results {
     }
   }
 
+  // Each row has the figures of the loan that it names, and that's the one that counts.
+  claim if succeeds {
+    every row in result.households {
+      lent(state, viewer, id, row.loan) is some(shown)
+        and row.shows(shown.stay)
+        and counts(state, viewer, id, shown)
+    }
+  }
+
+  // A trainee can work the score out from the rows.
+  claim if succeeds and result.score is some(mean) {
+    result.households.size == 6 and mean == result.households.sum(row => row.percent_saved) / 6
+  }
+
+  // A household has a row as soon as it has a loan.
+  claim if succeeds {
+    every loan: Text {
+      if lent(state, viewer, id, loan) is some(one) {
+        any row in result.households { row.household == one.stay.household }
+      }
+    }
+  }
+
   prototype = access.prototype(state, viewer, id)
   standings = standings_of(state, viewer, id)
   prove every household: HouseholdId {
     has_four_weeks(state, viewer, id, household)
-      == (standings.stays.get(household) is some(stay) and stay.days.size >= 28)
+      == (standings.counted.get(household) is some(kept) and kept.stay.days.size >= 28)
+  }
+
+  counted = standings.in_order()
+  households = counted.map(row_of)
+  prove every at, kept in counted {
+    households[at].percent_saved == score.percent_earned(kept.stay)
+  }
+
+  prove households.sum(row => row.percent_saved)
+    == counted.sum(kept => score.percent_earned(kept.stay))
+  prove every kept in counted {
+    any row in households { row.household == kept.stay.household }
   }
 
   Results {
@@ -132,58 +173,63 @@ fn results_reply(state: State, viewer: Viewer, id: Str) -> Results {
     bench_efficiency_percent: bench.run(prototype.design).efficiency_percent,
     score: standings.score(),
     waiting_for: standings.waiting_for(),
-    households: HouseholdId.all.filter_map(household => {
-      stay = try standings.stays.get(household)
-      HouseholdResult {
-        household,
-        is_scored: score.is_scored(stay),
-        percent_saved: score.percent_saved(stay),
-        total: score.scored_total(stay),
-      }
-    }),
+    households,
+  }
+}
+
+fn row_of(standing: Standing) -> HouseholdResult {
+  claim result.loan == standing.loan and result.shows(standing.stay)
+
+  Standing { loan, stay } = standing
+  HouseholdResult {
+    household: stay.household,
+    loan,
+    is_scored: score.is_scored(stay),
+    percent_saved: score.percent_saved(stay),
+    total: score.scored_total(stay),
   }
 }
 
 fn standings_of(state: State, viewer: Viewer, prototype: Str) -> Standings {
   // A stove is credited only with the stays of its own loans.
   claim if succeeds {
-    every _, stay in result.stays {
-      any key: (Text, Text) { stay_with(state, viewer, prototype, key) == stay }
-    }
+    every _, kept in result.counted { lent(state, viewer, prototype, kept.loan) == kept }
   }
 
-  // None of those is passed over for a shorter one.
+  // None of those is passed over for one that should give way to it.
   claim if succeeds {
-    every key: (Text, Text) {
-      if stay_with(state, viewer, prototype, key) is some(stay) {
-        result.stays.get(stay.household) is some(kept) and kept.days.size >= stay.days.size
+    every loan: Text {
+      if lent(state, viewer, prototype, loan) is some(one) {
+        result.counted.get(one.stay.household) is some(kept) and one.gives_way_to(kept)
       }
     }
   }
 
   var standings = Standings()
   keys = state.loans.all_with_key(it => it.prototype, viewer.key(prototype)).keys()
-  for done, (_, loan_id) in keys {
-    invariant every _, stay in standings.stays {
-      any key in keys[..done] { stay_with(state, viewer, prototype, key) == stay }
+  for done, (_, loan) in keys {
+    invariant every _, kept in standings.counted {
+      lent(state, viewer, prototype, kept.loan) == kept
     }
 
     invariant every key in keys[..done] {
-      if stay_with(state, viewer, prototype, key) is some(stay) {
-        standings.stays.get(stay.household) is some(kept) and kept.days.size >= stay.days.size
+      if lent(state, viewer, prototype, key.1) is some(one) {
+        standings.counted.get(one.stay.household) is some(kept) and one.gives_way_to(kept)
       }
     }
 
-    standings.add(access.loan(state, viewer, loan_id).stay)
+    standing = Standing { loan, stay: access.loan(state, viewer, loan).stay }
+    prove lent(state, viewer, prototype, loan) == standing
+    standings.add(standing)
   }
 
   standings
 }
 
-// The stay at `key`, if that's the viewer's loan of this prototype.
-spec fn stay_with(state: State, viewer: Viewer, prototype: Str, key: (Text, Text)) -> Stay? {
-  lent = try viewer.open(try state.loans.row(key))
-  if key.0 == viewer.player() and lent.prototype == prototype { lent.stay } else { none }
+// The viewer's loan with this id, if it's of this prototype.
+spec fn lent(state: State, viewer: Viewer, prototype: Str, loan: Text) -> Standing? {
+  saved = try viewer.open(try state.loans.row(viewer.key(loan)))
+  if saved.prototype == prototype { Standing { loan, stay: saved.stay } } else { none }
 }
 
 // Whether the viewer has a loan of this prototype to this household, with 28 days played.
@@ -193,9 +239,26 @@ spec fn has_four_weeks(
   prototype: Str,
   household: HouseholdId,
 ) -> Bool {
-  any key: (Text, Text) {
-    stay_with(state, viewer, prototype, key) is some(stay)
-      and stay.household == household
-      and stay.days.size >= 28
+  any loan: Text {
+    lent(state, viewer, prototype, loan) is some(one)
+      and one.stay.household == household
+      and one.stay.days.size >= 28
   }
+}
+
+// Whether every loan of this prototype to the same household gives way to this one.
+spec fn counts(state: State, viewer: Viewer, prototype: Str, shown: Standing) -> Bool {
+  every loan: Text {
+    if lent(state, viewer, prototype, loan) is some(other)
+        and other.stay.household == shown.stay.household {
+      other.gives_way_to(shown)
+    }
+  }
+}
+
+spec fn HouseholdResult.shows(self, stay: Stay) -> Bool {
+  @household == stay.household
+    and @is_scored == (stay.days.size >= 28)
+    and @percent_saved == score.percent_earned(stay)
+    and @total.is_total_of(score.first_four_weeks(stay))
 }

@@ -31,65 +31,90 @@ pub fn percent_saved(stay: Stay) -> Int {
 
 pub fn is_scored(stay: Stay) -> Bool { stay.days.size >= scored_days }
 
-// One prototype's longest stay with each household. Under one model, a shorter one has only the
-// same first days, so lending a stove again adds nothing.
-pub type Standings { pub readonly stays: Map<HouseholdId, Stay> = Map() }
+// A loan's id and its stay. Ids sort in the order of lending, even if the clock was set back.
+pub data Standing { loan: Text, stay: Stay }
+
+// The loan of one prototype that counts for each household.
+pub type Standings { pub readonly counted: Map<HouseholdId, Standing> = Map() }
   // No household is counted twice.
-  claim every household, stay in @stays { stay.household == household }
+  claim every household, standing in @counted { standing.stay.household == household }
 
 pub fn Standings.new() -> Standings { Standings {} }
 
-pub fn Standings.add(edit self, take stay: Stay) {
-  spec added = old stay
-  claim @stays.get(added.household) == match (old @stays).get(added.household) {
-    some(kept) if kept.days.size >= added.days.size => kept
+pub fn Standings.add(edit self, take standing: Standing) {
+  spec added = old standing
+  claim @counted.get(added.stay.household) == match (old @counted).get(added.stay.household) {
+    some(kept) if added.gives_way_to(kept) => kept
     else => added
   }
 
   claim every other: HouseholdId {
-    other == added.household or @stays.get(other) == (old @stays).get(other)
+    other == added.stay.household or @counted.get(other) == (old @counted).get(other)
   }
 
-  if @stays.get(stay.household) is some(kept) and kept.days.size >= stay.days.size { return }
+  household = standing.stay.household
+  if @counted.get(household) is some(kept) and kept.stay.days.size >= standing.stay.days.size {
+    return
+  }
 
-  household = stay.household
-  @stays[household] = stay
+  @counted[household] = standing
+}
+
+// In the order of the households, leaving out those that have no loan.
+pub fn Standings.in_order(self) -> List<Standing> {
+  claim every _, kept in @counted { result.has(kept) }
+
+  HouseholdId.all.filter_map(household => @counted.get(household))
 }
 
 // The households that haven't had the stove long enough.
 pub fn Standings.waiting_for(self) -> List<HouseholdId> {
   claim every household: HouseholdId {
-    result.has(household) == not (@stays.get(household) is some(stay) and stay.days.size >= 28)
+    result.has(household)
+      == not (@counted.get(household) is some(kept) and kept.stay.days.size >= 28)
   }
 
-  HouseholdId.all.filter(household => not (@stays.get(household) is some(stay) and is_scored(stay)))
+  HouseholdId.all.filter(
+    household => not (@counted.get(household) is some(kept) and is_scored(kept.stay))
+  )
 }
 
 // The mean over all households, or none while any of them is still waited for.
 pub fn Standings.score(self) -> Int? {
-  claim (result is not none)
-    == every household: HouseholdId { @stays.get(household) is some(stay) and stay.days.size >= 28 }
+  claim (result is not none) == every household: HouseholdId {
+    @counted.get(household) is some(kept) and kept.stay.days.size >= 28
+  }
 
   claim if result is some(mean) {
-    mean == @stays.values().sum(stay => percent_earned(stay)) / 6
+    mean == @in_order().sum(kept => percent_earned(kept.stay)) / 6
   }
 
   // However efficient a stove is, it can't score until a meal is cooked on it.
   claim if result is some(mean) and mean > 0 {
-    any _, stay in @stays {
-      first_four_weeks(stay).any(meal => meal.outcome is :used(_, _))
+    any _, kept in @counted {
+      first_four_weeks(kept.stay).any(meal => meal.outcome is :used(_, _))
     }
   }
 
   if not @waiting_for().is_empty() { return none }
-  @stays.values().sum(percent_saved) / HouseholdId.all.size
+  @in_order().sum(kept => percent_saved(kept.stay)) / HouseholdId.all.size
 }
 
-spec fn first_four_weeks(stay: Stay) -> [Meal] {
+// The last loan with four weeks counts. Failing that it's the longest, and the last of those.
+pub spec fn Standing.gives_way_to(self, other: Standing) -> Bool {
+  (days, other_days) = (@stay.days.size, other.stay.days.size)
+  if other_days >= 28 {
+    days < 28 or @loan <= other.loan
+  } else {
+    days < other_days or (days == other_days and @loan <= other.loan)
+  }
+}
+
+pub spec fn first_four_weeks(stay: Stay) -> [Meal] {
   stay.days[..min(stay.days.size, 28)].flat_map(day => day)
 }
 
-spec fn percent_earned(stay: Stay) -> Int {
+pub spec fn percent_earned(stay: Stay) -> Int {
   claim if result > 0 {
     first_four_weeks(stay).any(meal => meal.outcome is :used(_, _))
   }

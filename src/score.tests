@@ -5,7 +5,7 @@ import ./cast
 
 fn score_of(stays: [Stay]) -> Int? {
   var standings = Standings()
-  for stay in stays { standings.add(stay) }
+  for at, stay in stays { standings.add(Standing { loan: "{at}", stay }) }
   standings.score()
 }
 
