@@ -1,7 +1,7 @@
 # Notes
 
 ## Open questions
-- **Which loan should count after the model is changed?** Here it's the longest to each household, and the oldest of those, so a player has to delete that loan to be scored by the new model. The newest of four weeks could count instead.
+None.
 
 ## Rules that must always hold
 1. I'm credited with savings only for meals that were really cooked on my stove.
@@ -15,6 +15,7 @@
 9. No day is played before it has ended, or beyond the days that were agreed.
 10. While a join code is set, nobody gets an account without it.
 11. A score always speaks for all six households, so leaving one out never earns me a number.
+12. A household's result comes from my latest four-week loan of that stove to it, and names that loan.
 
 ## Other rules
 - A meal is one dish in one pot, and the stove starts cold. There are three a day.
@@ -28,7 +29,8 @@
 - A meal's savings are what the old stove would have burned on that same meal, less what the new one did. They can be negative. A failed dish saves nothing, and its fuel is reported as wasted.
 - Each player has a private copy of the same households.
 - The score is rounded twice on purpose, so that a trainee can work it out from the six percentages shown.
-- One prototype can be with several households at once. Lending it to the same household again adds nothing to its score.
+- One prototype can be with several households at once.
+- "Lent last" goes by the order in which the loans were made, even if the server's clock was set back between them.
 - Days that end while the server is down are played when it's back. A recall drops the day that's under way. A loan keeps the day length that it began with.
 - `GET /loans` lists the newest first, 50 to a page unless `limit` asks for 1 to 200.
 - A player can keep 1,000 prototypes and 500 loans. A prototype's name has 1 to 80 characters.

@@ -29,6 +29,8 @@ A week takes 70 seconds. Then read her diary, and see how the stove is doing:
 
 A prototype's **score** is the percentage of fuel that it saves in a loan's first four weeks, less what its failed dishes waste, averaged over all six households. There's a score only while all six have a loan of it with at least 28 days played. Until then the results leave `score` out, and `waiting_for` lists the households that are missing. Each household's percentage is rounded toward zero, and then so is their average, so 12.9 is 12 and -12.9 is -12. Anything over 35 is very good.
 
+A household's row shows as soon as it has a loan, and its `loan` says which one. That's the one lent last among those with at least 28 days played. If none has 28, it's the one with the most days, and of those the one lent last. Saved meals are never worked out again, so after the model's figures are changed, lend the stove again to bring its results up to date.
+
 | Measurement | Range | Too little | Too much |
 |-|-|-|-|
 | `wall_mm` | 2 to 120 | leaks heat, smokes, tips over | soaks up a quick meal's heat |
@@ -66,7 +68,8 @@ At each meal your stove is `used` (perhaps with a grumble), `failed` (she starts
 - The diary has each day once, in its own week. The weeks' meals, fuel, savings and waiting add up to the loan's total.
 - A week lists all of its failed dishes, rejections and grumbles by dish and need, with the right counts, and no others.
 - There's a score just when all six households have a loan of that prototype with 28 days played, and `waiting_for` has just those that don't.
-- The score is worked out as above, from the longest of that prototype's own loans to each household. It can't be above 0 unless a meal was cooked on the stove.
+- Each household with a loan of that prototype has a row. The row has the figures of the loan that it names, which is chosen as above, taking the highest id as the one lent last.
+- The score is worked out as above, from the six percentages shown. It can't be above 0 unless a meal was cooked on the stove.
 
 **Proved of every route and job**, and also checked at each change to the data
 - Players change only their own rows. A prototype isn't altered, or deleted while it has loans.
@@ -94,6 +97,7 @@ At each meal your stove is `used` (perhaps with a grumble), `failed` (she starts
 - The physics' trade-offs, the menus, rain and guests, and each need's threshold and place in the order.
 - That a cook gives up only on a dish that wouldn't begin to cook within her hour.
 - The words and figures in a complaint's reason and in a diary's entry.
+- That a later loan gets a higher id, and the order of the results' rows and `waiting_for`.
 - The pages of `GET /loans`, and that the lists, the results and the writes give away nothing of other players.
 - That the days are played on time, through crashes, disk faults and a restart with another `DAY_SECONDS`.
 

@@ -3,7 +3,9 @@ import json
 import tasks
 import server/access_test { Customer }
 import server/request_search
-import server/scenarios { Reply, TestClient, anonymous, as_user, day, kill, start, wait }
+import server/scenarios {
+  Reply, TestClient, anonymous, as_user, day, kill, move_clock, start, wait,
+}
 import server/two_worlds
 import ./bench
 import ./diary as diaries
@@ -424,6 +426,47 @@ test "a stove that nobody lights has a score, of 0" with scenarios {
     _ = lend_to_all(ann, prototype)
     wait_days(28)
     expect results_of(ann, prototype).int_at("score") == 0
+  })
+}
+
+test "a row is of the latest loan with four weeks, among those that are left" with scenarios {
+  clock_change = each(0s, -1h)
+  with_server(() => {
+    ann = sign_up("ann")
+    all_rounder = Design { wall_mm: 35, firebox_cm: 18, air_opening_cm2: 90, pot_gap_mm: 16 }
+    prototype = build(ann, design: all_rounder).text_at("id")
+    first = lend(ann, prototype, weeks: 12).text_at("id")
+    wait_days(84)
+    move_clock(clock_change)
+    second = lend(ann, prototype, weeks: 4).text_at("id")
+    wait_days(27)
+    expect results_of(ann, prototype).text_at("households.0.loan") == first
+
+    wait_days(1)
+    for loan in [second, first] {
+      results = results_of(ann, prototype)
+      expect results.text_at("households.0.loan") == loan and percents(results) == [51]
+      expect ann.delete("/loans/{loan}").status() == 204
+    }
+
+    expect percents(results_of(ann, prototype)) == []
+  })
+}
+
+test "with no loan of four weeks, a row is of the latest of the longest" with scenarios {
+  with_server(() => {
+    ann = sign_up("ann")
+    prototype = build(ann).text_at("id")
+    loans = [10, 10, 3].map(days => {
+      loan = lend(ann, prototype, "akinyi", weeks: 4).text_at("id")
+      wait_days(days)
+      expect ann.post("/loans/{loan}/recall", "").int_at("days_played") == days
+      loan
+    })
+
+    results = results_of(ann, prototype)
+    expect results.text_at("households.0.loan") == loans[1]
+    expect results.json_at("households.0.is_scored") == "false" and waiting_for(results) == village
   })
 }
 

@@ -1,7 +1,7 @@
 import server/private_rows { Private }
 import server/saved_state
 import ./loan { Loan }
-import ./samples { stay_of }
+import ./samples { rocket, stay_of }
 import ./state { Prototype }
 import ./stay { stale_stay }
 import ./stove { Design }
@@ -30,6 +30,18 @@ test "lending again corrects a result that was played under older figures" {
   slow = Design { wall_mm: 30, firebox_cm: 10, air_opening_cm2: 21, pot_gap_mm: 20 }
   stale = stale_stay(slow, :wanjiku)
   (before, after) = (stay_of(27, slow, :wanjiku), stay_of(28, slow, :wanjiku))
-  expect results_of(slow, [stale, before]).households[0].percent_saved == 1
-  expect results_of(slow, [stale, after]).households[0].percent_saved == 7
+  expect results_of(slow, [stale, before]).households
+    is [HouseholdResult { loan: "0", percent_saved: 1, .. }]
+  expect results_of(slow, [stale, after]).households
+    is [HouseholdResult { loan: "1", percent_saved: 7, .. }]
+}
+
+// The claims leave the order open.
+test "the rows and `waiting_for` are in the households' order, however the stove was lent" (
+  lent_to: List<HouseholdId>,
+) {
+  results = results_of(rocket, lent_to.map(household => stay_of(1, rocket, household)))
+  expect results.households.map(row => row.household)
+    == HouseholdId.all.filter(id => lent_to.has(id))
+  expect results.waiting_for == HouseholdId.all
 }

@@ -34,6 +34,9 @@ pub fn is_scored(stay: Stay) -> Bool { stay.days.size >= scored_days }
 // A loan's id and its stay. Ids sort in the order of lending, even if the clock was set back.
 pub data Standing { loan: Text, stay: Stay }
 
+// Of two loans to one household, the higher counts.
+fn Standing.rank(self) -> (Int, Str) { (min(@stay.days.size, scored_days), @loan) }
+
 // The loan of one prototype that counts for each household.
 pub type Standings { pub readonly counted: Map<HouseholdId, Standing> = Map() }
   // No household is counted twice.
@@ -53,9 +56,7 @@ pub fn Standings.add(edit self, take standing: Standing) {
   }
 
   household = standing.stay.household
-  if @counted.get(household) is some(kept) and kept.stay.days.size >= standing.stay.days.size {
-    return
-  }
+  if @counted.get(household) is some(kept) and kept.rank() >= standing.rank() { return }
 
   @counted[household] = standing
 }
