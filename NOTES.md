@@ -34,4 +34,5 @@ None.
 - Days that end while the server is down are played when it's back. A recall drops the day that's under way. A loan keeps the day length that it began with.
 - `GET /loans` lists the newest first, 50 to a page unless `limit` asks for 1 to 200.
 - A player can keep 1,000 prototypes and 500 loans. A prototype's name has 1 to 80 characters.
-- A join code has to match exactly. It's checked before the name and the password, so a refusal doesn't tell whether a name is taken. It appears in no reply or log, and wrong guesses are rate limited as wrong passwords are.
+- The join code is checked before the name and the password, so a refusal doesn't tell whether a name is taken. A `code` that's missing or isn't text counts as a wrong guess, and a right one doesn't count. The code appears in no reply or log.
+- All addresses together get 600 wrong codes, and then one every 6 seconds, as at one player's password. So guessers on many networks can hold up joining.

@@ -9,6 +9,12 @@ A game for training cookstove designers, played over HTTP with JSON. You design 
 
 It listens on `HOST` and `PORT` (127.0.0.1 and 8080), and keeps its data in the folder `DATA` (data). A game day lasts `DAY_SECONDS` (10), which can be 1 to 86400.
 
+**Set `JOIN_CODE` whenever others can reach the server.** Without it anyone can join. A full account takes roughly 50 MB of memory, and once memory is full, everyone's days stop until something is deleted.
+
+With it set, `POST /join` needs exactly that text as `code` in its body, and otherwise answers 403 `bad_join_code`. Players who have joined don't need it again, so you can change it at any restart. The server won't start if it's set but empty.
+
+Wrong codes are limited as wrong passwords are. After five, an address waits 1.5 seconds for each try, and after 30 it waits 30 seconds. Tries that pile up meanwhile get 429, even with the right code.
+
 ## Playing
 
 Meet the households, sign up, and build a stove. Put the token and the ids that come back in place of TOKEN, PROTOTYPE and LOAN.
@@ -80,6 +86,7 @@ At each meal your stove is `used` (perhaps with a grumble), `failed` (she starts
 **Also proved**
 - The heat model can't crash, whatever the design, dish, pot and fuel.
 - When a loan catches up with the clock or is recalled, it plays each of its agreed days that has ended, and no other. Its `next_day_ends` is just when the next one can be played.
+- Only `POST /join` makes an account. While there's a join code, it does so only after the library's password check has passed for that request.
 - A saved prototype or loan can only be opened for its owner.
 - A loan's page, its diary and its days, and the refusals of those, don't depend on another player's prototypes or loans. That says nothing of how long a reply takes.
 
@@ -99,6 +106,7 @@ At each meal your stove is `used` (perhaps with a grumble), `failed` (she starts
 - The words and figures in a complaint's reason and in a diary's entry.
 - That a later loan gets a higher id, and the order of the results' rows and `waiting_for`.
 - The pages of `GET /loans`, and that the lists, the results and the writes give away nothing of other players.
+- That `JOIN_CODE` is read, that just its exact text passes the check, that guesses are limited, and that it's in no reply or log.
 - That the days are played on time, through crashes, disk faults and a restart with another `DAY_SECONDS`.
 
 The model's figures are invented, and haven't been compared with measurements of real stoves.
@@ -109,5 +117,5 @@ In src/, each line builds on the ones before it.
 - **Physics:** stove, kitchen, heat, fire, cooking, bench.
 - **Cooks:** village, cast (the six households), needs, meals.
 - **Records:** tally, stay, diary, score, loan.
-- **Server:** state, access, the routes (accounts, households, prototypes, loans, reports) and main.
+- **Server:** state, access, join_code, the routes (accounts, households, prototypes, loans, reports) and main.
 - **Proofs that nothing calls:** proofs/stay and privacy. The other claims are beside their code.

@@ -1,8 +1,10 @@
 // Signing up, logging in and leaving.
+import settings
 import server/account
 import server/http { Anyone, NoLimit, Request, Response, SignedIn }
 import server/members
 import server/verbs { Verbs }
+import ./join_code { JoinCode }
 import ./state { database, State }
 
 pub fn add_routes(edit router: http.Router<Text>) {
@@ -18,8 +20,11 @@ pub fn add_routes(edit router: http.Router<Text>) {
   members.on_removed(edit router, database, State.remove_member)
 }
 
-// server/members limits these two itself. Give any other route that lets anyone write a rate limit.
+// server/members and `JoinCode.admit` limit these two. Give any other route that lets anyone write
+// a rate limit.
 fn join(_: Anyone<NoLimit>, request: Request) -> Response {
+  // This comes first, or a stranger could tell which names are taken.
+  settings.Given<JoinCode>.get().admit(request)
   members.sign_up_by_name(request, database)
 }
 

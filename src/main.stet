@@ -21,10 +21,12 @@
 // - Someone reads another player's rows. access.stet's claims refuse that, whichever route tries.
 //   privacy.stet and the `two_worlds` test look for replies that hint at them.
 // - Someone changes another player's rows. `State.rules` refuses that, whichever route tries.
+// - Someone gets an account without the join code. The claims on signing up, below, refuse that.
 
 import cores
 import settings
 import system
+import server/account
 import server/auth
 import server/config
 import server/http
@@ -34,6 +36,7 @@ import server/saved_state
 import ./access
 import ./accounts
 import ./households
+import ./join_code
 import ./loans
 import ./privacy
 import ./prototypes
@@ -46,6 +49,19 @@ import ./state { database }
 // - It doesn't follow a row's contents once that's been read. Nor does it hide keys, counts or
 //   what's in an index, and `==` can confirm an exact guess.
 claim never uses private_rows.read_as except [access.viewer_for, access.writer_for]
+
+// An account is made only by `accounts.join`, and only for a request that the join code admitted.
+claim before members.sign_up_by_name(request, _) inside accounts.join {
+  join_code.JoinCode.admit(_, request) returned _
+}
+
+// These are the library's other ways to make one.
+claim never uses account.sign_up_with_rules except [members.sign_up_by_name]
+claim never uses members.add_account
+claim never uses members.add_admin_from_env
+claim never uses members.add_admin_from_env_with
+claim never uses members.sign_up_as_guest
+claim never uses members.sign_up_with_identity
 
 fn add_routes(edit router: http.Router<Text>) {
   accounts.add_routes(edit router)
@@ -66,6 +82,7 @@ fn main() {
   host = settings.host("HOST") else "127.0.0.1"
   port = settings.port("PORT") else 8080
   pace = loans.Pace { day_seconds: settings.int("DAY_SECONDS", 1, 86_400) else 10 }
+  code = join_code.from_settings()
 
   http_config = http.Config {
     max_body: 65_536,
@@ -74,7 +91,9 @@ fn main() {
 
   // Check the settings first, since opening the data may upgrade it, and that can't be undone.
   http_config.validate(host)
-  with saved_state.Store = database.open(), settings.Given = settings.give(pace) {
+  with saved_state.Store = database.open(),
+      settings.Given = settings.give(pace),
+      settings.Given = settings.give(code) {
     // Up to four cores serve requests. They share what's provided above, and each has its own
     // copy of anything that's created inside this call.
     cores.each(config.core_count(port), _ => {

@@ -7,7 +7,7 @@ import tasks
 import unix
 import web
 
-data Login is Json { name: Text, password: Text }
+data Join is Json { name: Text, password: Text, code: Text }
 data Joined is Json { token: Text }
 data Made is Json { id: Text }
 data Prototypes is Json { prototypes: List<Made> }
@@ -17,23 +17,41 @@ data Total { meals: Int, saved_g: Int }
 data Week { entry: Text, total: Total }
 data Diary is Json { weeks: List<Week> }
 
+const join_code = "jiko-2027"
 const max_prototypes = 1_000
 const max_loans = 500
 
 const new_prototype =
   `{"name":"Moto","design":{"wall_mm":30,"firebox_cm":16,"air_opening_cm2":100,"pot_gap_mm":20}}`
 
-// Starts the server, and waits until it says that it's ready.
-fn start() -> exec.Child {
-  program = settings.program("PROGRAM") else panic("PROGRAM isn't set")
+fn program() -> exec.Command { settings.program("PROGRAM") else panic("PROGRAM isn't set") }
+
+// A scene can't set a variable to the empty text.
+fn try_empty_join_code() {
   options = exec.Start {
-    output: :pipe,
-    error: :inherit,
-    settings: [exec.EnvVar { name: "DAY_SECONDS", value: "1" }],
+    settings: [exec.EnvVar { name: "JOIN_CODE", value: "" }],
     overrides: exec.any_environment(),
   }
 
-  :started(server) = exec.start(program, options) else panic("the server didn't start")
+  ended = exec.run(program(), options, timeout: 30s)
+  if ended.status is not :exited(2) or not ended.error.contains("JOIN_CODE: is empty") {
+    panic("an empty join code wasn't refused by name")
+  }
+}
+
+// Starts the server, and waits until it says that it's ready.
+fn start() -> exec.Child {
+  options = exec.Start {
+    output: :pipe,
+    error: :inherit,
+    settings: [
+      exec.EnvVar { name: "DAY_SECONDS", value: "1" },
+      exec.EnvVar { name: "JOIN_CODE", value: join_code },
+    ],
+    overrides: exec.any_environment(),
+  }
+
+  :started(server) = exec.start(program(), options) else panic("the server didn't start")
   if Exec.stream(server, :output)?.next() is none { panic("the server didn't start") }
   server
 }
@@ -65,10 +83,12 @@ fn fill_quotas(api: web.Client, prototype: Str) {
 }
 
 fn main() {
+  try_empty_join_code()
+
   url = settings.url("URL") else panic("URL isn't set")
   var api = web.Client { site: web.site(url) }, server = start()
-  login = Login { name: "ann", password: "a long password" }
-  token = api.post_json<Joined>("/join", json.encode(login)).token
+  join = Join { name: "ann", password: "a long password", code: join_code }
+  token = api.post_json<Joined>("/join", json.encode(join)).token
   api.auth = web.bearer_from_secret(copy token, url)
   prototype = api.post_json<Made>("/prototypes", new_prototype).id
   loan = lend(api, prototype)
