@@ -1,38 +1,47 @@
 # Notes
 
 ## Open questions
-None.
+- Should a player's entries have a quota? The ticket gives none, so she can have one in every village there is.
+- Should an old stove have to work in weather that its household never has? The ticket says "dry or rainy", so it's tried in both, even if `rainy_days_percent` is 0 or 100.
 
 ## Rules that must always hold
 1. I'm credited with savings only for meals that were really cooked on my stove.
 2. The heat that reaches the pot, the walls and the air never exceeds what the fuel gave.
 3. Every rejection names the dish, and a need that my stove really failed to meet.
 4. My diary adds up: each day of a loan is in it once, and what's written is never rewritten.
-5. A household has only one of my stoves at a time, so no meal is counted twice.
+5. A household has only one of my stoves at a time, so no meal is counted twice. Households in different villages are different kitchens, even with the same id.
 6. Nobody else can see or change my prototypes, loans or diaries.
 7. A loan is always of the prototype that I lent, with its design, so no stove is credited with another's meals.
 8. A loan that has come back never goes out again.
 9. No day is played before it has ended, or beyond the days that were agreed.
 10. While a join code is set, nobody gets an account without it.
-11. A score always speaks for all six households, so leaving one out never earns me a number.
+11. A score always speaks for all of its village's households, or for all of the original six, and for no other kitchen. So leaving one out never earns me a number.
 12. A household's result comes from my latest four-week loan of that stove to it, and names that loan.
+13. A village is never edited, and only its author can delete it.
+14. Nothing that an author does changes my loans, diaries or results.
+15. An entry has figures that my stove really earned there, and only I and the author can see it. It shows the author nothing else of mine.
+16. An entry stays as it was handed in, until I hand in another there, or my account or the village is deleted.
 
 ## Other rules
-- A meal is one dish in one pot, and the stove starts cold. There are three a day.
+- A meal is one dish in one pot, and the stove starts cold. There's one at each of the household's mealtimes.
 - The bench test boils five liters in a 28 cm sufuria over dry, split wood, whether or not that pot fits the stove. It gives an efficiency even if the water never boils.
-- Rain and guests depend only on the household and the day of the loan, so every prototype faces the same days.
+- Rain and guests depend only on the household's id, its `rainy_days_percent` and the day of the loan, so every prototype faces the same days. Guests come on about one day in ten, and eat three portions.
 - A cook complains only of the first need that isn't met, in this order: the pot fits, the base is steady, the fuel fits, enough heat, gentle heat, ready in time, smoke, leaving the fire, and thrift.
 - She rejects a stove on sight for the first three. The next two fail the dish. With the last four the meal is still cooked on the new stove, and its savings count.
 - She waits an hour for a dish to begin cooking, and no longer, even if it could still be ready in time.
-- After a failure or a grumble, she rejects the stove for that dish for her `days_before_retry`, times the number of such letdowns. A new loan starts with no grudges.
+- After a failure or a grumble, she rejects the stove for that dish for her `days_before_retry`, times the number of such letdowns. That goes for the dish at any mealtime and in any pot. A new loan starts with no grudges.
 - She doesn't hold the new stove to a schedule that her old one would miss that day. Her old stove's time is then the limit, and a reason gives both.
 - A meal's savings are what the old stove would have burned on that same meal, less what the new one did. They can be negative. A failed dish saves nothing, and its fuel is reported as wasted.
-- Each player has a private copy of the same households.
-- The score is rounded twice on purpose, so that a trainee can work it out from the six percentages shown.
+- Each player has a private copy of every household. A loan keeps its household as she was when it began.
+- The score is rounded twice on purpose, so that a trainee can work it out from the percentages shown.
 - One prototype can be with several households at once.
 - "Lent last" goes by the order in which the loans were made, even if the server's clock was set back between them.
 - Days that end while the server is down are played when it's back. A recall drops the day that's under way. A loan keeps the day length that it began with.
-- `GET /loans` lists the newest first, 50 to a page unless `limit` asks for 1 to 200.
-- A player can keep 1,000 prototypes and 500 loans. A prototype's name has 1 to 80 characters.
+- `GET /loans` and `GET /villages` list the newest first, 50 to a page unless `limit` asks for 1 to 200.
+- A player can keep 1,000 prototypes, 500 loans in all villages together, and 20 villages. A prototype's name has 1 to 80 characters.
+- While I have any loan in a deleted village, I can read my results there for any of my prototypes. Once I have none, they answer 404.
+- An empty `village` is an unknown one, and doesn't mean the original six.
+- In a tie, an entry that replaced another counts from when it was itself handed in. That goes by the order of handing in, even if the server's clock was set back.
+- A refused entry leaves my earlier one as it was. An author can hand in to her own village.
 - The join code is checked before the name and the password, so a refusal doesn't tell whether a name is taken. A `code` that's missing or isn't text counts as a wrong guess, and a right one doesn't count. The code appears in no reply or log.
 - All addresses together get 600 wrong codes, and then one every 6 seconds, as at one player's password. So guessers on many networks can hold up joining.
