@@ -1,12 +1,16 @@
-// The six households. Each is written to punish a different blind spot in a design.
+// The original six households. Each is written to punish a different blind spot in a design.
 import ./kitchen { Dish, Pot }
 import ./stove { Design }
-import ./village { Habit, Household, HouseholdId, OldStove, Sitting, Tolerance }
+import ./village { Habit, Household, OldStove, Sitting, Tolerance }
 
-pub fn household(id: HouseholdId) -> Household {
-  claim result.id == id
+pub type Original = wanjiku | akinyi | naserian | mwende | amina | chebet
 
-  match id {
+pub fn households() -> List<Household> { Original.all.map(household) }
+
+pub fn household(cook: Original) -> Household {
+  claim result.id == cook.name
+
+  match cook {
     :wanjiku => wanjiku
     :akinyi => akinyi
     :naserian => naserian
@@ -39,7 +43,7 @@ const metal_jiko = OldStove {
 }
 
 const wanjiku = Household {
-  id: :wanjiku,
+  id: "wanjiku",
   story: "Wanjiku picks tea above Nyeri. Breakfast can't be late, and her githeri has to simmer while she works in the garden.",
   people: 5,
   fuel: :split_wood,
@@ -58,7 +62,7 @@ const wanjiku = Household {
 }
 
 const akinyi = Household {
-  id: :akinyi,
+  id: "akinyi",
   story: "Akinyi feeds her family and a boat's crew at Homa Bay. Her big sufuria needs a strong fire and a stove that won't tip.",
   people: 11,
   fuel: :split_wood,
@@ -73,7 +77,7 @@ const akinyi = Household {
 }
 
 const naserian = Household {
-  id: :naserian,
+  id: "naserian",
   story: "Naserian carries acacia branches home in Kajiado, and has no axe to split them. Her house has one small window.",
   people: 7,
   fuel: :branches,
@@ -88,7 +92,7 @@ const naserian = Household {
 }
 
 const mwende = Household {
-  id: :mwende,
+  id: "mwende",
   story: "Mwende cooks for two grandchildren in Kitui, on cobs from her own maize. She has time to spare, but her small pots scorch easily.",
   people: 3,
   fuel: :maize_cobs,
@@ -103,7 +107,7 @@ const mwende = Household {
 }
 
 const amina = Household {
-  id: :amina,
+  id: "amina",
   story: "Amina comes home late from her stall to one room in Kibera. She buys charcoal by the tin, and notices every lump.",
   people: 4,
   fuel: :charcoal,
@@ -122,7 +126,7 @@ const amina = Household {
 }
 
 const chebet = Household {
-  id: :chebet,
+  id: "chebet",
   story: "Chebet teaches in rainy Kericho, where the wood is damp more often than not. Her mud stove is already hard to beat.",
   people: 6,
   fuel: :split_wood,

@@ -1,14 +1,14 @@
 import ./cooking
 import ./village { Occasion }
 
-fn year_of_meals(id: HouseholdId) -> List<Occasion> {
+fn year_of_meals(id: Original) -> List<Occasion> {
   List.filled_by(365, day => day + 1).flat_map(day => household(id).occasions(day))
 }
 
 test "each household's old stove cooks all of its meals" {
-  id = each(HouseholdId.all)
+  id = each(Original.all)
   home = household(id)
-  expect home.id == id
+  expect home.id == id.name
   for occasion in year_of_meals(id) {
     expect (occasion.potful, cooking.cook(home.old_stove.design, occasion.potful).doneness)
       is (_, :done)

@@ -1,7 +1,6 @@
-import ./cast
+import ./cast { Original }
 import ./meals { Outcome }
 import ./samples { firing, roaring, rocket, stay_of, tiny }
-import ./village { HouseholdId }
 
 fn counts(found: [Remark]) -> List<(Dish, Need, Int)> {
   found.map(remark => (remark.dish, remark.need, remark.meals))
@@ -36,7 +35,7 @@ test "a rejection from memory cites the day of the letdown" {
 }
 
 test "the weeks add up to the whole stay" {
-  stay = stay_of(30, each(roaring, rocket, tiny), each(HouseholdId.all))
+  stay = stay_of(30, each(roaring, rocket, tiny), each(Original.all))
   (pages, total) = (weeks(stay), stay.tally())
   expect pages.sum(page => page.total.meals) == 90
   expect pages.sum(page => page.total.burned_g) == total.burned_g

@@ -3,12 +3,10 @@ import json { Json }
 import server/http { Anyone }
 import server/verbs { Verbs }
 import ./cast
-import ./village { Household, HouseholdId }
+import ./village { Household }
 
 pub fn add_routes(edit router: http.Router<Text>) { router.read("GET /households", list) }
 
 data HouseholdList is Json { households: List<Household> }
 
-fn list(_: Anyone) -> HouseholdList {
-  HouseholdList { households: HouseholdId.all.map(cast.household) }
-}
+fn list(_: Anyone) -> HouseholdList { HouseholdList { households: cast.households() } }

@@ -1,9 +1,16 @@
+import ./cast
 import ./samples { rocket }
 
 const lent_at = Moment.epoch() + 24h
 
 fn week_loan() -> Loan {
-  Loan { prototype: "p", stay: Stay(rocket, :wanjiku), lent_at, day_seconds: 10, days_agreed: 7 }
+  Loan {
+    prototype: "p",
+    stay: Stay(rocket, cast.household(:wanjiku)),
+    lent_at,
+    day_seconds: 10,
+    days_agreed: 7,
+  }
 }
 
 fn days_played(now: Moment) -> Int {

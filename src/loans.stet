@@ -7,6 +7,7 @@ import server/jobs
 import server/private_rows { Private }
 import server/verbs { Verbs }
 import ./access { Viewer }
+import ./cast
 import ./loan { DaySeconds, Loan }
 import ./state { database, State }
 import ./stay { Stay }
@@ -52,7 +53,7 @@ fn view(id: Str, loan: Loan) -> LoanView {
   LoanView {
     id,
     prototype: loan.prototype,
-    household: loan.stay.household,
+    household: loan.stay.home.id,
     is_out: loan.is_out(),
     days_played: loan.stay.days.size,
     days_agreed: loan.days_agreed,
@@ -63,16 +64,22 @@ fn view(id: Str, loan: Loan) -> LoanView {
 
 // A loan is one row, which is saved again each day, so this keeps it small.
 type Weeks = Int where 1 <= it <= 12
-data NewLoan is Json { prototype: Text, household: HouseholdId, weeks: Weeks = 4 }
+data NewLoan is Json { prototype: Text, household: Text, weeks: Weeks = 4 }
 
 fn lend(caller: SignedIn<Text>, request: Request, new: NewLoan) -> Response {
   pace = settings.Given<Pace>.get()
+  home = error.check_field(
+    "household",
+    cast.households().first_where(one => one.id == new.household),
+    "must be wanjiku, akinyi, naserian, mwende, amina or chebet",
+  )
+
   database.write(request, caller, (state, tx) => {
     viewer = access.writer_for(tx)
     id = tx.new_id()
     loan = Loan {
       prototype: new.prototype,
-      stay: Stay(access.prototype(state, viewer, new.prototype).design, new.household),
+      stay: Stay(access.prototype(state, viewer, new.prototype).design, home),
       lent_at: tx.now,
       day_seconds: pace.day_seconds,
       days_agreed: new.weeks * days_in_week,

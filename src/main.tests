@@ -110,6 +110,16 @@ test "a loan's days pass by themselves, and then the stove comes back" with scen
   })
 }
 
+test "a loan to an unknown household is refused by name" with scenarios {
+  with_server(() => {
+    ann = sign_up("ann")
+    for household in ["zawadi", "Wanjiku", ""] {
+      reply = lend(ann, build(ann).text_at("id"), household)
+      expect reply.status() == 400 and reply.text_at("field") == "household"
+    }
+  })
+}
+
 test "DAY_SECONDS can make the days real ones" with scenarios {
   scenarios.run(main, settings: ["DAY_SECONDS=86400"], () => {
     ann = sign_up("ann")

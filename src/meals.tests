@@ -1,9 +1,9 @@
+import ./cast { Original }
 import ./samples { roaring, rocket, stay_of, tiny }
 import ./stove { Design }
-import ./village { HouseholdId }
 
 // Plays four weeks, and returns the meals at which the household had this dish.
-fn month_of(dish: Dish, id: HouseholdId, design: Design) -> List<Meal> {
+fn month_of(dish: Dish, id: Original, design: Design) -> List<Meal> {
   stay_of(28, design, id).meals().filter(meal => meal.dish() == dish)
 }
 

@@ -3,7 +3,7 @@ import json { Json }
 import ./cooking { Firing }
 import ./kitchen { Dish }
 import ./stove { Design }
-import ./village { Household, Occasion, Tolerance }
+import ./village { Household, Occasion, PercentOfUsual, Tolerance }
 
 // When a cook finds out that a need isn't met.
 pub type Noticed = before_lighting | when_dish_fails | after_cooking
@@ -69,7 +69,7 @@ pub fn Trial.meets(self, need: Need) -> Bool {
 }
 
 // The claims ask `meets` about any trial at all, so this mustn't overflow.
-fn is_within(amount: Size, usual: Size, percent: u16) -> Bool {
+fn is_within(amount: Size, usual: Size, percent: PercentOfUsual) -> Bool {
   i128(amount) * 100 <= i128(usual) * percent
 }
 

@@ -1,21 +1,20 @@
-import ./cast
+import ./cast { Original }
 import ./heat { Heat, Shares }
 import ./samples { rocket }
-import ./village { HouseholdId }
 
 fn sized(wall_mm: Int, firebox_cm: Int, air_opening_cm2: Int, pot_gap_mm: Int) -> Design {
   Design { wall_mm, firebox_cm, air_opening_cm2, pot_gap_mm }
 }
 
 // Tries a design on the first meal at which this household has the dish.
-fn trial(id: HouseholdId, dish: Dish, design: Design) -> Trial {
+fn trial(id: Original, dish: Dish, design: Design) -> Trial {
   home = cast.household(id)
   meals = [1, 2, 3].flat_map(day => home.occasions(day))
   occasion = meals.first_where(meal => meal.potful.dish == dish) else panic("it's not on the menu")
   Trial.of(design, home, occasion)
 }
 
-fn unmet(id: HouseholdId, dish: Dish, design: Design) -> Need? {
+fn unmet(id: Original, dish: Dish, design: Design) -> Need? {
   trial(id, dish, design).complaint()?.need
 }
 
@@ -129,7 +128,7 @@ test "on a day when her old stove would miss her schedule, its times are the lim
 }
 
 test "no cook asks more of a prototype than her old stove gives her" {
-  home = cast.household(each(HouseholdId.all))
+  home = cast.household(each(Original.all))
   for day in 1..=365 {
     for occasion in home.occasions(day) {
       expect Trial.of(home.old_stove.design, home, occasion).complaint() is none
@@ -137,7 +136,7 @@ test "no cook asks more of a prototype than her old stove gives her" {
   }
 }
 
-fn reason_on(day: Int, id: HouseholdId, meal: Size, design: Design) -> Text? {
+fn reason_on(day: Int, id: Original, meal: Size, design: Design) -> Text? {
   home = cast.household(id)
   Trial.of(design, home, home.occasions(day)[meal]).complaint()?.reason
 }
@@ -180,7 +179,7 @@ fn true_statements(tried: Trial) -> List<Text> {
   ]
 }
 
-test "every figure in a reason is true of that meal" (design: Design, id: HouseholdId) {
+test "every figure in a reason is true of that meal" (design: Design, id: Original) {
   home = cast.household(id)
   for occasion in List.filled_by(28, day => day + 1).flat_map(day => home.occasions(day)) {
     tried = Trial.of(design, home, occasion)

@@ -5,6 +5,7 @@ import server/http { Request, SignedIn }
 import server/verbs { Verbs }
 import ./access { Viewer }
 import ./bench
+import ./cast
 import ./cooking { Firing }
 import ./diary { Week }
 import ./meals { Meal }
@@ -29,7 +30,7 @@ fn show_diary(caller: SignedIn<Text>, request: Request, id: Str) -> DiaryView {
 
 pub fn diary_reply(state: State, viewer: Viewer, id: Str) -> DiaryView {
   stay = access.loan(state, viewer, id).stay
-  DiaryView { household: stay.household, weeks: diary.weeks(stay) }
+  DiaryView { household: stay.home.id, weeks: diary.weeks(stay) }
 }
 
 type OutcomeName = used | failed | rejected
@@ -144,7 +145,7 @@ fn results_reply(state: State, viewer: Viewer, id: Str) -> Results {
   claim if succeeds {
     every loan: Text {
       if lent(state, viewer, id, loan) is some(one) {
-        any row in result.households { row.household == one.stay.household }
+        any row in result.households { row.household == one.stay.home.id }
       }
     }
   }
@@ -165,7 +166,7 @@ fn results_reply(state: State, viewer: Viewer, id: Str) -> Results {
   prove households.sum(row => row.percent_saved)
     == counted.sum(kept => score.percent_earned(kept.stay))
   prove every kept in counted {
-    any row in households { row.household == kept.stay.household }
+    any row in households { row.household == kept.stay.home.id }
   }
 
   Results {
@@ -182,7 +183,7 @@ fn row_of(standing: Standing) -> HouseholdResult {
 
   Standing { loan, stay } = standing
   HouseholdResult {
-    household: stay.household,
+    household: stay.home.id,
     loan,
     is_scored: score.is_scored(stay),
     percent_saved: score.percent_saved(stay),
@@ -200,12 +201,12 @@ fn standings_of(state: State, viewer: Viewer, prototype: Str) -> Standings {
   claim if succeeds {
     every loan: Text {
       if lent(state, viewer, prototype, loan) is some(one) {
-        result.counted.get(one.stay.household) is some(kept) and one.gives_way_to(kept)
+        result.counted.get(one.stay.home.id) is some(kept) and one.gives_way_to(kept)
       }
     }
   }
 
-  var standings = Standings()
+  var standings = Standings(cast.households().map(home => home.id))
   keys = state.loans.all_with_key(it => it.prototype, viewer.key(prototype)).keys()
   for done, (_, loan) in keys {
     invariant every _, kept in standings.counted {
@@ -214,7 +215,7 @@ fn standings_of(state: State, viewer: Viewer, prototype: Str) -> Standings {
 
     invariant every key in keys[..done] {
       if lent(state, viewer, prototype, key.1) is some(one) {
-        standings.counted.get(one.stay.household) is some(kept) and one.gives_way_to(kept)
+        standings.counted.get(one.stay.home.id) is some(kept) and one.gives_way_to(kept)
       }
     }
 
@@ -241,7 +242,7 @@ spec fn has_four_weeks(
 ) -> Bool {
   any loan: Text {
     lent(state, viewer, prototype, loan) is some(one)
-      and one.stay.household == household
+      and one.stay.home.id == household
       and one.stay.days.size >= 28
   }
 }
@@ -250,14 +251,14 @@ spec fn has_four_weeks(
 spec fn counts(state: State, viewer: Viewer, prototype: Str, shown: Standing) -> Bool {
   every loan: Text {
     if lent(state, viewer, prototype, loan) is some(other)
-        and other.stay.household == shown.stay.household {
+        and other.stay.home.id == shown.stay.home.id {
       other.gives_way_to(shown)
     }
   }
 }
 
 spec fn HouseholdResult.shows(self, stay: Stay) -> Bool {
-  @household == stay.household
+  @household == stay.home.id
     and @is_scored == (stay.days.size >= 28)
     and @percent_saved == score.percent_earned(stay)
     and @total.is_total_of(score.first_four_weeks(stay))

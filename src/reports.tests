@@ -1,5 +1,6 @@
 import server/private_rows { Private }
 import server/saved_state
+import ./cast { Original }
 import ./loan { Loan }
 import ./samples { rocket, stay_of }
 import ./state { Prototype }
@@ -38,10 +39,10 @@ test "lending again corrects a result that was played under older figures" {
 
 // The claims leave the order open.
 test "the rows and `waiting_for` are in the households' order, however the stove was lent" (
-  lent_to: List<HouseholdId>,
+  lent_to: List<Original>,
 ) {
   results = results_of(rocket, lent_to.map(household => stay_of(1, rocket, household)))
   expect results.households.map(row => row.household)
-    == HouseholdId.all.filter(id => lent_to.has(id))
-  expect results.waiting_for == HouseholdId.all
+    == Original.all.filter(id => lent_to.has(id)).map(id => cast.household(id).id)
+  expect results.waiting_for == Original.all.map(id => cast.household(id).id)
 }

@@ -1,9 +1,9 @@
 // Stoves and stays that several modules' tests use.
+import ./cast { Original }
 import ./cooking { Firing }
 import ./heat { Heat }
 import ./stay { Stay }
 import ./stove { Design }
-import ./village { HouseholdId }
 
 // Efficient, and right for a middling pot. It's too narrow for branches or a large sufuria.
 pub const rocket = Design { wall_mm: 30, firebox_cm: 16, air_opening_cm2: 100, pot_gap_mm: 20 }
@@ -14,8 +14,8 @@ pub const roaring = Design { wall_mm: 30, firebox_cm: 22, air_opening_cm2: 200, 
 // Frugal, but too slow for a hurried breakfast and too weak for ugali.
 pub const tiny = Design { wall_mm: 40, firebox_cm: 10, air_opening_cm2: 40, pot_gap_mm: 16 }
 
-pub fn stay_of(days: Int, design: Design, household: HouseholdId) -> Stay {
-  var stay = Stay(design, household)
+pub fn stay_of(days: Int, design: Design, household: Original) -> Stay {
+  var stay = Stay(design, cast.household(household))
   stay.play_through(days)
   stay
 }

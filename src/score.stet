@@ -37,25 +37,28 @@ pub data Standing { loan: Text, stay: Stay }
 // Of two loans to one household, the higher counts.
 fn Standing.rank(self) -> (Int, Str) { (min(@stay.days.size, scored_days), @loan) }
 
-// The loan of one prototype that counts for each household.
-pub type Standings { pub readonly counted: Map<HouseholdId, Standing> = Map() }
+// The loan of one prototype that counts for each of a village's households.
+pub type Standings {
+  pub readonly households: List<HouseholdId>,
+  pub readonly counted: Map<HouseholdId, Standing> = Map(),
+}
   // No household is counted twice.
-  claim every household, standing in @counted { standing.stay.household == household }
+  claim every household, standing in @counted { standing.stay.home.id == household }
 
-pub fn Standings.new() -> Standings { Standings {} }
+pub fn Standings.new(households: [HouseholdId]) -> Standings { Standings { households } }
 
 pub fn Standings.add(edit self, take standing: Standing) {
   spec added = old standing
-  claim @counted.get(added.stay.household) == match (old @counted).get(added.stay.household) {
+  claim @counted.get(added.stay.home.id) == match (old @counted).get(added.stay.home.id) {
     some(kept) if added.gives_way_to(kept) => kept
     else => added
   }
 
   claim every other: HouseholdId {
-    other == added.stay.household or @counted.get(other) == (old @counted).get(other)
+    other == added.stay.home.id or @counted.get(other) == (old @counted).get(other)
   }
 
-  household = standing.stay.household
+  household = standing.stay.home.id
   if @counted.get(household) is some(kept) and kept.rank() >= standing.rank() { return }
 
   @counted[household] = standing
@@ -63,31 +66,34 @@ pub fn Standings.add(edit self, take standing: Standing) {
 
 // In the order of the households, leaving out those that have no loan.
 pub fn Standings.in_order(self) -> List<Standing> {
-  claim every _, kept in @counted { result.has(kept) }
+  claim every household, kept in @counted {
+    if @households.has(household) { result.has(kept) }
+  }
 
-  HouseholdId.all.filter_map(household => @counted.get(household))
+  @households.filter_map(household => @counted.get(household))
 }
 
 // The households that haven't had the stove long enough.
 pub fn Standings.waiting_for(self) -> List<HouseholdId> {
   claim every household: HouseholdId {
     result.has(household)
-      == not (@counted.get(household) is some(kept) and kept.stay.days.size >= 28)
+      == (@households.has(household)
+        and not (@counted.get(household) is some(kept) and kept.stay.days.size >= 28))
   }
 
-  HouseholdId.all.filter(
+  @households.filter(
     household => not (@counted.get(household) is some(kept) and is_scored(kept.stay))
   )
 }
 
 // The mean over all households, or none while any of them is still waited for.
 pub fn Standings.score(self) -> Int? {
-  claim (result is not none) == every household: HouseholdId {
+  claim (result is not none) == every household in @households {
     @counted.get(household) is some(kept) and kept.stay.days.size >= 28
   }
 
   claim if result is some(mean) {
-    mean == @in_order().sum(kept => percent_earned(kept.stay)) / 6
+    mean == @in_order().sum(kept => percent_earned(kept.stay)) / @households.size
   }
 
   // However efficient a stove is, it can't score until a meal is cooked on it.
@@ -98,7 +104,7 @@ pub fn Standings.score(self) -> Int? {
   }
 
   if not @waiting_for().is_empty() { return none }
-  @in_order().sum(kept => percent_saved(kept.stay)) / HouseholdId.all.size
+  @in_order().sum(kept => percent_saved(kept.stay)) / @households.size
 }
 
 // The last loan with four weeks counts. Failing that it's the longest, and the last of those.

@@ -1,21 +1,21 @@
+import ./cast { Original }
 import ./bench
 import ./samples { rocket, stay_of }
 import ./stove { Design }
-import ./cast
 
 fn score_of(stays: [Stay]) -> Int? {
-  var standings = Standings()
+  var standings = Standings(cast.households().map(home => home.id))
   for at, stay in stays { standings.add(Standing { loan: "{at}", stay }) }
   standings.score()
 }
 
 fn village_score(design: Design) -> Int? {
-  score_of(HouseholdId.all.map(household => stay_of(28, design, household)))
+  score_of(Original.all.map(household => stay_of(28, design, household)))
 }
 
 // The other households get a copy of their old stove, which saves nothing.
 fn score_with_rest(stays: [Stay]) -> Int? {
-  rest = HouseholdId.all.filter(household => not stays.any(stay => stay.household == household))
+  rest = Original.all.filter(household => not stays.any(stay => stay.home.id == household.name))
   score_of(stays + rest.map(id => stay_of(28, cast.household(id).old_stove.design, id)))
 }
 

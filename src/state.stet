@@ -25,7 +25,7 @@ pub LoanIndexes is store.Indexes<(Text, Text), Private<Loan>> {
     @prototype.add((key.0, loan.prototype))
 
     // Two stoves in one kitchen would both be credited for the same meals.
-    if loan.is_out() { @hosted_by.add_unique((key.0, loan.stay.household.name)) }
+    if loan.is_out() { @hosted_by.add_unique((key.0, loan.stay.home.id)) }
   }
 }
 

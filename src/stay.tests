@@ -2,10 +2,10 @@ import ./samples { roaring, rocket, stay_of, tiny }
 
 test "each day is written once, however the playing is split" (
   design: Design,
-  household: HouseholdId,
+  household: Original,
   stops: List<u8>,
 ) {
-  var stay = Stay(design, household)
+  var stay = Stay(design, cast.household(household))
   for stop in stops { stay.play_through(stop % 28) }
   stay.play_through(28)
   expect stay == stay_of(28, design, household)
@@ -15,7 +15,7 @@ test "each day is written once, however the playing is split" (
 }
 
 // Cooks again the day that each complaint cites, and looks for the fault.
-fn expect_true_complaints(design: Design, household: HouseholdId) {
+fn expect_true_complaints(design: Design, household: Original) {
   home = cast.household(household)
   for meal in stay_of(28, design, household).meals() {
     complaint = meal.complaint() else continue
@@ -27,16 +27,16 @@ fn expect_true_complaints(design: Design, household: HouseholdId) {
   }
 }
 
-test "every complaint is true of the day that it cites" (design: Design, household: HouseholdId) {
+test "every complaint is true of the day that it cites" (design: Design, household: Original) {
   expect_true_complaints(design, household)
 }
 
 test "that holds for stoves that are good enough to be lit" {
-  expect_true_complaints(each(roaring, rocket, tiny), each(HouseholdId.all))
+  expect_true_complaints(each(roaring, rocket, tiny), each(Original.all))
 }
 
 test "a copy of her old stove is always used, and saves nothing" {
-  household = each(HouseholdId.all)
+  household = each(Original.all)
   total = stay_of(28, cast.household(household).old_stove.design, household).tally()
   expect total is Tally { meals: 84, used: 84, saved_g: 0, wasted_g: 0, .. }
 }
@@ -48,19 +48,19 @@ test "an efficient stove saves nothing where it isn't chosen" {
 
 // The proved rule that a diary is never rewritten is only as strict as `continues`.
 test "a stay doesn't continue one with another design, household or past" {
-  unplayed = Stay(rocket, :wanjiku)
+  unplayed = Stay(rocket, cast.household(:wanjiku))
   played = stay_of(2, rocket, :wanjiku)
   expect played.continues(unplayed) and played.continues(played)
   expect not unplayed.continues(played)
-  expect not Stay(tiny, :wanjiku).continues(unplayed)
-  expect not Stay(rocket, :amina).continues(unplayed)
+  expect not Stay(tiny, cast.household(:wanjiku)).continues(unplayed)
+  expect not Stay(rocket, cast.household(:amina)).continues(unplayed)
   expect not Stay { ..played, days: played.days.reversed() }.continues(played)
 }
 
 // Four weeks as they were saved under older figures, when a cook gave up a minute sooner.
-pub fn stale_stay(design: Design, household: HouseholdId) -> Stay {
+pub fn stale_stay(design: Design, household: Original) -> Stay {
   home = cast.household(household)
-  var stay = Stay(design, household)
+  var stay = Stay(design, cast.household(household))
   for day in 1..=28 {
     var served = stay.meals()
     occasions = home.occasions(day)

@@ -1,7 +1,7 @@
 // What a household is, and what it has to cook on each day of a loan.
 import json { Json }
 import random
-import ./kitchen { Dish, Fuel, Portions, Pot, Potful }
+import ./kitchen { Dish, Fuel, Pot, Potful }
 import ./stove { Design }
 
 pub const days_in_week = 7
@@ -10,8 +10,18 @@ const guests_percent = 10
 const guest_portions = 3
 
 // Each household goes by its cook's name.
-pub type HouseholdId = wanjiku | akinyi | naserian | mwende | amina | chebet
-pub HouseholdId is Json
+pub type HouseholdId = Text
+  where 1 <= it.size <= 20 and it.bytes.all(letter => letter is 'a'..='z'),
+    "must be 1 to 20 letters from a to z"
+
+pub type Name = Text where 1 <= it.char_count() <= 80
+pub type Story = Text where it.char_count() <= 500
+pub type People = Int where 1 <= it <= 20
+pub type Percent = Int where 0 <= it <= 100
+pub type MinutesAllowed = Int where 1 <= it <= 600
+pub type MinutesAway = Int where 0 <= it <= 120
+pub type PercentOfUsual = Int where 50 <= it <= 300
+pub type RetryDays = Int where 1 <= it <= 14
 
 pub type Mealtime = breakfast | lunch | supper
 
@@ -19,27 +29,41 @@ pub type Mealtime = breakfast | lunch | supper
 pub data Habit {
   dish: Dish,
   pot: Pot,
-  minutes_allowed: Size,
-  minutes_away: Size = 0,  // The cook has to leave the fire for this long at a time.
+  minutes_allowed: MinutesAllowed,
+  minutes_away: MinutesAway = 0,  // The cook has to leave the fire for this long at a time.
 }
 
+pub type Menu = List<Habit> where 1 <= it.size <= 7
+
 // The cook goes through each mealtime's dishes in turn, one a day.
-pub data Sitting { mealtime: Mealtime, dishes: List<Habit> } where not dishes.is_empty()
+pub data Sitting { mealtime: Mealtime, dishes: Menu }
+
+pub type Schedule = List<Sitting>
+  where 1 <= it.size <= 3 and is_in_days_order(it),
+    "must have one to three mealtimes, in the day's order and none twice"
+
+fn is_in_days_order(sittings: [Sitting]) -> Bool {
+  every at in 1..sittings.size { Int(sittings[at - 1].mealtime) < Int(sittings[at].mealtime) }
+}
 
 // How much a cook will put up with. The percentages are of what her old stove does.
-pub data Tolerance { smoke_percent: u16, fuel_percent: u16, days_before_retry: u8 }
+pub data Tolerance {
+  smoke_percent: PercentOfUsual,
+  fuel_percent: PercentOfUsual,
+  days_before_retry: RetryDays,
+}
 
-pub data OldStove { name: Text, design: Design }
+pub data OldStove { name: Name, design: Design }
 
 pub data Household {
   id: HouseholdId,
-  story: Text,
-  people: Portions,
+  story: Story,
+  people: People,
   fuel: Fuel,
-  rainy_days_percent: Int,
+  rainy_days_percent: Percent,
   old_stove: OldStove,
   tolerance: Tolerance,
-  schedule: List<Sitting>,
+  schedule: Schedule,
 }
 
 pub Household is Json
@@ -59,7 +83,7 @@ pub fn Household.occasions(self, day: Int) -> List<Occasion> {
   require day >= 1
   claim result.size == @schedule.size and every occasion in result { occasion.day == day }
 
-  var luck = random.stream(@id.name.bytes.sum(letter => Int(letter)), day)
+  var luck = random.stream(@id.bytes.sum(letter => Int(letter)), day)
   fuel = if luck.below(100) < @rainy_days_percent { kitchen.after_rain(@fuel) } else { @fuel }
   portions = if luck.below(100) < guests_percent { @people + guest_portions } else { @people }
   @schedule.map(sitting => {

@@ -9,12 +9,11 @@ pub proof fn used_meals_were_cooked(stay: Stay) {
     if meal.outcome is :used(firing, _) {
       firing == cooking.cook(stay.design, meal.occasion.potful)
         and firing.doneness is :done
-        and meal.usual
-          == cooking.cook(cast.household(stay.household).old_stove.design, meal.occasion.potful)
+        and meal.usual == cooking.cook(stay.home.old_stove.design, meal.occasion.potful)
     }
   }
 
-  each_was_served(stay.days.flat_map(day => day), stay.design, cast.household(stay.household))
+  each_was_served(stay.days.flat_map(day => day), stay.design, stay.home)
 }
 
 // Neither stove gives more heat than was in the fuel that the meal is charged for, and that's just
@@ -28,7 +27,7 @@ pub proof fn heat_came_from_fuel(stay: Stay) {
     }
   }
 
-  each_was_served(stay.days.flat_map(day => day), stay.design, cast.household(stay.household))
+  each_was_served(stay.days.flat_map(day => day), stay.design, stay.home)
 }
 
 spec fn is_paid_for(firing: Firing, potful: Potful) -> Bool {
@@ -42,7 +41,7 @@ spec fn is_paid_for(firing: Firing, potful: Potful) -> Bool {
 pub proof fn complaints_are_true(stay: Stay) {
   require stay.is_faithful()
 
-  spec home = cast.household(stay.household)
+  spec home = stay.home
   claim every meal in stay.days.flat_map(day => day) {
     if meal.complaint() is some(complaint) {
       complaint.dish == meal.dish()

@@ -1,0 +1,2 @@
+
+975793519 7996 10 2 4958
