@@ -1,4 +1,5 @@
-// Who may do what: a player may do anything with their own rows, and nothing with anyone else's.
+// Who may do what: a player may do anything with their own rows, and nothing with anyone else's,
+// except to read a village.
 // Other modules look inside rows only through these functions.
 import error
 import server/http
@@ -6,6 +7,7 @@ import server/private_rows { Private, Reader }
 import server/saved_state { Tx }
 import ./loan { Loan }
 import ./state { Prototype, State }
+import ./village { Village }
 
 // Who is asking. The field is private, so that handlers can't read a row themselves.
 pub check Viewer { reader: Reader }
@@ -48,3 +50,10 @@ pub fn change_loan(edit state: State, viewer: Viewer, id: Str, change: fn(edit L
   change(edit changed)
   state.loans.put(viewer.key(id), Private(viewer.player(), changed))
 }
+
+// The name of the player that a change is for.
+pub fn name_of_writer(tx: Tx) -> Text { error.found(tx.members.get(tx.user_id)).name }
+
+pub fn village(state: State, id: Str) -> Village { error.found(state.villages.get(id)) }
+
+pub fn Viewer.is_author_of(self, village: Village) -> Bool { village.author_id == @player() }

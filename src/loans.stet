@@ -95,8 +95,8 @@ fn lend(caller: SignedIn<Text>, request: Request, new: NewLoan) -> Response {
   })
 }
 
-type PageSize = Int where 1 <= it <= 200
-data Wanted is http.Query { from: Text = "", limit: PageSize = 50 }
+pub type PageSize = Int where 1 <= it <= 200
+pub data Wanted is http.Query { from: Text = "", limit: PageSize = 50 }
 data LoanPage is Json { loans: List<LoanView>, next: Text? }
 
 fn list(caller: SignedIn<Text>, request: Request, wanted: Wanted) -> LoanPage {

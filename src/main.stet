@@ -21,6 +21,7 @@
 // - Someone reads another player's rows. access.stet's claims refuse that, whichever route tries.
 //   privacy.stet and the `two_worlds` test look for replies that hint at them.
 // - Someone changes another player's rows. `State.rules` refuses that, whichever route tries.
+// - A village is edited, or deleted by anyone but its author. `State.rules` refuses both.
 // - Someone gets an account without the join code. The claims on signing up, below, refuse that.
 
 import cores
@@ -42,6 +43,7 @@ import ./privacy
 import ./prototypes
 import ./reports
 import ./state { database }
+import ./villages
 
 // A saved row can only be read for its owner, once they've signed in or in a change that's made
 // for them. That takes this claim and the three in src/access.stet.
@@ -66,6 +68,7 @@ claim never uses members.sign_up_with_identity
 fn add_routes(edit router: http.Router<Text>) {
   accounts.add_routes(edit router)
   households.add_routes(edit router)
+  villages.add_routes(edit router)
   prototypes.add_routes(edit router)
   loans.add_routes(edit router)
   reports.add_routes(edit router)

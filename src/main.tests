@@ -8,13 +8,14 @@ import server/scenarios {
 }
 import server/two_worlds
 import ./bench
+import ./cast
 import ./diary as diaries
 import ./samples { roaring, rocket, stay_of }
 import ./stove { Design }
 
-fn with_server(scenario: fn()) { scenarios.run(main, scenario) }
+pub fn with_server(scenario: fn()) { scenarios.run(main, scenario) }
 
-fn sign_up(name: Str) -> TestClient {
+pub fn sign_up(name: Str) -> TestClient {
   as_user(name).with_login(anonymous().post("/join", "name={name}&password={name}+password", :form))
 }
 
@@ -27,7 +28,7 @@ fn prototype_body(name: Str, design: Design) -> Text {
   json.object().put("name", name).put("design", design).finish()
 }
 
-fn build(player: TestClient, name: Str = "Moto", design: Design = rocket) -> Reply {
+pub fn build(player: TestClient, name: Str = "Moto", design: Design = rocket) -> Reply {
   player.post("/prototypes", prototype_body(name, design))
 }
 
@@ -48,7 +49,7 @@ fn new_loan(
 }
 
 // The extra second lets the job run.
-fn wait_days(days: Int) { wait(10s * days + 1s) }
+pub fn wait_days(days: Int) { wait(10s * days + 1s) }
 
 // The totals that an undisturbed loan of the rocket stove to Wanjiku has after this many days.
 fn expected_total(days: Int) -> Text { json.encode(stay_of(days, rocket, :wanjiku).tally()) }
@@ -386,17 +387,17 @@ fn results_of(player: TestClient, prototype: Str) -> Reply {
   player.get("/prototypes/{prototype}/results")
 }
 
-fn percents(results: Reply) -> List<Int> {
+pub fn percents(results: Reply) -> List<Int> {
   List.filled_by(results.int_at("households.size"), at => {
     results.int_at("households.{at}.percent_saved")
   })
 }
 
-fn waiting_for(results: Reply) -> List<Text> {
+pub fn waiting_for(results: Reply) -> List<Text> {
   json.decode<List<Text>>(results.json_at("waiting_for"))
 }
 
-fn has_score(results: Reply) -> Bool { results.body.contains(`"score":`) }
+pub fn has_score(results: Reply) -> Bool { results.body.contains(`"score":`) }
 
 test "throwing away bad results doesn't earn a score" with scenarios {
   with_server(() => {
@@ -496,13 +497,18 @@ test "another player's diary and days look as if they didn't exist" with scenari
 fn set_up_player(name: Str) -> Customer {
   (owner, spare) = (sign_up(name), log_in(name))
   _ = lend(owner, build(owner, name).text_at("id"), weeks: 2)
+  _ = owner.post("/villages", samples.village_body([cast.household(:amina)], "Village"))
   wait_days(7)
   Customer { people: [owner], leavers: [(spare, spare.new_request("POST", "/logout", ""))] }
 }
 
 test "each route keeps players apart" with scenarios {
   set_time_limit(5m)
-  access_test.run(with_server, set_up_player, [:shared("/households")])
+  access_test.run(with_server, set_up_player, [
+    :shared("/households"),
+    :shared_reply("GET /villages"),
+    :shared_input("GET /villages/:id", "id"),
+  ])
 }
 
 test "no sequence of requests breaks a rule" (seed: request_search.Seed) with scenarios {

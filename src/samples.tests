@@ -1,9 +1,11 @@
-// Stoves and stays that several modules' tests use.
+// Stoves, stays and villages that several modules' tests use.
+import json
 import ./cast { Original }
 import ./cooking { Firing }
 import ./heat { Heat }
 import ./stay { Stay }
 import ./stove { Design }
+import ./village { Household }
 
 // Efficient, and right for a middling pot. It's too narrow for branches or a large sufuria.
 pub const rocket = Design { wall_mm: 30, firebox_cm: 16, air_opening_cm2: 100, pot_gap_mm: 20 }
@@ -22,4 +24,8 @@ pub fn stay_of(days: Int, design: Design, household: Original) -> Stay {
 
 pub fn firing(fuel_g: Size, minutes: Size) -> Firing {
   Firing { doneness: :done, fuel_g, minutes, unattended_minutes: 0, heat: Heat() }
+}
+
+pub fn village_body(households: [Household], name: Str = "Small pots") -> Text {
+  json.object().put("name", name).put("households", households).finish()
 }

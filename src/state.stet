@@ -5,9 +5,11 @@ import server/store
 import ./access
 import ./loan { Loan }
 import ./stove { Design }
+import ./village { Village }
 
 const max_prototypes = 1_000
 const max_loans = 500
+const max_villages = 20
 
 pub type PrototypeName = Text where 1 <= it.char_count() <= 80
 pub data Prototype { name: PrototypeName, design: Design }
@@ -29,10 +31,17 @@ pub LoanIndexes is store.Indexes<(Text, Text), Private<Loan>> {
   }
 }
 
-// Every key begins with the player who owns the row.
+pub data VillageIndexes { author: store.Index<Text> }
+
+pub VillageIndexes is store.Indexes<Text, Village> {
+  fn add_keys(edit self, _id: Text, village: Village) { @author.add(village.author_id) }
+}
+
+// A private row's key begins with the player who owns it. Any player may read a village.
 pub type State {
   pub prototypes: store.Table<(Text, Text), Private<Prototype>> = store.Table(),
   pub loans: store.Table<(Text, Text), Private<Loan>, store.InMemory, LoanIndexes> = store.Table(),
+  pub villages: store.Table<Text, Village, store.InMemory, VillageIndexes> = store.Table(),
 }
 
 pub State is store.Tables
@@ -41,16 +50,19 @@ pub const database = saved_state.Database<State>.new()
 
 // Deletes all that a removed player had. The library calls it as that player.
 pub fn State.remove_member(edit self, edit tx: Tx, _member_id: Str) {
-  State { prototypes: _, loans: _ } = self  // A new table won't compile until it's listed here.
+  // A new table won't compile until it's listed here.
+  State { prototypes: _, loans: _, villages: _ } = self
   _ = @loans.remove_range(:under(tx.user_id))
   _ = @prototypes.remove_range(:under(tx.user_id))
+  for id in @villages.all_with_key(it => it.author, tx.user_id).keys() { @villages.remove(id) }
 }
 
 pub State is saved_state.Stored {
   keeps_members = true
 
   fn rules(before: State, after: State, edit tx: Tx) {
-    State { prototypes: _, loans: _ } = after  // A new table won't compile until it's listed here.
+    // A new table won't compile until it's listed here.
+    State { prototypes: _, loans: _, villages: _ } = after
 
     own_prototypes = after.prototypes.all_changes(
       before.prototypes,
@@ -125,6 +137,18 @@ pub State is saved_state.Stored {
       proved require keeps_stays_faithful(before, after, viewer)
     }
 
+    own_villages = after.villages.all_changes(before.villages, (_, was, now) => {
+      (was else now)?.author_id == tx.user_id
+    })
+
+    kept_own_villages = tx.keeps_rule("only its author adds or deletes a village", own_villages)
+    proved require kept_own_villages
+
+    villages_fixed =
+      after.villages.all_changes(before.villages, (_, was, now) => was is none or now is none)
+    kept_villages_fixed = tx.keeps_rule("a village is never edited", villages_fixed)
+    proved require kept_villages_fixed
+
     guard_quotas(after, edit tx)
   }
 }
@@ -145,6 +169,12 @@ fn guard_quotas(after: State, edit tx: Tx) {
     "a player's loans are within the quota",
     after.loans.count_under(tx.user_id) <= max_loans,
     message: "You have too many loans. Delete one first.",
+  )
+
+  tx.guard_rule(
+    "a player's villages are within the quota",
+    after.villages.count_by(it => it.author, tx.user_id) <= max_villages,
+    message: "You have too many villages. Delete one first.",
   )
 }
 

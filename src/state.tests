@@ -1,9 +1,11 @@
 // These tests break each rule in `State.rules` on purpose. The routes never do, so nothing else
 // would notice if a rule were weakened or removed.
+import ./cast
 import ./samples { rocket, stay_of, tiny }
 
 // Returns the rule that refuses this edit by `player`. Ann has the prototype "0", and its loan "0"
-// has been played for two of `days_agreed` days. It was lent `age` ago, at a day a second.
+// has been played for two of `days_agreed` days. It was lent `age` ago, at a day a second. Tess has
+// the village "0".
 fn broken_rule(
   player: Str,
   make_edit: fn(edit State),
@@ -13,6 +15,7 @@ fn broken_rule(
   var before = State {}
   add_prototype(edit before, "ann", 0)
   put_loan(edit before, "ann", 0, Loan { ..loan_of(2), days_agreed })
+  add_village(edit before, "tess", 0)
   var after = copy before, tx = saved_state.fake_tx(player, Moment.epoch() + age)
   make_edit(edit after)
   saved_state.run_rules(before, after, edit tx)
@@ -39,6 +42,12 @@ fn put_loan(edit state: State, owner: Str, number: Int, lent: Loan) {
 
 fn add_loan(edit state: State, owner: Str, number: Int, days: Size = 0, design: Design = rocket) {
   put_loan(edit state, owner, number, loan_of(days, design))
+}
+
+// Its only household is a copy of Wanjiku.
+fn add_village(edit state: State, author: Str, number: Int) {
+  households = [cast.household(:wanjiku)]
+  state.villages.put("{number}", Village { name: "Nyeri", author, author_id: author, households })
 }
 
 test "a player can change only their own prototypes" {
@@ -134,9 +143,27 @@ test "a player has at most 500 loans" {
   expect not is_allowed("ann", state => for i in 1..501 { add_loan(edit state, "ann", i) })
 }
 
+test "only its author adds or deletes a village" {
+  rule = "only its author adds or deletes a village"
+  expect is_allowed("bo", state => add_village(edit state, "bo", 1))
+  expect broken_rule("bo", state => add_village(edit state, "tess", 1)) == rule
+  expect is_allowed("tess", state => state.villages.remove("0"))
+  expect broken_rule("bo", state => state.villages.remove("0")) == rule
+  expect broken_rule("bo", state => add_village(edit state, "bo", 0)) == rule
+}
+
+test "a village is never edited" {
+  refusal = broken_rule("tess", state => {
+    _ = state.villages.update("0", edited => { edited.name = "Other" })
+  })
+
+  expect refusal == "a village is never edited"
+}
+
 test "a removed player's rows are deleted, and nobody else's are" {
   var state = State {}, tx = saved_state.fake_tx("ann", Moment.epoch())
-  for owner in ["ann", "bo"] {
+  for at, owner in ["ann", "bo"] {
+    add_village(edit state, owner, at)
     add_prototype(edit state, owner, 0)
     add_loan(edit state, owner, 0)
   }
@@ -144,4 +171,5 @@ test "a removed player's rows are deleted, and nobody else's are" {
   state.remove_member(edit tx, "ann")
   expect state.prototypes.all().keys() == [("bo", "0")]
   expect state.loans.all().keys() == [("bo", "0")]
+  expect state.villages.all().keys() == ["1"]
 }

@@ -1,4 +1,4 @@
-// What a household is, and what it has to cook on each day of a loan.
+// What a village and a household are, and what a household has to cook on each day of a loan.
 import json { Json }
 import random
 import ./kitchen { Dish, Fuel, Pot, Potful }
@@ -67,6 +67,24 @@ pub data Household {
 }
 
 pub Household is Json
+
+pub type Households = List<Household> where 1 <= it.size <= 12
+
+// A trainer's own households. `author` is her name, which someone else may take once she has left.
+pub data Village { name: Name, author: Text, author_id: Text, households: Households }
+
+// The position of the first household whose id an earlier one has.
+pub fn first_repeat(households: [Household]) -> Size? {
+  claim (result is none) == every at, home in households {
+    every earlier in households[..at] { earlier.id != home.id }
+  }
+
+  for at, home in households {
+    if households[..at].any(earlier => earlier.id == home.id) { return at }
+  }
+
+  none
+}
 
 // One meal that has to be cooked.
 pub data Occasion {

@@ -1,0 +1,75 @@
+// The routes for the villages that players set for each other.
+import error
+import json { Json }
+import server/http { Created, Reply, Request, Response, SignedIn }
+import server/verbs { Verbs }
+import ./access
+import ./loans { Wanted }
+import ./state { database }
+import ./village { Household, Households, Name, Village }
+
+// The largest village is about 160 KB, if it's indented and all of its text is escaped.
+const large_body = http.Options { max_body: 262_144 }
+
+pub fn add_routes(edit router: http.Router<Text>) {
+  router.with(large_body, group => group.write("POST /villages", create))
+  router.read("GET /villages", list)
+  router.read("GET /villages/:id", show)
+  router.write("DELETE /villages/:id", delete)
+}
+
+data VillageView is Json { id: Text, name: Text, author: Text, households: List<Household> }
+
+fn view(id: Str, shown: Village) -> VillageView {
+  VillageView { id, name: shown.name, author: shown.author, households: shown.households }
+}
+
+data NewVillage is Json { name: Name, households: Households }
+
+fn create(caller: SignedIn<Text>, request: Request, new: NewVillage) -> Response {
+  if village.first_repeat(new.households) is some(at) {
+    fail error.with_field(error.bad_request("is used twice"), "households[{at}].id")
+  }
+
+  database.write(request, caller, (state, tx) => {
+    id = tx.new_id()
+    made = Village {
+      name: new.name,
+      author: access.name_of_writer(tx),
+      author_id: tx.user_id,
+      households: new.households,
+    }
+
+    state.villages.insert(id, made)
+    Created(view(id, made)).respond()
+  })
+}
+
+data Listed { id: Text, name: Text, author: Text }
+data VillagePage is Json { villages: List<Listed>, next: Text? }
+
+fn list(_: SignedIn<Text>, request: Request, wanted: Wanted) -> VillagePage {
+  database.read(request, state => {
+    rows = state.villages.all().reversed()
+    page = rows.page(wanted.from, wanted.limit, (id, row) => {
+      Listed { id, name: row.name, author: row.author }
+    })
+
+    VillagePage { villages: page.items, next: page.next }
+  })
+}
+
+fn show(_: SignedIn<Text>, request: Request, id: Str) -> VillageView {
+  database.read(request, state => view(id, access.village(state, id)))
+}
+
+fn delete(caller: SignedIn<Text>, request: Request, id: Str) -> Response {
+  database.write(request, caller, (state, tx) => {
+    if not access.writer_for(tx).is_author_of(access.village(state, id)) {
+      fail error.forbidden("Only its author can delete a village.")
+    }
+
+    state.villages.remove(id)
+    http.empty(204)
+  })
+}

@@ -1,0 +1,188 @@
+// Scenes of the villages that players set, from the first post to the last entry.
+import tasks
+import server/scenarios { TestClient, anonymous, start }
+import ./cast
+import ./main { sign_up, with_server }
+import ./samples { village_body }
+
+with scenarios
+
+const wanjiku = cast.household(:wanjiku)
+
+const small_pots: List<Household> = [
+  Household { ..cast.household(:naserian), people: 2 },
+  Household { ..wanjiku, people: 1 },
+  cast.household(:akinyi),
+]
+
+// Returns the new village's id.
+fn set_village(author: TestClient, households: [Household] = small_pots) -> Text {
+  author.post("/villages", village_body(households)).text_at("id")
+}
+
+fn listed(page: scenarios.Reply) -> List<Text> {
+  List.filled_by(page.int_at("villages.size"), at => page.text_at("villages.{at}.id"))
+}
+
+test "any player can find a village, and read it as it was sent" {
+  with_server(() => {
+    (tess, ann) = (sign_up("tess"), sign_up("ann"))
+    made = tess.post("/villages", village_body(small_pots))
+    expect made.status() == 201 and made.json_at("households") == json.encode(small_pots)
+    expect made.text_at("name") == "Small pots" and made.text_at("author") == "tess"
+
+    id = made.text_at("id")
+    row = json.object().put("id", id).put("name", "Small pots").put("author", "tess").finish()
+    expect ann.get("/villages").json_at("villages") == "[{row}]"
+    expect ann.get("/villages/{id}").body == made.body
+    for path in ["/villages", "/villages/{id}"] { expect anonymous().get(path).status() == 401 }
+    expect anonymous().get("/households").json_at("households") == json.encode(cast.households())
+  })
+}
+
+test "the pages of villages have everyone's once, newest first" {
+  with_server(() => {
+    authors = [sign_up("tess"), sign_up("ann")]
+    ids = [0, 1, 0].map(at => set_village(authors[at])).reversed()
+    first = authors[1].get("/villages?limit=2")
+    start([])
+    last = authors[1].get("/villages?limit=2&from={first.text_at("next")}")
+    expect listed(first) == ids[..2] and listed(last) == ids[2..] and not last.contains("next")
+    for limit in [0, 201] {
+      expect authors[1].get("/villages?limit={limit}").status() == 400
+    }
+  })
+}
+
+// The field that a village is refused for, or none if it's accepted.
+fn refused_field(author: TestClient, body: Str) -> Text? {
+  reply = author.post("/villages", body)
+  if reply.status() == 201 {
+    expect author.delete("/villages/{reply.text_at("id")}").status() == 204
+    return none
+  }
+
+  expect reply.status() == 400 and listed(author.get("/villages")) == []
+  reply.text_at("field")
+}
+
+// A village of Wanjiku alone, with `was` replaced in its JSON.
+fn edited(was: Str, now: Str) -> Text {
+  body = village_body([wanjiku])
+  expect body.contains(was)
+  body.replace(was, now)
+}
+
+test "each number is accepted at its limits, and refused by name beyond them" {
+  limits = [
+    ("", "people", 5, 1, 20),
+    ("", "rainy_days_percent", 20, 0, 100),
+    ("tolerance.", "smoke_percent", 120, 50, 300),
+    ("tolerance.", "fuel_percent", 120, 50, 300),
+    ("tolerance.", "days_before_retry", 4, 1, 14),
+    ("schedule[0].dishes[0].", "minutes_allowed", 16, 1, 600),
+    ("schedule[1].dishes[0].", "minutes_away", 15, 0, 120),
+    ("old_stove.design.", "wall_mm", 2, 2, 120),
+  ]
+
+  with_server(() => {
+    tess = sign_up("tess")
+    for (path, name, usual, low, high) in limits {
+      for value in [low - 1, low, high, high + 1] {
+        field = refused_field(tess, edited("\"{name}\":{usual}", "\"{name}\":{value}"))
+        expect (field == "households[0].{path}{name}") == not (low <= value <= high)
+      }
+    }
+  })
+}
+
+test "each text is accepted at its limits, and refused by name beyond them" {
+  limits = [
+    ("name", "Small pots", "é", 1, 80),
+    ("households[0].id", "wanjiku", "z", 1, 20),
+    ("households[0].story", wanjiku.story[..], "é", 0, 500),
+    ("households[0].old_stove.name", "three-stone fire", "é", 1, 80),
+  ]
+
+  with_server(() => {
+    tess = sign_up("tess")
+    for (field, usual, letter, low, high) in limits {
+      for size in [0, low, high, high + 1] {
+        refused = refused_field(tess, edited(usual, letter.repeat(size)))
+        expect if low <= size <= high { refused is none } else { refused == field }
+      }
+    }
+
+    for id in ["Amina", "mama amina", "a1", "é"] {
+      expect refused_field(tess, edited("wanjiku", id)) == "households[0].id"
+    }
+
+    expect refused_field(tess, edited("chai", "pilau"))
+      == "households[0].schedule[0].dishes[0].dish"
+    expect refused_field(tess, edited("griddle", "wok"))
+      == "households[0].schedule[2].dishes[2].pot"
+    expect refused_field(tess, edited("split_wood", "gas")) == "households[0].fuel"
+  })
+}
+
+fn copies_of_wanjiku(count: Size) -> List<Household> {
+  List.filled_by(count, at => Household { ..wanjiku, id: "a".repeat(at + 1) })
+}
+
+test "a village has 1 to 12 households, each with its own id" {
+  with_server(() => {
+    tess = sign_up("tess")
+    expect [0, 1, 12, 13].map(count => refused_field(tess, village_body(copies_of_wanjiku(count))))
+      == ["households", none, none, "households"]
+
+    amina = cast.household(:amina)
+    expect refused_field(tess, village_body([amina, wanjiku, Household { ..wanjiku, id: "amina" }]))
+      == "households[2].id"
+  })
+}
+
+// A village of Wanjiku alone, who has this many turns of chai at each of these mealtimes.
+fn with_schedule(mealtimes: [Str], dishes: Size = 1) -> Text {
+  chai = `{"dish":"chai","pot":"small_sufuria","minutes_allowed":16,"minutes_away":0}`
+  menu = List.filled(dishes, chai).join(",")
+  sittings = mealtimes.map(name => `{"mealtime":"` + name + `","dishes":[` + menu + "]}")
+  edited(json.parse(json.encode(wanjiku)).at("schedule").json(), "[{sittings.join(",")}]")
+}
+
+test "a household has one to three mealtimes, in the day's order, each with 1 to 7 dishes" {
+  with_server(() => {
+    tess = sign_up("tess")
+    schedule = "households[0].schedule"
+    expect refused_field(tess, with_schedule(["lunch"])) is none
+    expect refused_field(tess, with_schedule(["breakfast", "supper"], dishes: 7)) is none
+    expect refused_field(tess, with_schedule([])) == schedule
+    expect refused_field(tess, with_schedule(["supper", "breakfast"])) == schedule
+    expect refused_field(tess, with_schedule(["breakfast", "lunch", "lunch"])) == schedule
+    for dishes in [0, 8] {
+      expect refused_field(tess, with_schedule(["lunch"], dishes)) == "{schedule}[0].dishes"
+    }
+  })
+}
+
+test "only its author can delete a village" {
+  with_server(() => {
+    (tess, bob) = (sign_up("tess"), sign_up("bob"))
+    path = "/villages/{set_village(tess)}"
+    expect [bob, tess, tess].map(player => player.delete(path).status()) == [403, 204, 404]
+    expect bob.get(path).status() == 404 and listed(bob.get("/villages")) == []
+  })
+}
+
+test "a player can keep 20 villages, even if two come at once" {
+  with_server(() => {
+    (tess, bob) = (sign_up("tess"), sign_up("bob"))
+    ids = List.filled_by(19, _ => set_village(tess))
+    body = village_body(small_pots)
+    statuses =
+      simulate(only: [], () => tasks.map_index(2, _ => tess.post("/villages", body).status()))
+    expect statuses.sorted() == [201, 409]
+    expect bob.post("/villages", body).status() == 201
+    expect tess.delete("/villages/{ids[0]}").status() == 204
+    expect tess.post("/villages", body).status() == 201
+  })
+}
