@@ -21,6 +21,8 @@
 // - Someone reads another player's rows. access.stet's claims refuse that, whichever route tries.
 //   privacy.stet and the `two_worlds` test look for replies that hint at them.
 // - Someone changes another player's rows. `State.rules` refuses that, whichever route tries.
+// - Savings are measured against an old stove that doesn't work. `villages.check_households`
+//   refuses its village, by the claims on `old_stove.fault`.
 // - A village is edited, or deleted by anyone but its author. `State.rules` refuses both.
 // - Someone gets an account without the join code. The claims on signing up, below, refuse that.
 

@@ -100,6 +100,7 @@ pub data Occasion {
 pub fn Household.occasions(self, day: Int) -> List<Occasion> {
   require day >= 1
   claim result.size == @schedule.size and every occasion in result { occasion.day == day }
+  claim every occasion in result { @may_cook(occasion.potful) }
 
   var luck = random.stream(@id.bytes.sum(letter => Int(letter)), day)
   fuel = if luck.below(100) < @rainy_days_percent { kitchen.after_rain(@fuel) } else { @fuel }
@@ -110,4 +111,27 @@ pub fn Household.occasions(self, day: Int) -> List<Occasion> {
     potful = Potful { dish, portions, pot, fuel }
     Occasion { day, mealtime: sitting.mealtime, potful, minutes_allowed, minutes_away }
   })
+}
+
+// The ways in which a dish may have to be cooked: dry or rainy, and with or without guests.
+pub fn Household.potfuls(self, habit: Habit) -> List<Potful> {
+  claim every potful: Potful { result.has(potful) == @is_potful_of(habit, potful) }
+
+  dry = Potful { dish: habit.dish, portions: @people, pot: habit.pot, fuel: @fuel }
+  rainy = Potful { ..dry, fuel: kitchen.after_rain(@fuel) }
+  portions = @people + guest_portions
+  [dry, rainy, Potful { ..dry, portions }, Potful { ..rainy, portions }]
+}
+
+pub spec fn Household.may_cook(self, potful: Potful) -> Bool {
+  any sitting in @schedule {
+    any habit in sitting.dishes { @is_potful_of(habit, potful) }
+  }
+}
+
+pub spec fn Household.is_potful_of(self, habit: Habit, potful: Potful) -> Bool {
+  potful.dish == habit.dish
+    and potful.pot == habit.pot
+    and (potful.portions == @people or potful.portions == @people + 3)
+    and (potful.fuel == @fuel or potful.fuel == kitchen.after_rain(@fuel))
 }

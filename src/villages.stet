@@ -5,6 +5,7 @@ import server/http { Created, Reply, Request, Response, SignedIn }
 import server/verbs { Verbs }
 import ./access
 import ./loans { Wanted }
+import ./old_stove { Fault }
 import ./state { database }
 import ./village { Household, Households, Name, Village }
 
@@ -26,11 +27,31 @@ fn view(id: Str, shown: Village) -> VillageView {
 
 data NewVillage is Json { name: Name, households: Households }
 
-fn create(caller: SignedIn<Text>, request: Request, new: NewVillage) -> Response {
-  if village.first_repeat(new.households) is some(at) {
+// What the households' types can't say.
+fn check_households(households: [Household]) {
+  claim succeeds
+    == (village.first_repeat(households) is none
+      and every home in households { old_stove.fault(home) is none })
+
+  if village.first_repeat(households) is some(at) {
     fail error.with_field(error.bad_request("is used twice"), "households[{at}].id")
   }
 
+  for at, home in households {
+    Fault { potful, need } = old_stove.fault(home) else continue
+
+    // An id has only letters, so it's safe in a reply or a log.
+    why = error.any_text(
+      "the old stove of {home.id} fails {need} for {potful.dish}, with {potful.portions} portions on {potful.fuel}"
+    )
+
+    refusal = error.bad_request(why, code: "old_stove_fails")
+    fail error.with_field(refusal, "households[{at}].old_stove")
+  }
+}
+
+fn create(caller: SignedIn<Text>, request: Request, new: NewVillage) -> Response {
+  check_households(new.households)
   database.write(request, caller, (state, tx) => {
     id = tx.new_id()
     made = Village {

@@ -90,7 +90,13 @@ test "each number is accepted at its limits, and refused by name beyond them" {
     for (path, name, usual, low, high) in limits {
       for value in [low - 1, low, high, high + 1] {
         field = refused_field(tess, edited("\"{name}\":{usual}", "\"{name}\":{value}"))
-        expect (field == "households[0].{path}{name}") == not (low <= value <= high)
+        if not low <= value <= high {
+          expect field == "households[0].{path}{name}"
+        } else if name == "people" and value == 20 {
+          expect field == "households[0].old_stove"  // Her three stones can't feed so many.
+        } else {
+          expect field is none
+        }
       }
     }
   })
@@ -161,6 +167,26 @@ test "a household has one to three mealtimes, in the day's order, each with 1 to
     for dishes in [0, 8] {
       expect refused_field(tess, with_schedule(["lunch"], dishes)) == "{schedule}[0].dishes"
     }
+  })
+}
+
+test "a village whose old stove fails is refused, with the household, the dish and the need" {
+  with_server(() => {
+    tess = sign_up("tess")
+    refusals = [
+      (Household { ..wanjiku, people: 9 }, ["wanjiku", "githeri", "enough_heat"]),
+      (Household { ..cast.household(:mwende), people: 2 }, ["mwende", "rice", "gentle_heat"]),
+    ]
+
+    for (home, words) in refusals {
+      reply = tess.post("/villages", village_body([cast.household(:amina), home]))
+      expect reply.status() == 400 and reply.text_at("error") == "old_stove_fails"
+      expect reply.text_at("field") == "households[1].old_stove"
+      for word in words { expect reply.text_at("message").contains(word) }
+    }
+
+    expect listed(tess.get("/villages")) == []
+    expect refused_field(tess, village_body([Household { ..wanjiku, people: 8 }])) is none
   })
 }
 
