@@ -45,6 +45,12 @@ pub fn loan(state: State, viewer: Viewer, id: Str) -> Loan {
   error.found(viewer.open(error.found(state.loans.get(viewer.key(id)))))
 }
 
+// One of the viewer's loans in this village, if there are any.
+pub fn loan_in(state: State, viewer: Viewer, village_id: Str) -> Loan? {
+  keys = state.loans.all_with_key(it => it.village, viewer.key(village_id)).limit(1).keys()
+  viewer.open(try state.loans.get(try keys.first()))
+}
+
 pub fn change_loan(edit state: State, viewer: Viewer, id: Str, change: fn(edit Loan)) {
   var changed = loan(state, viewer, id)
   change(edit changed)

@@ -173,7 +173,7 @@ fn verdict(total: Tally) -> Text {
   } else if total.rejected == total.meals {
     "Your stove stood cold in the corner."
   } else {
-    "I cooked {total.used} of our {total.meals} meals on your stove."
+    "I cooked {total.used} of our {total.meals.with_noun("meal", "meals")} on your stove."
   }
 
   if total.failed == 0 { return use }

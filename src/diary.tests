@@ -64,6 +64,7 @@ test "an entry puts the week's figures into words" {
     == "I cooked every meal on your stove. We burned 0.4 kg of fuel (usually 1.0 kg) and waited 30 minutes for our food (usually 40)."
   expect entry([used, used, failed, :rejected(why)])
     == "I cooked 2 of our 4 meals on your stove. I had to start 1 dish again on my old one. We burned 1.5 kg of fuel (usually 2.0 kg) and waited 130 minutes for our food (usually 80)."
+  expect entry([failed]).starts_with("I cooked 0 of our 1 meal on your stove.")
   expect entry([failed, failed])
     .starts_with("I cooked 0 of our 2 meals on your stove. I had to start 2 dishes again")
 }

@@ -1,5 +1,6 @@
 // A loan: a stay whose days pass by the clock, until the stove comes back.
 import ./stay { Stay }
+import ./village { Roster }
 
 pub type DaySeconds = Int where 1 <= it <= 86_400
 
@@ -9,7 +10,10 @@ pub data Loan {
   lent_at: Moment,
   day_seconds: DaySeconds,  // A loan keeps its pace if the server's setting changes.
   days_agreed: Size,
+  roster: Roster? = none,  // This is none for a loan to one of the original six.
 }
+
+pub fn Loan.village(self) -> Text? { @roster?.village }
 
 pub fn Loan.is_out(self) -> Bool { @stay.days.size < @days_agreed }
 

@@ -12,7 +12,7 @@ import ./loan { DaySeconds, Loan }
 import ./state { database, State }
 import ./stay { Stay }
 import ./tally { Tally }
-import ./village { HouseholdId, days_in_week }
+import ./village { Household, HouseholdId, Roster, days_in_week }
 
 // How fast the days of a new loan pass.
 pub data Pace { day_seconds: DaySeconds }
@@ -39,6 +39,7 @@ pub fn add_routes(edit router: http.Router<Text>) {
 pub data LoanView is Json {
   id: Text,
   prototype: Text,
+  village: Text?,
   household: HouseholdId,
   is_out: Bool,
   days_played: Int,
@@ -53,6 +54,7 @@ fn view(id: Str, loan: Loan) -> LoanView {
   LoanView {
     id,
     prototype: loan.prototype,
+    village: loan.village(),
     household: loan.stay.home.id,
     is_out: loan.is_out(),
     days_played: loan.stay.days.size,
@@ -64,18 +66,31 @@ fn view(id: Str, loan: Loan) -> LoanView {
 
 // A loan is one row, which is saved again each day, so this keeps it small.
 type Weeks = Int where 1 <= it <= 12
-data NewLoan is Json { prototype: Text, household: Text, weeks: Weeks = 4 }
+data NewLoan is Json { prototype: Text, village: Text?, household: Text, weeks: Weeks = 4 }
+
+// The household that a new loan asks for, and what the loan keeps of her village.
+fn host(state: State, new: NewLoan) -> (Household, Roster?) {
+  claim if succeeds {
+    result.0.id == new.household and result.1?.village == new.village
+  }
+
+  id = new.village else {
+    original = copy cast.households().first_where(home => home.id == new.household)
+    why: Literal = "must be wanjiku, akinyi, naserian, mwende, amina or chebet"
+    return (error.check_field("household", original, why), none)
+  }
+
+  households = access.village(state, id).households
+  found = copy households.first_where(home => home.id == new.household)
+  roster = Roster { village: id, households: village.ids_of(households) }
+  (error.check_field("household", found, "must be one of that village's"), roster)
+}
 
 fn lend(caller: SignedIn<Text>, request: Request, new: NewLoan) -> Response {
   pace = settings.Given<Pace>.get()
-  home = error.check_field(
-    "household",
-    cast.households().first_where(one => one.id == new.household),
-    "must be wanjiku, akinyi, naserian, mwende, amina or chebet",
-  )
-
   database.write(request, caller, (state, tx) => {
     viewer = access.writer_for(tx)
+    (home, roster) = host(state, new)
     id = tx.new_id()
     loan = Loan {
       prototype: new.prototype,
@@ -83,6 +98,7 @@ fn lend(caller: SignedIn<Text>, request: Request, new: NewLoan) -> Response {
       lent_at: tx.now,
       day_seconds: pace.day_seconds,
       days_agreed: new.weeks * days_in_week,
+      roster,
     }
 
     row = Private(tx.user_id, loan)

@@ -13,8 +13,10 @@
 // - A diary is rewritten. The claim on `Stay` refuses that, and so does `State.rules`.
 // - A stove is credited with another's meals. `State.rules` ties each loan to its prototype, and
 //   the claims on `reports.standings_of` say that only those loans are scored.
-// - A score leaves a household out, or a household's result isn't from its latest four-week loan.
-//   The claims on `reports.results_reply` refuse both.
+// - A score leaves a household out or counts another village's, or a household's result isn't from
+//   its latest four-week loan. The claims on `reports.scope_of` and `results_reply` refuse those.
+// - An author changes a trainee's loans, diaries or results. A loan has its own copy of all that
+//   it needs from its village, and `State.rules` says that the copy is true and never changes.
 // - A loan that has come back goes out again. `State.rules` refuses that.
 // - A day is played before it has ended, or after the loan has. `State.rules` refuses that.
 // - A household has two of a player's stoves at once. A unique index in state.stet refuses that.

@@ -508,6 +508,8 @@ test "each route keeps players apart" with scenarios {
     :shared("/households"),
     :shared_reply("GET /villages"),
     :shared_input("GET /villages/:id", "id"),
+    :shared_input("POST /loans", "village"),
+    :shared_input("GET /prototypes/:id/results", "village"),
   ])
 }
 

@@ -110,50 +110,82 @@ data Results is Json {
   households: List<HouseholdResult>,
 }
 
-fn show_results(caller: SignedIn<Text>, request: Request, id: Str) -> Results {
-  database.read(request, state => results_reply(state, access.viewer_for(caller), id))
+// An empty `village` is an unknown one, so that a slip doesn't show the original six in its place.
+data WantedResults { village: Text? }
+WantedResults is http.Query { null_is_none = false }
+
+fn show_results(
+  caller: SignedIn<Text>,
+  request: Request,
+  id: Str,
+  wanted: WantedResults,
+) -> Results {
+  database.read(request, state => {
+    viewer = access.viewer_for(caller)
+    results_reply(state, viewer, id, scope_of(state, viewer, wanted.village))
+  })
 }
 
-fn results_reply(state: State, viewer: Viewer, id: Str) -> Results {
+// The households that results are about. `village` is none for the original six.
+data Scope { village: Text?, households: List<HouseholdId> }
+
+fn scope_of(state: State, viewer: Viewer, village_id: Text?) -> Scope {
+  id = village_id else return Scope { village: none, households: village.ids_of(cast.households()) }
+  if state.villages.get(id) is some(found) {
+    return Scope { village: id, households: village.ids_of(found.households) }
+  }
+
+  // It may have been deleted, and then any of the viewer's loans there says who lived in it.
+  Scope {
+    village: id,
+    households: error.found(access.loan_in(state, viewer, id)?.roster).households,
+  }
+}
+
+fn results_reply(state: State, viewer: Viewer, id: Str, scope: Scope) -> Results {
   // A score speaks for the whole village, so leaving a household out never earns a number.
   claim if succeeds {
     (result.score is not none)
-      == every household: HouseholdId { has_four_weeks(state, viewer, id, household) }
+      == every household in scope.households { has_four_weeks(state, viewer, id, scope, household) }
   }
 
   claim if succeeds {
     every household: HouseholdId {
-      result.waiting_for.has(household) == not has_four_weeks(state, viewer, id, household)
+      result.waiting_for.has(household)
+        == (scope.households.has(household)
+          and not has_four_weeks(state, viewer, id, scope, household))
     }
   }
 
   // Each row has the figures of the loan that it names, and that's the one that counts.
   claim if succeeds {
     every row in result.households {
-      lent(state, viewer, id, row.loan) is some(shown)
+      lent(state, viewer, id, scope, row.loan) is some(shown)
         and row.shows(shown.stay)
-        and counts(state, viewer, id, shown)
+        and counts(state, viewer, id, scope, shown)
     }
   }
 
-  // A trainee can work the score out from the rows.
+  // A trainee can work the score out from the rows, which are of this village's households alone.
   claim if succeeds and result.score is some(mean) {
-    result.households.size == 6 and mean == result.households.sum(row => row.percent_saved) / 6
+    result.households.map(row => row.household) == scope.households
+      and mean == result.households.sum(row => row.percent_saved) / scope.households.size
   }
 
   // A household has a row as soon as it has a loan.
   claim if succeeds {
     every loan: Text {
-      if lent(state, viewer, id, loan) is some(one) {
+      if lent(state, viewer, id, scope, loan) is some(one)
+          and scope.households.has(one.stay.home.id) {
         any row in result.households { row.household == one.stay.home.id }
       }
     }
   }
 
   prototype = access.prototype(state, viewer, id)
-  standings = standings_of(state, viewer, id)
+  standings = standings_of(state, viewer, id, scope)
   prove every household: HouseholdId {
-    has_four_weeks(state, viewer, id, household)
+    has_four_weeks(state, viewer, id, scope, household)
       == (standings.counted.get(household) is some(kept) and kept.stay.days.size >= 28)
   }
 
@@ -191,46 +223,54 @@ fn row_of(standing: Standing) -> HouseholdResult {
   }
 }
 
-fn standings_of(state: State, viewer: Viewer, prototype: Str) -> Standings {
-  // A stove is credited only with the stays of its own loans.
+fn standings_of(state: State, viewer: Viewer, prototype: Str, scope: Scope) -> Standings {
+  // A stove is credited only with the stays of its own loans in this village.
+  claim if succeeds { result.households == scope.households }
   claim if succeeds {
-    every _, kept in result.counted { lent(state, viewer, prototype, kept.loan) == kept }
+    every _, kept in result.counted { lent(state, viewer, prototype, scope, kept.loan) == kept }
   }
 
   // None of those is passed over for one that should give way to it.
   claim if succeeds {
     every loan: Text {
-      if lent(state, viewer, prototype, loan) is some(one) {
+      if lent(state, viewer, prototype, scope, loan) is some(one) {
         result.counted.get(one.stay.home.id) is some(kept) and one.gives_way_to(kept)
       }
     }
   }
 
-  var standings = Standings(cast.households().map(home => home.id))
+  var standings = Standings(scope.households)
   keys = state.loans.all_with_key(it => it.prototype, viewer.key(prototype)).keys()
   for done, (_, loan) in keys {
     invariant every _, kept in standings.counted {
-      lent(state, viewer, prototype, kept.loan) == kept
+      lent(state, viewer, prototype, scope, kept.loan) == kept
     }
 
     invariant every key in keys[..done] {
-      if lent(state, viewer, prototype, key.1) is some(one) {
+      if lent(state, viewer, prototype, scope, key.1) is some(one) {
         standings.counted.get(one.stay.home.id) is some(kept) and one.gives_way_to(kept)
       }
     }
 
-    standing = Standing { loan, stay: access.loan(state, viewer, loan).stay }
-    prove lent(state, viewer, prototype, loan) == standing
+    saved = access.loan(state, viewer, loan)
+    if saved.village() != scope.village { continue }
+
+    standing = Standing { loan, stay: saved.stay }
+    prove lent(state, viewer, prototype, scope, loan) == standing
     standings.add(standing)
   }
 
   standings
 }
 
-// The viewer's loan with this id, if it's of this prototype.
-spec fn lent(state: State, viewer: Viewer, prototype: Str, loan: Text) -> Standing? {
+// The viewer's loan with this id, if it's of this prototype and in this village.
+spec fn lent(state: State, viewer: Viewer, prototype: Str, scope: Scope, loan: Text) -> Standing? {
   saved = try viewer.open(try state.loans.row(viewer.key(loan)))
-  if saved.prototype == prototype { Standing { loan, stay: saved.stay } } else { none }
+  if saved.prototype == prototype and saved.roster?.village == scope.village {
+    Standing { loan, stay: saved.stay }
+  } else {
+    none
+  }
 }
 
 // Whether the viewer has a loan of this prototype to this household, with 28 days played.
@@ -238,19 +278,26 @@ spec fn has_four_weeks(
   state: State,
   viewer: Viewer,
   prototype: Str,
+  scope: Scope,
   household: HouseholdId,
 ) -> Bool {
   any loan: Text {
-    lent(state, viewer, prototype, loan) is some(one)
+    lent(state, viewer, prototype, scope, loan) is some(one)
       and one.stay.home.id == household
       and one.stay.days.size >= 28
   }
 }
 
 // Whether every loan of this prototype to the same household gives way to this one.
-spec fn counts(state: State, viewer: Viewer, prototype: Str, shown: Standing) -> Bool {
+spec fn counts(
+  state: State,
+  viewer: Viewer,
+  prototype: Str,
+  scope: Scope,
+  shown: Standing,
+) -> Bool {
   every loan: Text {
-    if lent(state, viewer, prototype, loan) is some(other)
+    if lent(state, viewer, prototype, scope, loan) is some(other)
         and other.stay.home.id == shown.stay.home.id {
       other.gives_way_to(shown)
     }

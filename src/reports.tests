@@ -24,7 +24,8 @@ fn results_of(design: Design, stays: [Stay]) -> Results {
     saved.loans.put(("ann", "{at}"), Private("ann", lent))
   }
 
-  results_reply(saved, access.writer_for(saved_state.fake_tx("ann", Moment.epoch())), "p")
+  ann = access.writer_for(saved_state.fake_tx("ann", Moment.epoch()))
+  results_reply(saved, ann, "p", scope_of(saved, ann, none))
 }
 
 test "lending again corrects a result that was played under older figures" {

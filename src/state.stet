@@ -3,6 +3,7 @@ import server/private_rows { Private }
 import server/saved_state { Tx }
 import server/store
 import ./access
+import ./cast
 import ./loan { Loan }
 import ./stove { Design }
 import ./village { Village }
@@ -16,7 +17,8 @@ pub data Prototype { name: PrototypeName, design: Design }
 
 pub data LoanIndexes {
   next_day: store.Due,
-  hosted_by: store.Index<(Text, Text)>,  // the player and the household, while the stove is out
+  hosted_by: store.Index<(Text, Text, Text)>,  // player, village and household, while it's out
+  village: store.Index<(Text, Text)>,
   prototype: store.Index<(Text, Text)>,
 }
 
@@ -25,16 +27,19 @@ pub LoanIndexes is store.Indexes<(Text, Text), Private<Loan>> {
     loan = stored.read_for_index(@next_day)
     @next_day.add(loan.next_day_ends())
     @prototype.add((key.0, loan.prototype))
+    if loan.village() is some(id) { @village.add((key.0, id)) }
 
-    // Two stoves in one kitchen would both be credited for the same meals.
-    if loan.is_out() { @hosted_by.add_unique((key.0, loan.stay.home.id)) }
+    // Two stoves in one kitchen would both be credited for the same meals. No village's id is "".
+    if loan.is_out() {
+      @hosted_by.add_unique((key.0, loan.village() else "", loan.stay.home.id))
+    }
   }
 }
 
 pub data VillageIndexes { author: store.Index<Text> }
 
 pub VillageIndexes is store.Indexes<Text, Village> {
-  fn add_keys(edit self, _id: Text, village: Village) { @author.add(village.author_id) }
+  fn add_keys(edit self, _id: Text, row: Village) { @author.add(row.author_id) }
 }
 
 // A private row's key begins with the player who owns it. Any player may read a village.
@@ -48,7 +53,7 @@ pub State is store.Tables
 
 pub const database = saved_state.Database<State>.new()
 
-// Deletes all that a removed player had. The library calls it as that player.
+// Deletes all that a removed player had. It's called in a change that's made for that player.
 pub fn State.remove_member(edit self, edit tx: Tx, _member_id: Str) {
   // A new table won't compile until it's listed here.
   State { prototypes: _, loans: _, villages: _ } = self
@@ -100,6 +105,18 @@ pub State is saved_state.Stored {
     kept_is_of_prototype =
       tx.keeps_rule("a new loan has the design of a prototype that exists", is_of_prototype)
     proved require kept_is_of_prototype
+
+    is_in_village = after.loans.all_changes(before.loans, (_, was, now) => {
+      (none, some(added)) = (was, now) else return true
+      viewer.open(added) is some(lent) and after.has_household_of(lent)
+    })
+
+    kept_is_in_village = tx.keeps_rule("a new loan is to a household of its village", is_in_village)
+    proved require kept_is_in_village
+
+    same_village = all_loan_edits(before, after, viewer, (was, now) => now.roster == was.roster)
+    kept_same_village = tx.keeps_rule("a loan keeps its village", same_village)
+    proved require kept_same_village
 
     only_grows = all_loan_edits(before, after, viewer, (was, now) => now.stay.continues(was.stay))
     kept_only_grows = tx.keeps_rule("a diary is never rewritten", only_grows)
@@ -156,6 +173,14 @@ pub State is saved_state.Stored {
 // Whether a changed row is under the player's key and, unless it was removed, private to them.
 fn is_own<T>(player: Str, key_owner: Str, row: Private<T>?) -> Bool {
   key_owner == player and (row is not some(stored) or stored.owner == player)
+}
+
+// Whether the loan has true copies of its household, and of the list of those in her village.
+fn State.has_household_of(self, lent: Loan) -> Bool {
+  roster = lent.roster else return cast.households().has(lent.stay.home)
+  @villages.get(roster.village) is some(found)
+    and found.households.has(lent.stay.home)
+    and roster.households == village.ids_of(found.households)
 }
 
 fn guard_quotas(after: State, edit tx: Tx) {

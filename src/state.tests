@@ -2,6 +2,8 @@
 // would notice if a rule were weakened or removed.
 import ./cast
 import ./samples { rocket, stay_of, tiny }
+import ./stay { Stay }
+import ./village { Household, Roster }
 
 // Returns the rule that refuses this edit by `player`. Ann has the prototype "0", and its loan "0"
 // has been played for two of `days_agreed` days. It was lent `age` ago, at a day a second. Tess has
@@ -98,6 +100,29 @@ test "a new loan has the design of a prototype that exists" {
 
   stray = Loan { ..loan_of(0), prototype: "1" }
   expect broken_rule("ann", state => put_loan(edit state, "ann", 1, stray)) == rule
+}
+
+test "a new loan is to a household of its village" {
+  wanjiku = cast.household(:wanjiku)
+  lonely = Household { ..wanjiku, people: 1 }
+  roster = Roster { village: "0", households: ["wanjiku"] }
+  expect is_allowed("ann", state => put_loan(edit state, "ann", 1, Loan { ..loan_of(0), roster }))
+
+  stray = each(
+    Loan { ..loan_of(0), stay: Stay(rocket, lonely) },
+    Loan { ..loan_of(0), stay: Stay(rocket, lonely), roster },
+    Loan { ..loan_of(0), roster: Roster { ..roster, village: "1" } },
+    Loan { ..loan_of(0), roster: Roster { ..roster, households: ["wanjiku", "amina"] } },
+  )
+
+  expect broken_rule("ann", state => put_loan(edit state, "ann", 1, stray))
+    == "a new loan is to a household of its village"
+}
+
+test "a loan keeps its village" {
+  moved = Loan { ..loan_of(2), roster: Roster { village: "0", households: ["wanjiku"] } }
+  expect broken_rule("ann", state => put_loan(edit state, "ann", 0, moved))
+    == "a loan keeps its village"
 }
 
 test "a loan keeps its prototype, its start and its pace" {

@@ -73,6 +73,11 @@ pub type Households = List<Household> where 1 <= it.size <= 12
 // A trainer's own households. `author` is her name, which someone else may take once she has left.
 pub data Village { name: Name, author: Text, author_id: Text, households: Households }
 
+// What a loan keeps of its village, so that its results outlast the village.
+pub data Roster { village: Text, households: List<HouseholdId> }
+
+pub fn ids_of(households: [Household]) -> List<HouseholdId> { households.map(home => home.id) }
+
 // The position of the first household whose id an earlier one has.
 pub fn first_repeat(households: [Household]) -> Size? {
   claim (result is none) == every at, home in households {

@@ -2,8 +2,9 @@
 import tasks
 import server/scenarios { TestClient, anonymous, start }
 import ./cast
-import ./main { sign_up, with_server }
+import ./main { build, has_score, percents, sign_up, wait_days, waiting_for, with_server }
 import ./samples { village_body }
+import ./stove { Design }
 
 with scenarios
 
@@ -210,5 +211,143 @@ test "a player can keep 20 villages, even if two come at once" {
     expect bob.post("/villages", body).status() == 201
     expect tess.delete("/villages/{ids[0]}").status() == 204
     expect tess.post("/villages", body).status() == 201
+  })
+}
+
+const all_rounder = Design { wall_mm: 35, firebox_cm: 18, air_opening_cm2: 90, pot_gap_mm: 16 }
+
+fn lend_in(
+  player: TestClient,
+  village_id: Text?,
+  prototype: Str,
+  household: Str,
+) -> scenarios.Reply {
+  body = json.object().put("prototype", prototype).put("village", village_id)
+  player.post("/loans", body.put("household", household).finish())
+}
+
+// A prototype, and its loans of four weeks to each of a village's households.
+data Exercise { prototype: Text, loans: List<Text> }
+
+fn lend_to_village(player: TestClient, village_id: Str, design: Design = all_rounder) -> Exercise {
+  prototype = build(player, design: design).text_at("id")
+  shown = player.get("/villages/{village_id}")
+  loans = List.filled_by(shown.int_at("households.size"), at => {
+    lend_in(player, village_id, prototype, shown.text_at("households.{at}.id")).text_at("id")
+  })
+
+  Exercise { prototype, loans }
+}
+
+fn results_in(player: TestClient, village_id: Str, prototype: Str) -> scenarios.Reply {
+  player.get("/prototypes/{prototype}/results?village={village_id}")
+}
+
+test "a village's results are about its own households, and no others with their ids" {
+  with_server(() => {
+    (tess, ann) = (sign_up("tess"), sign_up("ann"))
+    (small, other) = (set_village(tess), set_village(tess))
+    Exercise { prototype, loans } = lend_to_village(ann, small)
+    original = lend_in(ann, none, prototype, "wanjiku")
+    expect original.status() == 201 and not original.contains("village")
+    expect ann.get("/loans/{loans[0]}").text_at("village") == small
+    expect lend_in(ann, other, prototype, "wanjiku").status() == 201
+
+    busy = lend_in(ann, small, prototype, "wanjiku")
+    expect busy.status() == 409 and busy.text_at("error") == "household_busy"
+    expect lend_in(tess, small, build(tess).text_at("id"), "wanjiku").status() == 201
+    stranger = lend_in(ann, small, prototype, "chebet")
+    expect stranger.status() == 400 and stranger.text_at("field") == "household"
+    for unknown in ["nowhere", ""] {
+      expect lend_in(ann, unknown, prototype, "amina").status() == 404
+      expect results_in(ann, unknown, prototype).status() == 404
+    }
+
+    wait_days(27)
+    early = results_in(ann, small, prototype)
+    expect waiting_for(early) == ["naserian", "wanjiku", "akinyi"] and not has_score(early)
+
+    wait_days(1)
+    results = results_in(ann, small, prototype)
+    expect percents(results) == [18, 19, 52] and results.int_at("score") == 29
+    expect [0, 1, 2].map(at => results.text_at("households.{at}.loan"))[..] == loans
+
+    partial = results_in(ann, other, prototype)
+    expect percents(partial) == [19] and not has_score(partial)
+    expect waiting_for(partial) == ["naserian", "akinyi"]
+
+    six = ann.get("/prototypes/{prototype}/results")
+    expect percents(six) == [51] and not has_score(six)
+    expect waiting_for(six) == ["akinyi", "naserian", "mwende", "amina", "chebet"]
+  })
+}
+
+test "exact copies of the six play just as they do" {
+  with_server(() => {
+    tess = sign_up("tess")
+    copies = set_village(tess, cast.households())
+    Exercise { prototype, loans } = lend_to_village(tess, copies)
+    originals = cast.households().map(home => lend_in(tess, none, prototype, home.id).text_at("id"))
+    wait_days(28)
+
+    results = results_in(tess, copies, prototype)
+    expect percents(results) == [51, 52, 51, 29, 31, 34] and results.int_at("score") == 41
+    for at, loan in loans {
+      expect tess.get("/loans/{loan}/diary").body == tess.get("/loans/{originals[at]}/diary").body
+    }
+  })
+}
+
+test "a household can go without lunch" {
+  with_server(() => {
+    tess = sign_up("tess")
+    naserian = cast.household(:naserian)
+    schedule = naserian.schedule.filter(sitting => sitting.mealtime is not :lunch)
+    id = set_village(tess, [Household { ..naserian, schedule }])
+    prototype = lend_to_village(tess, id).prototype
+    wait_days(28)
+
+    results = results_in(tess, id, prototype)
+    expect ["meals", "used", "usual_g", "saved_g"].map(
+      figure => results.int_at("households.0.total.{figure}")
+    ) == [56, 56, 47_319, 24_684]
+    expect results.int_at("score") == 52
+  })
+}
+
+test "loans play on when their village is deleted, and their results can still be read" {
+  is_leaving = each(false, true)
+  with_server(() => {
+    (tess, ann, bob) = (sign_up("tess"), sign_up("ann"), sign_up("bob"))
+    id = set_village(tess)
+    narrow = Design { wall_mm: 20, firebox_cm: 13, air_opening_cm2: 60, pot_gap_mm: 12 }
+    Exercise { prototype, loans } = lend_to_village(bob, id, narrow)
+    unlent = build(bob).text_at("id")
+    wait_days(10)
+
+    pages = ["/loans"] + [prototype, unlent].map(one => "/prototypes/{one}/results?village={id}")
+    before = pages.map(page => bob.get(page).body)
+    expect tess.delete(if is_leaving { "/me" } else { "/villages/{id}" }).status() == 204
+    expect bob.get("/villages/{id}").status() == 404 and listed(bob.get("/villages")) == []
+    expect pages.map(page => bob.get(page).body) == before
+
+    anns = build(ann).text_at("id")
+    expect lend_in(ann, id, anns, "wanjiku").status() == 404
+    expect results_in(ann, id, anns).status() == 404
+
+    start([])
+    wait_days(18)
+    results = results_in(bob, id, prototype)
+    expect percents(results) == [0, 48, 13] and results.int_at("score") == 20
+    for loan in loans {
+      expect bob.get("/loans/{loan}/diary").int_at("weeks.size") == 4
+    }
+
+    expect lend_in(bob, id, prototype, "wanjiku").status() == 404
+
+    // The village is still its three households, however few of the loans are left.
+    expect bob.delete("/loans/{loans[0]}").status() == 204
+    partial = results_in(bob, id, prototype)
+    expect waiting_for(partial) == ["naserian"] and not has_score(partial)
   })
 }
