@@ -1,10 +1,11 @@
 // Who may do what: a player may do anything with their own rows, and nothing with anyone else's,
-// except to read a village.
+// except to read a village, and the entries in one of their own.
 // Other modules look inside rows only through these functions.
 import error
 import server/http
 import server/private_rows { Private, Reader }
 import server/saved_state { Tx }
+import ./entry { HandedIn }
 import ./loan { Loan }
 import ./state { Prototype, State }
 import ./village { Village }
@@ -63,3 +64,29 @@ pub fn name_of_writer(tx: Tx) -> Text { error.found(tx.members.get(tx.user_id)).
 pub fn village(state: State, id: Str) -> Village { error.found(state.villages.get(id)) }
 
 pub fn Viewer.is_author_of(self, village: Village) -> Bool { village.author_id == @player() }
+
+// The entries in a village that the viewer may see: all of them for its author, or else their own.
+pub fn entries(state: State, viewer: Viewer, village_id: Str) -> List<HandedIn> {
+  keys: List<(Text, Text)> = if viewer.is_author_of(village(state, village_id)) {
+    state.entries.keys_in(:under(village_id))
+  } else {
+    [(village_id, viewer.player())]
+  }
+
+  keys.filter_map(key => open_entry(state, viewer, key))
+}
+
+// This is the only way to a private row of someone else's.
+pub fn open_entry(state: State, viewer: Viewer, key: (Text, Text)) -> HandedIn? {
+  claim (result is not none)
+    == (state.entries.row(key) is some(stored)
+      and (stored.owner == viewer.reader.owner
+        or state.villages.row(key.0)?.author_id == viewer.reader.owner))
+
+  stored = try state.entries.get(key)
+  if state.villages.get(key.0) is some(found) and viewer.is_author_of(found) {
+    return stored.read(private_rows.read_as(stored.owner))
+  }
+
+  viewer.open(stored)
+}

@@ -26,6 +26,9 @@
 // - Savings are measured against an old stove that doesn't work. `villages.check_households`
 //   refuses its village, by the claims on `old_stove.fault`.
 // - A village is edited, or deleted by anyone but its author. `State.rules` refuses both.
+// - An entry has figures that its stove didn't earn there, or is changed by anyone but its player.
+//   `State.rules` refuses both, and the claims on `entries.earned` say what was earned.
+// - An entry is seen by anyone but its player and the author. `access.open_entry` claims it isn't.
 // - Someone gets an account without the join code. The claims on signing up, below, refuse that.
 
 import cores
@@ -40,6 +43,7 @@ import server/private_rows
 import server/saved_state
 import ./access
 import ./accounts
+import ./entries
 import ./households
 import ./join_code
 import ./loans
@@ -49,12 +53,17 @@ import ./reports
 import ./state { database }
 import ./villages
 
-// A saved row can only be read for its owner, once they've signed in or in a change that's made
-// for them. That takes this claim and the three in src/access.stet.
+// A private row can only be read for its owner, once they've signed in or in a change that's made
+// for them, and an entry also for its village's author. That takes this claim and those in
+// src/access.stet.
 // - It trusts sign-in, and doesn't cover another program that opens the same data.
 // - It doesn't follow a row's contents once that's been read. Nor does it hide keys, counts or
 //   what's in an index, and `==` can confirm an exact guess.
-claim never uses private_rows.read_as except [access.viewer_for, access.writer_for]
+claim never uses private_rows.read_as except [
+  access.viewer_for,
+  access.writer_for,
+  access.open_entry,
+]
 
 // An account is made only by `accounts.join`, and only for a request that the join code admitted.
 claim before members.sign_up_by_name(request, _) inside accounts.join {
@@ -76,6 +85,7 @@ fn add_routes(edit router: http.Router<Text>) {
   prototypes.add_routes(edit router)
   loans.add_routes(edit router)
   reports.add_routes(edit router)
+  entries.add_routes(edit router)
   router.health("/healthz", () => true)
 }
 

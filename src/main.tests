@@ -8,7 +8,6 @@ import server/scenarios {
 }
 import server/two_worlds
 import ./bench
-import ./cast
 import ./diary as diaries
 import ./samples { roaring, rocket, stay_of }
 import ./stove { Design }
@@ -19,7 +18,7 @@ pub fn sign_up(name: Str) -> TestClient {
   as_user(name).with_login(anonymous().post("/join", "name={name}&password={name}+password", :form))
 }
 
-fn log_in(name: Str) -> TestClient {
+pub fn log_in(name: Str) -> TestClient {
   as_user(name)
     .with_login(anonymous().post("/login", "name={name}&password={name}+password", :form))
 }
@@ -496,9 +495,16 @@ test "another player's diary and days look as if they didn't exist" with scenari
 // send that route one here.
 fn set_up_player(name: Str) -> Customer {
   (owner, spare) = (sign_up(name), log_in(name))
-  _ = lend(owner, build(owner, name).text_at("id"), weeks: 2)
-  _ = owner.post("/villages", samples.village_body([cast.household(:amina)], "Village"))
+  prototype = build(owner, name).text_at("id")
+  _ = build(owner, name)  // This one has no loans, so it can be deleted.
+  village_id = villages.set_village(owner, [samples.tea_drinker(name)])
+  _ = villages.lend_in(owner, village_id, prototype, name)
+
+  // The loans overlap, since DELETE /me needs a password ten minutes after logging in.
+  wait_days(21)
+  _ = lend(owner, prototype, weeks: 2)
   wait_days(7)
+  _ = entries.post_entry(owner, village_id, prototype)
   Customer { people: [owner], leavers: [(spare, spare.new_request("POST", "/logout", ""))] }
 }
 
@@ -509,6 +515,8 @@ test "each route keeps players apart" with scenarios {
     :shared_reply("GET /villages"),
     :shared_input("GET /villages/:id", "id"),
     :shared_input("POST /loans", "village"),
+    :shared_input("GET /villages/:id/entries", "id"),
+    :shared_input("POST /villages/:id/entries", "id"),
     :shared_input("GET /prototypes/:id/results", "village"),
   ])
 }
@@ -529,6 +537,7 @@ test "nobody else can tell that Ann has built and lent a stove" with scenarios {
       () => lend(ann, build(ann).text_at("id"), "amina"),
     )
 
+    _ = bo.delete("/prototypes/{build(bo).text_at("id")}")  // This shows how to call that route.
     if has_diary { wait_days(2) }
     worlds.also_get(["/loans/:id/days/1", "/loans?limit=1"])
   })

@@ -94,7 +94,7 @@ pub fn day_reply(state: State, viewer: Viewer, id: Str, day: DayNumber) -> DayVi
   DayView { meals: error.found(stay.days.get(day - 1)).map(view) }
 }
 
-data HouseholdResult {
+pub data HouseholdResult {
   household: HouseholdId,
   loan: Text,
   is_scored: Bool,
@@ -102,7 +102,7 @@ data HouseholdResult {
   total: Tally,
 }
 
-data Results is Json {
+pub data Results is Json {
   name: Text,
   bench_efficiency_percent: Int,
   score: Int?,
@@ -127,7 +127,7 @@ fn show_results(
 }
 
 // The households that results are about. `village` is none for the original six.
-data Scope { village: Text?, households: List<HouseholdId> }
+pub data Scope { village: Text?, households: List<HouseholdId> }
 
 fn scope_of(state: State, viewer: Viewer, village_id: Text?) -> Scope {
   id = village_id else return Scope { village: none, households: village.ids_of(cast.households()) }
@@ -142,7 +142,7 @@ fn scope_of(state: State, viewer: Viewer, village_id: Text?) -> Scope {
   }
 }
 
-fn results_reply(state: State, viewer: Viewer, id: Str, scope: Scope) -> Results {
+pub fn results_reply(state: State, viewer: Viewer, id: Str, scope: Scope) -> Results {
   // A score speaks for the whole village, so leaving a household out never earns a number.
   claim if succeeds {
     (result.score is not none)

@@ -26,6 +26,12 @@ pub fn firing(fuel_g: Size, minutes: Size) -> Firing {
   Firing { doneness: :done, fuel_g, minutes, unattended_minutes: 0, heat: Heat() }
 }
 
+// A household that has only Wanjiku's breakfast, which keeps a loan of four weeks small.
+pub fn tea_drinker(id: Str) -> Household {
+  wanjiku = cast.household(:wanjiku)
+  Household { ..wanjiku, id, schedule: [wanjiku.schedule[0]] }
+}
+
 pub fn village_body(households: [Household], name: Str = "Small pots") -> Text {
   json.object().put("name", name).put("households", households).finish()
 }

@@ -4,6 +4,8 @@ import server/saved_state { Tx }
 import server/store
 import ./access
 import ./cast
+import ./entries
+import ./entry { HandedIn }
 import ./loan { Loan }
 import ./stove { Design }
 import ./village { Village }
@@ -42,11 +44,20 @@ pub VillageIndexes is store.Indexes<Text, Village> {
   fn add_keys(edit self, _id: Text, row: Village) { @author.add(row.author_id) }
 }
 
-// A private row's key begins with the player who owns it. Any player may read a village.
+pub data EntryIndexes { player: store.Index<Text> }
+
+pub EntryIndexes is store.Indexes<(Text, Text), Private<HandedIn>> {
+  fn add_keys(edit self, key: (Text, Text), _stored: Private<HandedIn>) { @player.add(key.1) }
+}
+
+// A prototype's or a loan's key begins with the player who owns it, and an entry's is its village
+// and its player. Any player may read a village.
 pub type State {
   pub prototypes: store.Table<(Text, Text), Private<Prototype>> = store.Table(),
   pub loans: store.Table<(Text, Text), Private<Loan>, store.InMemory, LoanIndexes> = store.Table(),
   pub villages: store.Table<Text, Village, store.InMemory, VillageIndexes> = store.Table(),
+  pub entries: store.Table<(Text, Text), Private<HandedIn>, store.InMemory, EntryIndexes> =
+    store.Table(),
 }
 
 pub State is store.Tables
@@ -56,10 +67,16 @@ pub const database = saved_state.Database<State>.new()
 // Deletes all that a removed player had. It's called in a change that's made for that player.
 pub fn State.remove_member(edit self, edit tx: Tx, _member_id: Str) {
   // A new table won't compile until it's listed here.
-  State { prototypes: _, loans: _, villages: _ } = self
+  State { prototypes: _, loans: _, villages: _, entries: _ } = self
   _ = @loans.remove_range(:under(tx.user_id))
   _ = @prototypes.remove_range(:under(tx.user_id))
-  for id in @villages.all_with_key(it => it.author, tx.user_id).keys() { @villages.remove(id) }
+  for key in @entries.all_with_key(it => it.player, tx.user_id).keys() { @entries.remove(key) }
+  for id in @villages.all_with_key(it => it.author, tx.user_id).keys() { @remove_village(id) }
+}
+
+pub fn State.remove_village(edit self, id: Str) {
+  _ = @entries.remove_range(:under(id))
+  @villages.remove(id)
 }
 
 pub State is saved_state.Stored {
@@ -67,7 +84,7 @@ pub State is saved_state.Stored {
 
   fn rules(before: State, after: State, edit tx: Tx) {
     // A new table won't compile until it's listed here.
-    State { prototypes: _, loans: _, villages: _ } = after
+    State { prototypes: _, loans: _, villages: _, entries: _ } = after
 
     own_prototypes = after.prototypes.all_changes(
       before.prototypes,
@@ -165,6 +182,33 @@ pub State is saved_state.Stored {
       after.villages.all_changes(before.villages, (_, was, now) => was is none or now is none)
     kept_villages_fixed = tx.keeps_rule("a village is never edited", villages_fixed)
     proved require kept_villages_fixed
+
+    own_entries = after.entries.all_changes(before.entries, (key, _, now) => {
+      is_own(tx.user_id, key.1, now) or (now is none and not after.villages.has(key.0))
+    })
+
+    kept_own_entries =
+      tx.keeps_rule("only its player changes an entry, while its village lasts", own_entries)
+    proved require kept_own_entries
+
+    no_entries_left = after.villages.all_changes(before.villages, (id, _, now) => {
+      now is not none or after.entries.count_under(id) == 0
+    })
+
+    kept_no_entries_left = tx.keeps_rule("a village's entries go with it", no_entries_left)
+    proved require kept_no_entries_left
+
+    were_earned = after.entries.all_changes(before.entries, (key, _, now) => {
+      row = viewer.open(now else return true) else return false
+      due = entries.earned(before, viewer, key.0, row.prototype, row.entry.player) catch _ {
+        return false
+      }
+
+      row.entry == due
+    })
+
+    kept_were_earned = tx.keeps_rule("an entry has the figures that its stove earned", were_earned)
+    proved require kept_were_earned
 
     guard_quotas(after, edit tx)
   }

@@ -1,6 +1,7 @@
 // These tests break each rule in `State.rules` on purpose. The routes never do, so nothing else
 // would notice if a rule were weakened or removed.
 import ./cast
+import ./entry { Entry, Saving }
 import ./samples { rocket, stay_of, tiny }
 import ./stay { Stay }
 import ./village { Household, Roster }
@@ -185,16 +186,75 @@ test "a village is never edited" {
   expect refusal == "a village is never edited"
 }
 
+// What Ann's rocket stove earns in four weeks with Wanjiku.
+const fair_entry = Entry {
+  player: "ann",
+  name: "Moto",
+  design: rocket,
+  score: 46,
+  households: [Saving { household: "wanjiku", percent_saved: 46 }],
+}
+
+fn put_entry(edit state: State, village_id: Str, owner: Str, entry: Entry = fair_entry) {
+  row = HandedIn { entry, prototype: "0", turn: "0" }
+  state.entries.put((village_id, owner), Private(owner, row))
+}
+
+// Like `broken_rule`, once Ann has had four weeks in Tess's village "0" and has an entry there.
+// Tess also has a village "1", with the same household.
+fn broken_entry_rule(player: Str, make_edit: fn(edit State)) -> Text? {
+  var before = State {}
+  for number in [0, 1] { add_village(edit before, "tess", number) }
+  add_prototype(edit before, "ann", 0)
+  roster = Roster { village: "0", households: ["wanjiku"] }
+  put_loan(edit before, "ann", 0, Loan { ..loan_of(28), roster })
+  put_entry(edit before, "0", "ann", Entry { ..fair_entry, name: "Earlier" })
+  var after = copy before, tx = saved_state.fake_tx(player, Moment.epoch())
+  make_edit(edit after)
+  saved_state.run_rules(before, after, edit tx)
+  "{try tx.broken_rule}"
+}
+
+test "only its player changes an entry, while its village lasts" {
+  rule = "only its player changes an entry, while its village lasts"
+  other = each("tess", "bo")
+  expect broken_entry_rule("ann", state => put_entry(edit state, "0", "ann")) is none
+  expect broken_entry_rule(other, state => put_entry(edit state, "0", "ann")) == rule
+  expect broken_entry_rule(other, state => state.entries.remove(("0", "ann"))) == rule
+}
+
+test "a village's entries go with it" {
+  expect broken_entry_rule("tess", state => state.remove_village("0")) is none
+  expect broken_entry_rule("tess", state => state.villages.remove("0"))
+    == "a village's entries go with it"
+}
+
+test "an entry has the figures that its stove earned in that village" {
+  rule = "an entry has the figures that its stove earned"
+  expect broken_entry_rule("ann", state => put_entry(edit state, "1", "ann")) == rule
+  expect broken_entry_rule("bo", state => put_entry(edit state, "0", "bo")) == rule
+
+  forged = each(
+    Entry { ..fair_entry, score: 47 },
+    Entry { ..fair_entry, design: tiny },
+    Entry { ..fair_entry, households: [Saving { household: "wanjiku", percent_saved: 47 }] },
+  )
+
+  expect broken_entry_rule("ann", state => put_entry(edit state, "0", "ann", forged)) == rule
+}
+
 test "a removed player's rows are deleted, and nobody else's are" {
   var state = State {}, tx = saved_state.fake_tx("ann", Moment.epoch())
   for at, owner in ["ann", "bo"] {
     add_village(edit state, owner, at)
     add_prototype(edit state, owner, 0)
     add_loan(edit state, owner, 0)
+    for village_id in ["0", "1"] { put_entry(edit state, village_id, owner) }
   }
 
   state.remove_member(edit tx, "ann")
   expect state.prototypes.all().keys() == [("bo", "0")]
   expect state.loans.all().keys() == [("bo", "0")]
   expect state.villages.all().keys() == ["1"]
+  expect state.entries.all().keys() == [("1", "bo")]
 }

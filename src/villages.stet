@@ -90,7 +90,7 @@ fn delete(caller: SignedIn<Text>, request: Request, id: Str) -> Response {
       fail error.forbidden("Only its author can delete a village.")
     }
 
-    state.villages.remove(id)
+    state.remove_village(id)
     http.empty(204)
   })
 }

@@ -1,4 +1,4 @@
-// Scenes of the villages that players set, from the first post to the last entry.
+// Scenes of the villages that players set, and of lending to them.
 import tasks
 import server/scenarios { TestClient, anonymous, start }
 import ./cast
@@ -10,14 +10,14 @@ with scenarios
 
 const wanjiku = cast.household(:wanjiku)
 
-const small_pots: List<Household> = [
+pub const small_pots: List<Household> = [
   Household { ..cast.household(:naserian), people: 2 },
   Household { ..wanjiku, people: 1 },
   cast.household(:akinyi),
 ]
 
 // Returns the new village's id.
-fn set_village(author: TestClient, households: [Household] = small_pots) -> Text {
+pub fn set_village(author: TestClient, households: [Household] = small_pots) -> Text {
   author.post("/villages", village_body(households)).text_at("id")
 }
 
@@ -214,9 +214,9 @@ test "a player can keep 20 villages, even if two come at once" {
   })
 }
 
-const all_rounder = Design { wall_mm: 35, firebox_cm: 18, air_opening_cm2: 90, pot_gap_mm: 16 }
+pub const all_rounder = Design { wall_mm: 35, firebox_cm: 18, air_opening_cm2: 90, pot_gap_mm: 16 }
 
-fn lend_in(
+pub fn lend_in(
   player: TestClient,
   village_id: Text?,
   prototype: Str,
@@ -227,9 +227,13 @@ fn lend_in(
 }
 
 // A prototype, and its loans of four weeks to each of a village's households.
-data Exercise { prototype: Text, loans: List<Text> }
+pub data Exercise { prototype: Text, loans: List<Text> }
 
-fn lend_to_village(player: TestClient, village_id: Str, design: Design = all_rounder) -> Exercise {
+pub fn lend_to_village(
+  player: TestClient,
+  village_id: Str,
+  design: Design = all_rounder,
+) -> Exercise {
   prototype = build(player, design: design).text_at("id")
   shown = player.get("/villages/{village_id}")
   loans = List.filled_by(shown.int_at("households.size"), at => {
@@ -239,7 +243,7 @@ fn lend_to_village(player: TestClient, village_id: Str, design: Design = all_rou
   Exercise { prototype, loans }
 }
 
-fn results_in(player: TestClient, village_id: Str, prototype: Str) -> scenarios.Reply {
+pub fn results_in(player: TestClient, village_id: Str, prototype: Str) -> scenarios.Reply {
   player.get("/prototypes/{prototype}/results?village={village_id}")
 }
 
