@@ -48,8 +48,19 @@ pub fn loan(state: State, viewer: Viewer, id: Str) -> Loan {
 
 // One of the viewer's loans in this village, if there are any.
 pub fn loan_in(state: State, viewer: Viewer, village_id: Str) -> Loan? {
-  keys = state.loans.all_with_key(it => it.village, viewer.key(village_id)).limit(1).keys()
-  viewer.open(try state.loans.get(try keys.first()))
+  keys = state.loans.all_with_key(it => it.village, viewer.key(village_id)).keys()
+  for done, key in keys {
+    invariant every earlier in keys[..done] {
+      state.loans.row(earlier) is some(stored) and viewer.open(stored) is none
+    }
+
+    if viewer.open(state.loans.get(key) else panic("an index has only its table's keys"))
+        is some(found) {
+      return found
+    }
+  }
+
+  none
 }
 
 pub fn change_loan(edit state: State, viewer: Viewer, id: Str, change: fn(edit Loan)) {

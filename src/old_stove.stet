@@ -2,7 +2,7 @@
 import ./cooking
 import ./kitchen { Potful }
 import ./needs { Need, Trial }
-import ./village { Household, Occasion }
+import ./village { Habit, Household, Occasion }
 
 pub data Fault { potful: Potful, need: Need }
 
@@ -20,9 +20,18 @@ pub fn fault(home: Household) -> Fault? {
     }
   }
 
-  for sitting in home.schedule {
-    for habit in sitting.dishes {
-      for potful in home.potfuls(habit) {
+  for sitting_at, sitting in home.schedule {
+    invariant every done in home.schedule[..sitting_at] {
+      every habit in done.dishes { works_for(home, habit) }
+    }
+
+    for habit_at, habit in sitting.dishes {
+      invariant every done in sitting.dishes[..habit_at] { works_for(home, done) }
+
+      potfuls = home.potfuls(habit)
+      for at, potful in potfuls {
+        invariant every done in potfuls[..at] { works(home, done) }
+
         if unmet_need(home, potful) is some(need) { return Fault { potful, need } }
       }
     }
@@ -47,6 +56,12 @@ fn trial(home: Household, potful: Potful) -> Trial {
 
 spec fn meets(home: Household, potful: Potful, need: Need) -> Bool {
   trial(home, potful).meets(need)
+}
+
+spec fn works_for(home: Household, habit: Habit) -> Bool {
+  every potful: Potful {
+    if home.is_potful_of(habit, potful) { works(home, potful) }
+  }
 }
 
 spec fn works(home: Household, potful: Potful) -> Bool {

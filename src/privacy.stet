@@ -8,6 +8,7 @@ import ./loan { Loan }
 import ./loans { LoanView }
 import ./reports { DayNumber, DayView, DiaryView }
 import ./state { Prototype, State }
+import ./village { Village }
 
 pub type Page = loan | diary | day(DayNumber)
 
@@ -51,6 +52,28 @@ pub fn others_rows_change_no_page(
     state.loans.put(other_key, row)
   } else {
     state.loans.remove(other_key)
+  }
+
+  after = reply(state, viewer, id, page)
+  proof_only(identical(before, after))
+}
+
+// Nor does adding or deleting any village, even the loan's own.
+pub fn villages_change_no_page(
+  edit state: State,
+  viewer: Viewer,
+  id: Str,
+  page: Page,
+  village_id: Text,
+  other_village: Village?,
+) -> ProofOnly<Bool> fails nothing {
+  claim result
+
+  before = reply(state, viewer, id, page)
+  if other_village is some(row) {
+    state.villages.put(village_id, row)
+  } else {
+    state.remove_village(village_id)
   }
 
   after = reply(state, viewer, id, page)

@@ -130,6 +130,24 @@ fn show_results(
 pub data Scope { village: Text?, households: List<HouseholdId> }
 
 fn scope_of(state: State, viewer: Viewer, village_id: Text?) -> Scope {
+  claim if succeeds { result.village == village_id }
+  claim match village_id {
+    none => succeeds
+      and result.households == ["wanjiku", "akinyi", "naserian", "mwende", "amina", "chebet"]
+    some(id) => if state.villages.row(id) is some(found) {
+      succeeds and result.households == found.households.map(home => home.id)
+    }
+  }
+
+  // Deleting a village takes nobody's results away.
+  claim if village_id is some(id) and state.villages.row(id) is none {
+    if succeeds {
+      any loan: Text { kept_list(state, viewer, id, loan) == result.households }
+    } else {
+      every loan: Text { kept_list(state, viewer, id, loan) is none }
+    }
+  }
+
   id = village_id else return Scope { village: none, households: village.ids_of(cast.households()) }
   if state.villages.get(id) is some(found) {
     return Scope { village: id, households: village.ids_of(found.households) }
@@ -142,27 +160,34 @@ fn scope_of(state: State, viewer: Viewer, village_id: Text?) -> Scope {
   }
 }
 
+// The households that the viewer's loan with this id has kept, if it's in this village.
+spec fn kept_list(state: State, viewer: Viewer, village_id: Str, loan: Text) -> List<HouseholdId>? {
+  roster = try (try viewer.open(try state.loans.row(viewer.key(loan)))).roster
+  if roster.village == village_id { roster.households } else { none }
+}
+
 pub fn results_reply(state: State, viewer: Viewer, id: Str, scope: Scope) -> Results {
   // A score speaks for the whole village, so leaving a household out never earns a number.
   claim if succeeds {
-    (result.score is not none)
-      == every household in scope.households { has_four_weeks(state, viewer, id, scope, household) }
+    (result.score is not none) == every household in scope.households {
+      has_four_weeks(state, viewer, id, scope.village, household)
+    }
   }
 
   claim if succeeds {
     every household: HouseholdId {
       result.waiting_for.has(household)
         == (scope.households.has(household)
-          and not has_four_weeks(state, viewer, id, scope, household))
+          and not has_four_weeks(state, viewer, id, scope.village, household))
     }
   }
 
   // Each row has the figures of the loan that it names, and that's the one that counts.
   claim if succeeds {
     every row in result.households {
-      lent(state, viewer, id, scope, row.loan) is some(shown)
+      lent(state, viewer, id, scope.village, row.loan) is some(shown)
         and row.shows(shown.stay)
-        and counts(state, viewer, id, scope, shown)
+        and counts(state, viewer, id, scope.village, shown)
     }
   }
 
@@ -175,7 +200,7 @@ pub fn results_reply(state: State, viewer: Viewer, id: Str, scope: Scope) -> Res
   // A household has a row as soon as it has a loan.
   claim if succeeds {
     every loan: Text {
-      if lent(state, viewer, id, scope, loan) is some(one)
+      if lent(state, viewer, id, scope.village, loan) is some(one)
           and scope.households.has(one.stay.home.id) {
         any row in result.households { row.household == one.stay.home.id }
       }
@@ -185,7 +210,7 @@ pub fn results_reply(state: State, viewer: Viewer, id: Str, scope: Scope) -> Res
   prototype = access.prototype(state, viewer, id)
   standings = standings_of(state, viewer, id, scope)
   prove every household: HouseholdId {
-    has_four_weeks(state, viewer, id, scope, household)
+    has_four_weeks(state, viewer, id, scope.village, household)
       == (standings.counted.get(household) is some(kept) and kept.stay.days.size >= 28)
   }
 
@@ -227,13 +252,15 @@ fn standings_of(state: State, viewer: Viewer, prototype: Str, scope: Scope) -> S
   // A stove is credited only with the stays of its own loans in this village.
   claim if succeeds { result.households == scope.households }
   claim if succeeds {
-    every _, kept in result.counted { lent(state, viewer, prototype, scope, kept.loan) == kept }
+    every _, kept in result.counted {
+      lent(state, viewer, prototype, scope.village, kept.loan) == kept
+    }
   }
 
   // None of those is passed over for one that should give way to it.
   claim if succeeds {
     every loan: Text {
-      if lent(state, viewer, prototype, scope, loan) is some(one) {
+      if lent(state, viewer, prototype, scope.village, loan) is some(one) {
         result.counted.get(one.stay.home.id) is some(kept) and one.gives_way_to(kept)
       }
     }
@@ -243,11 +270,11 @@ fn standings_of(state: State, viewer: Viewer, prototype: Str, scope: Scope) -> S
   keys = state.loans.all_with_key(it => it.prototype, viewer.key(prototype)).keys()
   for done, (_, loan) in keys {
     invariant every _, kept in standings.counted {
-      lent(state, viewer, prototype, scope, kept.loan) == kept
+      lent(state, viewer, prototype, scope.village, kept.loan) == kept
     }
 
     invariant every key in keys[..done] {
-      if lent(state, viewer, prototype, scope, key.1) is some(one) {
+      if lent(state, viewer, prototype, scope.village, key.1) is some(one) {
         standings.counted.get(one.stay.home.id) is some(kept) and one.gives_way_to(kept)
       }
     }
@@ -256,7 +283,7 @@ fn standings_of(state: State, viewer: Viewer, prototype: Str, scope: Scope) -> S
     if saved.village() != scope.village { continue }
 
     standing = Standing { loan, stay: saved.stay }
-    prove lent(state, viewer, prototype, scope, loan) == standing
+    prove lent(state, viewer, prototype, scope.village, loan) == standing
     standings.add(standing)
   }
 
@@ -264,9 +291,15 @@ fn standings_of(state: State, viewer: Viewer, prototype: Str, scope: Scope) -> S
 }
 
 // The viewer's loan with this id, if it's of this prototype and in this village.
-spec fn lent(state: State, viewer: Viewer, prototype: Str, scope: Scope, loan: Text) -> Standing? {
+pub spec fn lent(
+  state: State,
+  viewer: Viewer,
+  prototype: Str,
+  village_id: Text?,
+  loan: Text,
+) -> Standing? {
   saved = try viewer.open(try state.loans.row(viewer.key(loan)))
-  if saved.prototype == prototype and saved.roster?.village == scope.village {
+  if saved.prototype == prototype and saved.roster?.village == village_id {
     Standing { loan, stay: saved.stay }
   } else {
     none
@@ -278,26 +311,26 @@ spec fn has_four_weeks(
   state: State,
   viewer: Viewer,
   prototype: Str,
-  scope: Scope,
+  village_id: Text?,
   household: HouseholdId,
 ) -> Bool {
   any loan: Text {
-    lent(state, viewer, prototype, scope, loan) is some(one)
+    lent(state, viewer, prototype, village_id, loan) is some(one)
       and one.stay.home.id == household
       and one.stay.days.size >= 28
   }
 }
 
 // Whether every loan of this prototype to the same household gives way to this one.
-spec fn counts(
+pub spec fn counts(
   state: State,
   viewer: Viewer,
   prototype: Str,
-  scope: Scope,
+  village_id: Text?,
   shown: Standing,
 ) -> Bool {
   every loan: Text {
-    if lent(state, viewer, prototype, scope, loan) is some(other)
+    if lent(state, viewer, prototype, village_id, loan) is some(other)
         and other.stay.home.id == shown.stay.home.id {
       other.gives_way_to(shown)
     }
