@@ -20,11 +20,7 @@ pub fn fault(home: Household) -> Fault? {
     }
   }
 
-  for sitting_at, sitting in home.schedule {
-    invariant every done in home.schedule[..sitting_at] {
-      every habit in done.dishes { works_for(home, habit) }
-    }
-
+  for sitting in home.schedule {
     for habit_at, habit in sitting.dishes {
       invariant every done in sitting.dishes[..habit_at] { works_for(home, done) }
 
