@@ -16,10 +16,14 @@ data Loans is Json { loans: List<Loan> }
 data Total { meals: Int, saved_g: Int }
 data Week { entry: Text, total: Total }
 data Diary is Json { weeks: List<Week> }
+data Saving { percent_saved: Int }
+data Entry is Json { score: Int, households: List<Saving> }
 
 const join_code = "jiko-2027"
 const max_prototypes = 1_000
 const max_loans = 500
+const max_villages = 20
+const max_households = 12
 
 const new_prototype =
   `{"name":"Moto","design":{"wall_mm":30,"firebox_cm":16,"air_opening_cm2":100,"pot_gap_mm":20}}`
@@ -70,10 +74,60 @@ fn wait_for_day(api: web.Client, loan: Str, day: Int) {
   panic("the days aren't passing")
 }
 
-// The player starts with one prototype and one loan that's back.
+fn household_id(number: Int) -> Text { "a".repeat(20 - number) + "b".repeat(number) }
+
+// Every list and text is at its limit, and the text is escaped, as many clients send it.
+fn largest_village() -> Text {
+  flame = `\ud83d\udd25`
+  name = `"name":"` + flame.repeat(80) + `"`
+  dish = `{"dish":"githeri","pot":"clay_pot","minutes_allowed":600,"minutes_away":120}`
+  sittings = ["breakfast", "lunch", "supper"].map(mealtime => {
+    `{"mealtime":"` + mealtime + `","dishes":[` + List.filled(7, dish).join(",") + "]}"
+  })
+
+  rest = [
+    `"story":"` + flame.repeat(500) + `"`,
+    `"people":5,"fuel":"split_wood","rainy_days_percent":20`,
+    `"old_stove":{` + name,
+    `"design":{"wall_mm":2,"firebox_cm":24,"air_opening_cm2":200,"pot_gap_mm":45}}`,
+    `"tolerance":{"smoke_percent":300,"fuel_percent":300,"days_before_retry":14}`,
+    `"schedule":[` + sittings.join(",") + "]",
+  ].join(",")
+
+  households =
+    List.filled_by(max_households, at => `{"id":"` + household_id(at) + `",` + rest + "}")
+  `{` + name + `,"households":[` + households.join(",") + "]}"
+}
+
+// Sets as many villages as a player can, and lends to all of the last. Returns that village and the
+// last of its loans.
+fn start_exercise(api: web.Client, prototype: Str) -> (Text, Text) {
+  var village = "", loan = ""
+  for _ in 0..max_villages {
+    village = api.post_json<Made>("/villages", largest_village()).id
+  }
+
+  for at in 0..max_households {
+    body = json.object().put("prototype", prototype).put("village", village)
+    loan = api.post_json<Made>("/loans", body.put("household", household_id(at)).finish()).id
+  }
+
+  (village, loan)
+}
+
+fn hand_in(api: web.Client, village: Str, prototype: Str) {
+  body = json.object().put("prototype", prototype).finish()
+  entry = api.post_json<Entry>("/villages/{village}/entries", body)
+  if entry.households.size != max_households { panic("the entry leaves a household out") }
+  if entry.score != entry.households.sum(saving => saving.percent_saved) / max_households {
+    panic("the entry's score isn't its households' average")
+  }
+}
+
+// The player starts with one prototype, one loan that's back and the exercise's loans.
 fn fill_quotas(api: web.Client, prototype: Str) {
   for _ in 1..max_prototypes { _ = api.post_json<Made>("/prototypes", new_prototype) }
-  for _ in 1..max_loans {
+  for _ in 1 + max_households..max_loans {
     _ = api.post_json<Loan>("/loans/{lend(api, prototype)}/recall", `{}`)
   }
 
@@ -91,6 +145,7 @@ fn main() {
   token = api.post_json<Joined>("/join", json.encode(join)).token
   api.auth = web.bearer_from_secret(copy token, url)
   prototype = api.post_json<Made>("/prototypes", new_prototype).id
+  (village, last_loan) = start_exercise(api, prototype)
   loan = lend(api, prototype)
   wait_for_day(api, loan, 7)
   week = api.get_json<Diary>("/loans/{loan}/diary").weeks[0]
@@ -104,6 +159,8 @@ fn main() {
 
   _ = api.post_json<Loan>("/loans/{loan}/recall", `{}`)
   fill_quotas(api, prototype)
+  wait_for_day(api, last_loan, 28)
+  hand_in(api, village, prototype)
 
   // On Windows, :term is a kill.
   stopped = exec.stop(server, :term, 10s)
