@@ -1,15 +1,15 @@
 # Stoves That Get Used
 
-A game for training cookstove designers, played over HTTP with JSON. You design a stove and lend it to six invented Kenyan households. Each day the server follows the heat into every meal, and each cook picks your stove or her old one. You save fuel only when she picks yours, so the most efficient stove on the bench can score nothing.
+A game for training cookstove designers, played over HTTP with JSON. You design a stove and lend it to six invented Kenyan households, or to a village that a trainer has set. Each day the server follows the heat into every meal, and each cook picks your stove or her old one. You save fuel only when she picks yours, so the most efficient stove on the bench can score nothing.
 
 ## Running it
 
     stet build
     tmp/main
 
-It listens on `HOST` and `PORT` (127.0.0.1 and 8080), and keeps its data in the folder `DATA` (data). A game day lasts `DAY_SECONDS` (10), which can be 1 to 86400.
+It listens on `HOST` and `PORT` (127.0.0.1 and 8080), and keeps its data in the folder `DATA` (data). A game day lasts `DAY_SECONDS` (10), which can be 1 to 86400. Data from before there were villages still opens, but an older build can't read what this one saves, so back it up first.
 
-**Set `JOIN_CODE` whenever others can reach the server.** Without it anyone can join. A full account takes roughly 50 MB of memory, and once memory is full, everyone's days stop until something is deleted.
+**Set `JOIN_CODE` whenever others can reach the server.** Without it anyone can join. A full account takes up to about 65 MB of memory, and 2 KB more for each village that it has an entry in. Once memory is full, everyone's days stop until something is deleted.
 
 With it set, `POST /join` needs exactly that text as `code` in its body, and otherwise answers 403 `bad_join_code`. Players who have joined don't need it again, so you can change it at any restart. The server won't start if it's set but empty.
 
@@ -33,7 +33,7 @@ A week takes 70 seconds. Then read her diary, and see how the stove is doing:
 >
 > For ugali she needs a stove that won't tip: her 38 cm pot rocks on a base of 170 mm.
 
-A prototype's **score** is the percentage of fuel that it saves in a loan's first four weeks, less what its failed dishes waste, averaged over all six households. There's a score only while all six have a loan of it with at least 28 days played. Until then the results leave `score` out, and `waiting_for` lists the households that are missing. Each household's percentage is rounded toward zero, and then so is their average, so 12.9 is 12 and -12.9 is -12. Anything over 35 is very good.
+A prototype's **score** is the percentage of fuel that it saves in a loan's first four weeks, less what its failed dishes waste, averaged over all of the households: the original six, or one village's. There's a score only while all of them have a loan of it with at least 28 days played. Until then the results leave `score` out, and `waiting_for` lists the households that are missing. Each household's percentage is rounded toward zero, and then so is their average, so 12.9 is 12 and -12.9 is -12. Anything over 35 is very good.
 
 A household's row shows as soon as it has a loan, and its `loan` says which one. That's the one lent last among those with at least 28 days played. If none has 28, it's the one with the most days, and of those the one lent last. Saved meals are never worked out again, so after the model's figures are changed, lend the stove again to bring its results up to date.
 
@@ -48,10 +48,15 @@ At each meal your stove is `used` (perhaps with a grumble), `failed` (she starts
 
 | Route | What it does |
 |-|-|
-| `GET /households` | Their stories, pots, fuel, schedules and old stoves |
+| `GET /households` | The original six's stories, pots, fuel, schedules and old stoves |
+| `POST /villages`, `GET /villages/:id` | Sets a village, or shows anyone's |
+| `GET /villages` | Everyone's villages, without their households, paged as loans are |
+| `POST /villages/:id/entries` | Hands in a `prototype` that has a score there |
+| `GET /villages/:id/entries` | All of its entries for its author, best first. Anyone else gets their own |
+| `DELETE /villages/:id` | Deletes your village and its entries |
 | `POST /prototypes`, `GET /prototypes` | Builds a stove, or lists yours, with a bench test of each |
-| `GET /prototypes/:id/results` | Its score, and its first four weeks with each household |
-| `POST /loans` | Lends a `prototype` to a `household` for 1 to 12 `weeks` (4 if left out) |
+| `GET /prototypes/:id/results` | Its score, and its first four weeks with each household. Add `?village=ID` for a village's |
+| `POST /loans` | Lends a `prototype` to a `household` for 1 to 12 `weeks` (4 if left out). With a `village`, it's one of that village's |
 | `GET /loans`, `GET /loans/:id` | Progress and totals. The list takes `limit`, and its `next` as `from` |
 | `GET /loans/:id/diary` | Each week's fuel, waiting, failed dishes, rejections and grumbles |
 | `GET /loans/:id/days/:day` | One day's meals, and where their heat went on each stove |
@@ -59,6 +64,69 @@ At each meal your stove is `used` (perhaps with a grumble), `failed` (she starts
 | `DELETE /loans/:id`, `DELETE /prototypes/:id` | Deletes a loan with its diary, or a prototype that has no loans |
 | `POST /join`, `POST /login`, `POST /logout`, `DELETE /me` | Accounts |
 | `GET /healthz` | Whether the server is up |
+
+## An exercise
+
+Tess, a trainer, has joined as Ann did above. She sets a village with a kitchen from a field visit. Put the two players' tokens in place of TESS and ANN, and the id that comes back in place of VILLAGE.
+
+    curl 127.0.0.1:8080/villages -H 'Authorization: Bearer TESS' --json '{
+      "name": "Kajiado",
+      "households": [{
+        "id": "resian", "story": "Resian is out with the goats at midday.",
+        "people": 7, "fuel": "branches", "rainy_days_percent": 5,
+        "old_stove": {"name": "three-stone fire", "design": {"wall_mm": 2, "firebox_cm": 24, "air_opening_cm2": 200, "pot_gap_mm": 45}},
+        "tolerance": {"smoke_percent": 100, "fuel_percent": 110, "days_before_retry": 5},
+        "schedule": [
+          {"mealtime": "breakfast", "dishes": [{"dish": "chai", "pot": "sufuria", "minutes_allowed": 25, "minutes_away": 0}]},
+          {"mealtime": "supper", "dishes": [{"dish": "ugali", "pot": "sufuria", "minutes_allowed": 45, "minutes_away": 0}]}
+        ]
+      }]
+    }'
+
+Ann finds it, builds a stove for it, and lends that to each of its households.
+
+    curl 127.0.0.1:8080/villages -H 'Authorization: Bearer ANN'
+    curl 127.0.0.1:8080/villages/VILLAGE -H 'Authorization: Bearer ANN'
+    curl 127.0.0.1:8080/prototypes -H 'Authorization: Bearer ANN' --json '{"name": "Kuni", "design": {"wall_mm": 35, "firebox_cm": 18, "air_opening_cm2": 90, "pot_gap_mm": 16}}'
+    curl 127.0.0.1:8080/loans -H 'Authorization: Bearer ANN' --json '{"prototype": "PROTOTYPE", "village": "VILLAGE", "household": "resian"}'
+
+Four weeks take 280 seconds. The stove then has a score there, and she hands it in. Any sooner, that gets 409 `not_scored`.
+
+    curl '127.0.0.1:8080/prototypes/PROTOTYPE/results?village=VILLAGE' -H 'Authorization: Bearer ANN'
+    curl 127.0.0.1:8080/villages/VILLAGE/entries -H 'Authorization: Bearer ANN' --json '{"prototype": "PROTOTYPE"}'
+
+Tess reads the entries, and deletes the village when the class is over.
+
+    curl 127.0.0.1:8080/villages/VILLAGE/entries -H 'Authorization: Bearer TESS'
+    curl -X DELETE 127.0.0.1:8080/villages/VILLAGE -H 'Authorization: Bearer TESS'
+
+An entry has the player's name, the prototype's name and design, its score and each household's percentage. Tess sees nothing else of Ann's. It stays as it was until Ann's next entry there replaces it, even with a worse one. The highest score comes first, and in a tie the earlier entry.
+
+Deleting an account deletes its entries and its villages. Deleting a village deletes its entries, but its loans play on, and their diaries and results can still be read.
+
+### What a village can have
+
+A village is never edited, and a player can keep 20. Anything outside these limits gets 400, with the `field` at fault.
+
+| Field | Limits |
+|-|-|
+| `name`, of the village or an old stove | 1 to 80 characters |
+| `households` | 1 to 12 |
+| `id` | 1 to 20 letters from a to z, and unique in its village |
+| `story` | at most 500 characters |
+| `people` | 1 to 20 |
+| `fuel` | `split_wood`, `damp_wood`, `branches`, `damp_branches`, `maize_cobs`, `damp_cobs` or `charcoal`. Rain makes any but charcoal damp |
+| `rainy_days_percent` | 0 to 100 |
+| an old stove's `design` | a prototype's ranges |
+| `smoke_percent`, `fuel_percent` | 50 to 300. It's how much she'll put up with, where her old stove is 100 |
+| `days_before_retry` | 1 to 14 |
+| `schedule` | one to three of `breakfast`, `lunch` and `supper`, in that order, each with 1 to 7 `dishes`. She cooks those in turn, one a day |
+| `dish` | `chai`, `uji`, `ugali`, `sukuma_wiki`, `rice`, `githeri`, `chapati` or `fish_stew` |
+| `pot` | `small_sufuria` (20 cm), `sufuria` (28), `large_sufuria` (38), `clay_pot` (26) or `griddle` (28) |
+| `minutes_allowed` | 1 to 600 |
+| `minutes_away` | 0 to 120, and 0 if left out |
+
+Savings are measured against the old stove, so it has to work. It's tried on each of her dishes, dry and rainy, with and without three guests. If the pot or the fuel doesn't fit, it tips, or a dish is undercooked or scorched, the reply is 400 `old_stove_fails`, with the household, the dish and the need.
 
 ## What's proved, and what isn't
 
@@ -73,13 +141,16 @@ At each meal your stove is `used` (perhaps with a grumble), `failed` (she starts
 - Savings come only from meals that were cooked on your stove. Less the fuel wasted on failed dishes, they equal the usual fuel minus the fuel burned.
 - The diary has each day once, in its own week. The weeks' meals, fuel, savings and waiting add up to the loan's total.
 - A week lists all of its failed dishes, rejections and grumbles by dish and need, with the right counts, and no others.
-- There's a score just when all six households have a loan of that prototype with 28 days played, and `waiting_for` has just those that don't.
-- Each household with a loan of that prototype has a row. The row has the figures of the loan that it names, which is chosen as above, taking the highest id as the one lent last.
-- The score is worked out as above, from the six percentages shown. It can't be above 0 unless a meal was cooked on the stove.
+- Results are about the original six, or about all the households of the village that's named. Once that's deleted, they're about the list that one of your loans there has kept, and any such loan is enough.
+- There's a score just when all of those households have a loan of that prototype, in that village, with 28 days played, and `waiting_for` has just those that don't.
+- Each of them with a loan of that prototype in that village has a row. The row has the figures of the loan that it names, which is chosen as above, taking the highest id as the one lent last.
+- The score is worked out as above, from the percentages shown, which are one for each household, in the village's order. It can't be above 0 unless a meal was cooked on the stove.
+- An entry that's handed in has that prototype's name and design, each household's percentage from the four-week loan that counts there, and their average.
 
 **Proved of every route and job**, and also checked at each change to the data
-- Players change only their own rows. A prototype isn't altered, or deleted while it has loans.
-- A new loan has the design of one of your prototypes. It keeps that prototype and design, its household, its start and its day length.
+- Players change only their own rows, except that deleting a village deletes all of its entries. A village is never edited. A prototype isn't altered, or deleted while it has loans.
+- A new loan has the design of one of your prototypes, and true copies of its household and of its village's list of households. It keeps all of those, and its start and its day length.
+- An entry is saved only with the figures that its player's stove has in that village at that moment.
 - Days that were played are never changed, and a loan that has come back never goes out again or gains a day.
 - No day is played before it has ended, or beyond the loan's `days_agreed`.
 
@@ -87,25 +158,29 @@ At each meal your stove is `used` (perhaps with a grumble), `failed` (she starts
 - The heat model can't crash, whatever the design, dish, pot and fuel.
 - When a loan catches up with the clock or is recalled, it plays each of its agreed days that has ended, and no other. Its `next_day_ends` is just when the next one can be played.
 - Only `POST /join` makes an account. While there's a join code, it does so only after the library's password check has passed for that request.
-- A saved prototype or loan can only be opened for its owner.
-- A loan's page, its diary and its days, and the refusals of those, don't depend on another player's prototypes or loans. That says nothing of how long a reply takes.
+- A saved prototype or loan can only be opened for its owner, and an entry only for its player and its village's author.
+- The check of a new village refuses it just when an id is used twice, or an old stove fails one of the first five needs at a meal that's tried. Every meal of a loan is among those.
+- A loan's page, its diary and its days, and the refusals of those, don't depend on another player's prototypes or loans, or on any village. That says nothing of how long a reply takes.
 
 **Where the proofs stop**
 - They trust the library's store and sign-in, and are about calls that return. Outside the heat model, that nothing crashes is only tested.
 - They take the cook's nine checks and each household's calendar as given.
-- They end at the functions that work out a total, a diary or a score. Calling those for the right player, and putting their answers in the JSON, is only tested.
-- Saved meals aren't worked out again. So if the model's figures are changed, what's proved of every meal applies to the loans that begin after that.
+- They end at the functions that work out a total, a diary, a score or an entry. Calling those for the right player, and putting their answers in the JSON, is only tested.
+- Saved meals aren't worked out again. So if the model's figures are changed, what's proved of every meal applies to the loans that begin after that. Nor are the old stoves of saved villages tried again.
 
 **Only checked at each change to the data**
 - A household has only one of a player's stoves at a time.
-- A player's prototypes and loans are within the quotas.
+- A player's prototypes, loans and villages are within the quotas.
 
 **Only tested**
 - The physics' trade-offs, the menus, rain and guests, and each need's threshold and place in the order.
 - That a cook gives up only on a dish that wouldn't begin to cook within her hour.
 - The words and figures in a complaint's reason and in a diary's entry.
-- That a later loan gets a higher id, and the order of the results' rows and `waiting_for`.
-- The pages of `GET /loans`, and that the lists, the results and the writes give away nothing of other players.
+- That a later loan gets a higher id, and the order of `waiting_for`, of the entries, and of the results' rows while there's no score.
+- A village's limits, and that `POST /villages` runs its check. That a copy of a household plays as she does.
+- That an entry has its player's name, and goes only when she replaces it or leaves, or with its village. That a player's villages go when she leaves.
+- That data from before there were villages still opens.
+- The pages of `GET /loans` and `GET /villages`, and that the lists, the results and the writes give away nothing of other players.
 - That `JOIN_CODE` is read, that just its exact text passes the check, that guesses are limited, and that it's in no reply or log.
 - That the days are played on time, through crashes, disk faults and a restart with another `DAY_SECONDS`.
 
@@ -115,7 +190,7 @@ The model's figures are invented, and haven't been compared with measurements of
 
 In src/, each line builds on the ones before it.
 - **Physics:** stove, kitchen, heat, fire, cooking, bench.
-- **Cooks:** village, cast (the six households), needs, meals.
-- **Records:** tally, stay, diary, score, loan.
-- **Server:** state, access, join_code, the routes (accounts, households, prototypes, loans, reports) and main.
+- **Cooks:** village, cast (the original six), needs, old_stove, meals.
+- **Records:** tally, stay, diary, score, loan, entry.
+- **Server:** state, access, join_code, the routes (accounts, households, prototypes, loans, villages, reports, entries) and main.
 - **Proofs that nothing calls:** proofs/stay and privacy. The other claims are beside their code.

@@ -1,4 +1,5 @@
 // The original six households. Each is written to punish a different blind spot in a design.
+// `Stay.upgrade` gives these to old stays, so a change here has to be accepted (stet doc SCHEMAS).
 import ./kitchen { Dish, Pot }
 import ./stove { Design }
 import ./village { Habit, Household, OldStove, Sitting, Tolerance }
