@@ -1,8 +1,7 @@
 # Notes
 
 ## Open questions
-- Should a player's entries have a quota? The ticket gives none, so she can have one in every village there is.
-- Should an old stove have to work in weather that its household never has? The ticket says "dry or rainy", so it's tried in both, even if `rainy_days_percent` is 0 or 100.
+- Should the measurements of a prototype that has loans be correctable? The ticket doesn't say, but the new stove would then be shown, and handed in, with the old one's meals, against rule 7. So that gets 409 `has_loans` until the loans are deleted, even those that have come back. Its name can always be corrected.
 
 ## Rules that must always hold
 1. I'm credited with savings only for meals that were really cooked on my stove.
@@ -21,6 +20,8 @@
 14. Nothing that an author does changes my loans, diaries or results.
 15. An entry has figures that my stove really earned there, and only I and the author can see it. It shows the author nothing else of mine.
 16. An entry stays as it was handed in, until I hand in another there, or my account or the village is deleted.
+17. A correction is made whole or not at all.
+18. The bench test that I'm shown is always of the measurements that I'm shown.
 
 ## Other rules
 - A meal is one dish in one pot, and the stove starts cold. There's one at each of the household's mealtimes.
@@ -35,6 +36,8 @@
 - Each player has a private copy of every household. A loan keeps its household as she was when it began.
 - The score is rounded twice on purpose, so that a trainee can work it out from the percentages shown.
 - One prototype can be with several households at once.
+- Sending a measurement that a prototype already has doesn't change it, so that's allowed while it has loans.
+- A correction's values are checked after its prototype is found and before its loans are counted, so 404 comes before 400, and 400 before 409.
 - "Lent last" goes by the order in which the loans were made, even if the server's clock was set back between them.
 - Days that end while the server is down are played when it's back. A recall drops the day that's under way. A loan keeps the day length that it began with.
 - `GET /loans` and `GET /villages` list the newest first, 50 to a page unless `limit` asks for 1 to 200.
@@ -42,6 +45,7 @@
 - While I have any loan in a deleted village, I can read my results there for any of my prototypes. Once I have none, they answer 404.
 - An empty `village` is an unknown one, and doesn't mean the original six.
 - In a tie, an entry that replaced another counts from when it was itself handed in. That goes by the order of handing in, even if the server's clock was set back.
+- Entries have no quota, since a player has one at most in each village.
 - A refused entry leaves my earlier one as it was. An author can hand in to her own village.
 - The join code is checked before the name and the password, so a refusal doesn't tell whether a name is taken. A `code` that's missing or isn't text counts as a wrong guess, and a right one doesn't count. The code appears in no reply or log.
 - All addresses together get 600 wrong codes, and then one every 6 seconds, as at one player's password. So guessers on many networks can hold up joining.
