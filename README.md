@@ -126,7 +126,7 @@ A village is never edited, and a player can keep 20. Anything outside these limi
 | `minutes_allowed` | 1 to 600 |
 | `minutes_away` | 0 to 120, and 0 if left out |
 
-Savings are measured against the old stove, so it has to work. It's tried on each of her dishes, dry and rainy, with and without three guests. If the pot or the fuel doesn't fit, it tips, or a dish is undercooked or scorched, the reply is 400 `old_stove_fails`, with the household, the dish and the need.
+Savings are measured against the old stove, so it has to work. It's tried on each of her dishes, with and without three guests, and has to work both dry and rainy, whatever her `rainy_days_percent` is. If the pot or the fuel doesn't fit, it tips, or a dish is undercooked or scorched, the reply is 400 `old_stove_fails`, with the household, the dish and the need.
 
 ## What's proved, and what isn't
 
