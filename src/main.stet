@@ -11,8 +11,9 @@
 //   on `meals.serve` and `diary.write_week` say that it's the right one, and that it's reported.
 // - A diary loses a day or repeats one. The claims on `diary.weeks` refuse that.
 // - A diary is rewritten. The claim on `Stay` refuses that, and so does `State.rules`.
-// - A stove is credited with another's meals. `State.rules` ties each loan to its prototype, and
-//   the claims on `reports.standings_of` say that only those loans are scored.
+// - A stove is credited with another's meals. `State.rules` ties each loan to its prototype, whose
+//   design then can't change, and the claims on `reports.standings_of` say that only those loans
+//   are scored.
 // - A score leaves a household out or counts another village's, or a household's result isn't from
 //   its latest four-week loan. The claims on `reports.scope_of` and `results_reply` refuse those.
 // - An author changes a trainee's loans, diaries or results. A loan has its own copy of all that

@@ -94,10 +94,15 @@ pub State is saved_state.Stored {
       tx.keeps_rule("a player can change only their own prototypes", own_prototypes)
     proved require kept_own_prototypes
 
-    never_edited =
-      after.prototypes.all_changes(before.prototypes, (_, was, now) => was is none or now is none)
-    kept_never_edited = tx.keeps_rule("a prototype is never altered", never_edited)
-    proved require kept_never_edited
+    viewer = access.writer_for(tx)
+    same_design = after.prototypes.all_changes(before.prototypes, (key, was, now) => {
+      (some(earlier), some(later)) = (was, now) else return true
+      after.loans.count_by(it => it.prototype, key) == 0
+        or viewer.open(later)?.design == viewer.open(earlier)?.design
+    })
+
+    kept_same_design = tx.keeps_rule("a prototype keeps its design while it has loans", same_design)
+    proved require kept_same_design
 
     no_loans_left = after.prototypes.all_changes(before.prototypes, (key, _, now) => {
       now is not none or after.loans.count_by(it => it.prototype, key) == 0
@@ -111,7 +116,6 @@ pub State is saved_state.Stored {
     kept_own_loans = tx.keeps_rule("a player can change only their own loans", own_loans)
     proved require kept_own_loans
 
-    viewer = access.writer_for(tx)
     is_of_prototype = after.loans.all_changes(before.loans, (key, was, now) => {
       (none, some(added)) = (was, now) else return true
       viewer.open(added) is some(lent)

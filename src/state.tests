@@ -29,8 +29,14 @@ fn is_allowed(player: Str, make_edit: fn(edit State)) -> Bool {
   broken_rule(player, make_edit) is none
 }
 
-fn add_prototype(edit state: State, owner: Str, number: Int, name: PrototypeName = "Moto") {
-  state.prototypes.put((owner, "{number}"), Private(owner, Prototype { name, design: rocket }))
+fn add_prototype(
+  edit state: State,
+  owner: Str,
+  number: Int,
+  name: PrototypeName = "Moto",
+  design: Design = rocket,
+) {
+  state.prototypes.put((owner, "{number}"), Private(owner, Prototype { name, design }))
 }
 
 // A loan that came back after this many days.
@@ -58,13 +64,23 @@ test "a player can change only their own prototypes" {
   expect not is_allowed("bo", state => add_prototype(edit state, "ann", 1))
   expect broken_rule("bo", state => state.prototypes.remove(("ann", "0")))
     == "a player can change only their own prototypes"
+  expect broken_rule("bo", state => add_prototype(edit state, "ann", 0, "Mine"))
+    == "a player can change only their own prototypes"
 
   planted = Private("ann", Prototype { name: "Moto", design: rocket })
   expect not is_allowed("bo", state => state.prototypes.insert(("bo", "1"), planted))
 }
 
-test "a prototype is never altered" {
-  expect not is_allowed("ann", state => add_prototype(edit state, "ann", 0, "Other"))
+test "a prototype keeps its design while it has loans, even those that have come back" {
+  days_agreed = each(7, 2)
+  expect broken_rule("ann", state => add_prototype(edit state, "ann", 0, design: tiny), days_agreed)
+    == "a prototype keeps its design while it has loans"
+
+  expect is_allowed("ann", state => add_prototype(edit state, "ann", 0, "Other"))
+  expect is_allowed("ann", state => {
+    state.loans.remove(("ann", "0"))
+    add_prototype(edit state, "ann", 0, design: tiny)
+  })
 }
 
 test "a prototype outlasts its loans" {
