@@ -378,11 +378,11 @@ test "the results leave out a loan's fifth week, and don't score a short loan" w
 const village: List<Text> = ["wanjiku", "akinyi", "naserian", "mwende", "amina", "chebet"]
 
 // Lends a prototype to each of these households for four weeks, and returns the loans' ids.
-fn lend_to_all(player: TestClient, prototype: Str, households: [Text] = village) -> List<Text> {
+pub fn lend_to_all(player: TestClient, prototype: Str, households: [Text] = village) -> List<Text> {
   households.map(household => lend(player, prototype, household, weeks: 4).text_at("id"))
 }
 
-fn results_of(player: TestClient, prototype: Str) -> Reply {
+pub fn results_of(player: TestClient, prototype: Str) -> Reply {
   player.get("/prototypes/{prototype}/results")
 }
 

@@ -4,14 +4,15 @@ import json { Json }
 import server/http { Created, Reply, Request, Response, SignedIn }
 import server/private_rows { Private }
 import server/verbs { Verbs }
-import ./access
+import ./access { Viewer }
 import ./bench { BenchTest }
-import ./state { database, Prototype, PrototypeName }
+import ./state { database, Prototype, PrototypeName, State }
 import ./stove { Design }
 
 pub fn add_routes(edit router: http.Router<Text>) {
   router.write("POST /prototypes", create)
   router.read("GET /prototypes", list)
+  router.write("PATCH /prototypes/:id", correct)
   router.write("DELETE /prototypes/:id", delete)
 }
 
@@ -26,9 +27,10 @@ fn view(id: Str, prototype: Prototype) -> PrototypeView {
   }
 }
 
-data NewPrototype is Json { name: PrototypeName, design: Design }
+// What a player sends: all of it for a new prototype, or any part of it for a correction.
+data SentPrototype is Json { name: PrototypeName, design: Design }
 
-fn create(caller: SignedIn<Text>, request: Request, new: NewPrototype) -> Response {
+fn create(caller: SignedIn<Text>, request: Request, new: SentPrototype) -> Response {
   database.write(request, caller, (state, tx) => {
     id = tx.new_id()
     prototype = Prototype { name: new.name, design: new.design }
@@ -50,15 +52,44 @@ fn list(caller: SignedIn<Text>, request: Request) -> PrototypeList {
   })
 }
 
+fn correct(
+  caller: SignedIn<Text>,
+  request: Request,
+  id: Str,
+  patch: http.Patch<SentPrototype>,
+) -> Response {
+  database.write(request, caller, (state, tx) => {
+    viewer = access.writer_for(tx)
+    was = access.prototype(state, viewer, id)
+    sent = patch.applied_to(SentPrototype { name: was.name, design: was.design })
+
+    // Its loans' meals were cooked on the old design, and would be credited to the new one.
+    if sent.design != was.design and has_loans(state, viewer, id) {
+      fail error.conflict(
+        "Delete this prototype's loans before you change its measurements, or build a new one.",
+        code: "has_loans",
+      )
+    }
+
+    corrected = Prototype { name: sent.name, design: sent.design }
+    state.prototypes.put(viewer.key(id), Private(tx.user_id, corrected))
+    http.json_of(200, view(id, corrected))
+  })
+}
+
 fn delete(caller: SignedIn<Text>, request: Request, id: Str) -> Response {
   database.write(request, caller, (state, tx) => {
     viewer = access.writer_for(tx)
     _ = access.prototype(state, viewer, id)
-    if state.loans.count_by(it => it.prototype, viewer.key(id)) > 0 {
+    if has_loans(state, viewer, id) {
       fail error.conflict("Delete this prototype's loans first.", code: "has_loans")
     }
 
     state.prototypes.remove(viewer.key(id))
     http.empty(204)
   })
+}
+
+fn has_loans(state: State, viewer: Viewer, id: Str) -> Bool {
+  state.loans.count_by(it => it.prototype, viewer.key(id)) > 0
 }

@@ -1,0 +1,174 @@
+// Scenes of correcting a prototype.
+import server/scenarios { TestClient, anonymous, start }
+import ./main { build, lend_to_all, percents, results_of, sign_up, wait_days, with_server }
+import ./villages { all_rounder }
+
+with scenarios
+
+const narrow = Design { wall_mm: 20, firebox_cm: 13, air_opening_cm2: 60, pot_gap_mm: 12 }
+
+const wider_gap = `{"design":{"pot_gap_mm":16}}`
+
+fn patch(player: TestClient, id: Str, body: Str) -> scenarios.Reply {
+  player.patch("/prototypes/{id}", body)
+}
+
+// The player's first prototype, as her list shows it.
+fn first_listed(player: TestClient) -> Text { player.get("/prototypes").json_at("prototypes.0") }
+
+// The efficiency, and the grams and minutes of the boil.
+fn bench_figures(reply: scenarios.Reply) -> List<Int> {
+  ["efficiency_percent", "boil.fuel_g", "boil.minutes"].map(field => reply.int_at("bench.{field}"))
+}
+
+test "a corrected name keeps the prototype's id, design, bench test and place" {
+  with_server(() => {
+    ann = sign_up("ann")
+    (made, second) = (build(ann, "Mtoo", narrow), build(ann, "Second"))
+    expect bench_figures(made) == [31, 356, 34]
+
+    renamed = patch(ann, made.text_at("id"), `{"name":"Moto"}`)
+    expect renamed.status() == 200 and renamed.body == made.body.replace("Mtoo", "Moto")
+    expect ann.get("/prototypes").json_at("prototypes") == "[{renamed.body},{second.body}]"
+  })
+}
+
+test "a corrected measurement gets a new bench test, and the rest stays as it is" {
+  with_server(() => {
+    ann = sign_up("ann")
+    id = build(ann, "Moto", narrow).text_at("id")
+    corrected = patch(ann, id, wider_gap)
+    expect corrected.status() == 200 and corrected.text_at("name") == "Moto"
+    expect corrected.json_at("design") == json.encode(Design { ..narrow, pot_gap_mm: 16 })
+    expect bench_figures(corrected) == [32, 343, 30]
+    expect results_of(ann, id).int_at("bench_efficiency_percent") == 32
+
+    for nothing in [`{}`, `{"design":{}}`] {
+      same = patch(ann, id, nothing)
+      expect same.status() == 200 and same.body == corrected.body
+    }
+
+    start([])
+    expect first_listed(ann) == corrected.body
+  })
+}
+
+test "a stove is lent as it was corrected, and can be renamed once it has a score" {
+  with_server(() => {
+    ann = sign_up("ann")
+    id = build(ann, "Moto", Design { ..narrow, pot_gap_mm: 16 }).text_at("id")
+    kuni = patch(ann, id, json.object().put("name", "Kuni").put("design", all_rounder).finish())
+    expect kuni.text_at("name") == "Kuni" and bench_figures(kuni) == [30, 355, 21]
+
+    _ = lend_to_all(ann, id)
+    wait_days(28)
+    scored = results_of(ann, id)
+    expect percents(scored) == [51, 52, 51, 29, 31, 34] and scored.int_at("score") == 41
+
+    expect patch(ann, id, `{"name":"Kuni bora"}`).status() == 200
+    expect results_of(ann, id).body == scored.body.replace("Kuni", "Kuni bora")
+  })
+}
+
+test "a correction with a bad field is refused whole, by name" {
+  with_server(() => {
+    bob = sign_up("bob")
+    made = build(bob, "Jiko", narrow)
+    refusals: List<(Text, Text)> = [
+      (`{"name":"Jiko 2","design":{"wall_mm":121}}`, "design.wall_mm"),
+      (`{"name":"","design":{"wall_mm":30}}`, "name"),
+      (json.object().put("name", "a".repeat(81)).finish(), "name"),
+      (`{"name":null}`, "name"),
+      (`{"design":null}`, "design"),
+      (`{"design":16}`, "design"),
+      (`{"design":{"pot_gap_mm":null}}`, "design.pot_gap_mm"),
+      (`{"design":{"pot_gap_mm":"16"}}`, "design.pot_gap_mm"),
+      (`{"design":{"pot_gap_mm":16.5}}`, "design.pot_gap_mm"),
+      (`{"design":{"chimney_cm":30}}`, "design.chimney_cm"),
+      (`{"design":{"chimney_cm":null}}`, "design.chimney_cm"),
+      (`{"id":"other"}`, "id"),
+      (`{"bench":null}`, "bench"),
+    ]
+
+    for (body, field) in refusals {
+      reply = patch(bob, made.text_at("id"), body)
+      expect reply.status() == 400 and reply.text_at("field") == field
+    }
+
+    for body in ["", "null", "[]", `{"name":"Jiko 2"`] {
+      expect patch(bob, made.text_at("id"), body).status() == 400
+    }
+
+    expect first_listed(bob) == made.body
+  })
+}
+
+test "a correction has the same limits as a new prototype" {
+  with_server(() => {
+    ann = sign_up("ann")
+    id = build(ann).text_at("id")
+    for name in ["a", "🔥".repeat(80)] {
+      expect patch(ann, id, json.object().put("name", name).finish()).text_at("name") == name
+    }
+
+    for (field, least, most) in [
+      ("wall_mm", 2, 120),
+      ("firebox_cm", 8, 40),
+      ("air_opening_cm2", 10, 500),
+      ("pot_gap_mm", 3, 100),
+    ] {
+      replies = [least - 1, least, most, most + 1].map(value => {
+        patch(ann, id, json.object().object("design", json.object().put(field, value)).finish())
+      })
+
+      expect [0, 3].all(at => replies[at].text_at("field") == "design.{field}")
+      expect [1, 2].map(at => replies[at].int_at("design.{field}")) == [least, most]
+    }
+  })
+}
+
+test "someone else's prototype can't be corrected, and looks as if it didn't exist" {
+  with_server(() => {
+    (ann, bob) = (sign_up("ann"), sign_up("bob"))
+    made = build(bob, "Jiko", narrow)
+    for body in [`{"name":"Mine"}`, `{"name":null}`] {
+      (theirs, unknown) = (patch(ann, made.text_at("id"), body), patch(ann, "unknown", body))
+      expect theirs.status() == 404 and unknown.status() == 404 and theirs.body == unknown.body
+      expect patch(anonymous(), made.text_at("id"), body).status() == 401
+    }
+
+    expect first_listed(bob) == made.body
+    expect ann.get("/prototypes").int_at("prototypes.size") == 0
+  })
+}
+
+test "measurements can't be corrected until all of the stove's loans are deleted" {
+  with_server(() => {
+    ann = sign_up("ann")
+    made = build(ann, "Moto", narrow)
+    id = made.text_at("id")
+    village_id = villages.set_village(ann)
+    loans = [none, some(village_id)].map(place => {
+      villages.lend_in(ann, place, id, "wanjiku").text_at("id")
+    })
+
+    // Sending the measurements that it already has changes none.
+    same = json.object().put("design", narrow).finish()
+    expect patch(ann, id, same).body == made.body
+    expect patch(ann, id, `{"design":{"pot_gap_mm":101}}`).status() == 400
+    expect patch(ann, build(ann).text_at("id"), wider_gap).status() == 200
+
+    // At first both loans are out. Then just one is left, which is back from a deleted village.
+    for loan in loans {
+      refused = patch(ann, id, `{"name":"Kuni","design":{"pot_gap_mm":16}}`)
+      expect refused.status() == 409 and refused.text_at("error") == "has_loans"
+      expect first_listed(ann) == made.body
+      expect ann.delete("/loans/{loan}").status() == 204
+      wait_days(28)
+      _ = ann.delete("/villages/{village_id}")
+    }
+
+    expect patch(ann, id, wider_gap).int_at("design.pot_gap_mm") == 16
+    expect percents(results_of(ann, id)) == []
+  })
+}
