@@ -86,6 +86,28 @@ test "an entry stays as it was, until its player hands in another or leaves" {
   })
 }
 
+test "an entry stays as it was when its prototype is corrected" {
+  with_server(() => {
+    (tess, ann) = (sign_up("tess"), sign_up("ann"))
+    id = set_village(tess)
+    anns = lend_to_village(ann, id)
+    prototype = "/prototypes/{anns.prototype}"
+    wait_days(28)
+    made = post_entry(ann, id, anns.prototype)
+    expect ann.patch(prototype, `{"name":"Kuni"}`).status() == 200
+    expect tess.get("/villages/{id}/entries").json_at("entries") == "[{made.body}]"
+
+    again = post_entry(ann, id, anns.prototype)
+    expect again.body == made.body.replace("Moto", "Kuni")
+
+    // The corrected stove has to earn a score of its own.
+    for loan in anns.loans { expect ann.delete("/loans/{loan}").status() == 204 }
+    expect ann.patch(prototype, `{"design":{"wall_mm":2}}`).status() == 200
+    expect post_entry(ann, id, anns.prototype).text_at("error") == "not_scored"
+    expect tess.get("/villages/{id}/entries").json_at("entries") == "[{again.body}]"
+  })
+}
+
 test "a tie goes by when each entry was handed in, and not by who joined first" {
   with_server(() => {
     (tess, ann) = (sign_up("tess"), sign_up("ann"))

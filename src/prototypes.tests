@@ -1,7 +1,9 @@
 // Scenes of correcting a prototype.
+import tasks
 import server/scenarios { TestClient, anonymous, start }
 import ./main { build, lend_to_all, percents, results_of, sign_up, wait_days, with_server }
 import ./villages { all_rounder }
+import ./samples
 
 with scenarios
 
@@ -170,5 +172,64 @@ test "measurements can't be corrected until all of the stove's loans are deleted
 
     expect patch(ann, id, wider_gap).int_at("design.pot_gap_mm") == 16
     expect percents(results_of(ann, id)) == []
+  })
+}
+
+test "a stove that's lent and corrected at once is lent with the design that it ends up with" {
+  with_server(() => {
+    ann = sign_up("ann")
+    id = build(ann, "Moto", narrow).text_at("id")
+    replies = simulate(only: [], () => tasks.map_index(2, at => {
+      if at == 0 { villages.lend_in(ann, none, id, "wanjiku") } else { patch(ann, id, wider_gap) }
+    }))
+
+    expect replies.map(reply => reply.status()) is [201, 200 | 409]
+    design = if replies[1].status() == 200 { Design { ..narrow, pot_gap_mm: 16 } } else { narrow }
+    expect ann.get("/prototypes").json_at("prototypes.0.design") == json.encode(design)
+
+    wait_days(2)
+    expect results_of(ann, id).json_at("households.0.total")
+      == json.encode(samples.stay_of(2, design, :wanjiku).tally())
+  })
+}
+
+test "whatever fails, corrections that come at once are each made whole or not at all" {
+  with_server(() => {
+    ann = sign_up("ann")
+    id = build(ann, "Moto", narrow).text_at("id")
+    bodies = [
+      `{"name":"Kuni","design":{"wall_mm":35}}`,
+      `{"design":{"firebox_cm":18,"pot_gap_mm":16}}`,
+    ]
+
+    replies = simulate(() => tasks.map_index(2, at => patch(ann, id, bodies[at])))
+    saved = ann.get("/prototypes")
+    design = json.decode<Design>(saved.json_at("prototypes.0.design"))
+    shown = [
+      (saved.text_at("prototypes.0.name"), design.wall_mm) == ("Kuni", 35),
+      (design.firebox_cm, design.pot_gap_mm) == (18, 16),
+    ]
+
+    expect shown[0] or (saved.text_at("prototypes.0.name") == "Moto" and design.wall_mm == 20)
+    expect shown[1] or (design.firebox_cm == 13 and design.pot_gap_mm == 12)
+    for at, reply in replies {
+      if reply.end is :status(200) { expect shown[at] }
+    }
+
+    expect saved.json_at("prototypes.0.bench") == json.encode(bench.run(design))
+  })
+}
+
+test "a player who has 1,000 prototypes can correct one" {
+  set_time_limit(2m)
+  with_server(() => {
+    ann = sign_up("ann")
+    ids = List.filled_by(1_000, _ => build(ann).text_at("id"))
+    expect patch(ann, ids[500], `{"name":"Kuni","design":{"wall_mm":35}}`).status() == 200
+
+    listed = ann.get("/prototypes")
+    expect listed.int_at("prototypes.size") == 1_000
+    expect listed.text_at("prototypes.500.name") == "Kuni"
+    expect build(ann).status() == 409
   })
 }
