@@ -30,6 +30,9 @@
 // - An entry has figures that its stove didn't earn there, or is changed by anyone but its player.
 //   `State.rules` refuses both, and the claims on `entries.earned` say what was earned.
 // - An entry is seen by anyone but its player and the author. `access.open_entry` claims it isn't.
+// - A correction is half made. `prototypes.correct` saves it as one row, in one change.
+// - A bench test is shown beside other measurements than its own. It's never saved, and the claims
+//   on `prototypes.view` and `reports.results_reply` say which design it's worked out from.
 // - Someone gets an account without the join code. The claims on signing up, below, refuse that.
 
 import cores

@@ -19,6 +19,9 @@ pub fn add_routes(edit router: http.Router<Text>) {
 data PrototypeView is Json { id: Text, name: Text, design: Design, bench: BenchTest }
 
 fn view(id: Str, prototype: Prototype) -> PrototypeView {
+  // A bench test is never saved, so a correction can't leave an old one behind.
+  claim result.design == prototype.design and result.bench == bench.run(result.design)
+
   PrototypeView {
     id,
     name: prototype.name,
@@ -91,5 +94,11 @@ fn delete(caller: SignedIn<Text>, request: Request, id: Str) -> Response {
 }
 
 fn has_loans(state: State, viewer: Viewer, id: Str) -> Bool {
+  claim every loan: Text {
+    if state.loans.row(viewer.key(loan)) is some(row) and viewer.open(row)?.prototype == id {
+      result
+    }
+  }
+
   state.loans.count_by(it => it.prototype, viewer.key(id)) > 0
 }

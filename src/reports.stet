@@ -167,6 +167,14 @@ spec fn kept_list(state: State, viewer: Viewer, village_id: Str, loan: Text) -> 
 }
 
 pub fn results_reply(state: State, viewer: Viewer, id: Str, scope: Scope) -> Results {
+  // The name and the bench figure are those of the prototype as it now is.
+  claim if succeeds {
+    state.prototypes.row(viewer.key(id)) is some(stored)
+      and viewer.open(stored) is some(current)
+      and result.name == current.name
+      and result.bench_efficiency_percent == bench.run(current.design).efficiency_percent
+  }
+
   // A score speaks for the whole village, so leaving a household out never earns a number.
   claim if succeeds {
     (result.score is not none) == every household in scope.households {

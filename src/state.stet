@@ -175,6 +175,13 @@ pub State is saved_state.Stored {
       proved require keeps_stays_faithful(before, after, viewer)
     }
 
+    // Checking this would mean reading every loan, so it's only proved too.
+    if not tx.skips_proof {
+      proved require if before.loans_match_prototypes(viewer) {
+        after.loans_match_prototypes(viewer)
+      }
+    }
+
     own_villages = after.villages.all_changes(before.villages, (_, was, now) => {
       (was else now)?.author_id == tx.user_id
     })
@@ -276,4 +283,15 @@ spec fn keeps_stays_faithful(before: State, after: State, viewer: access.Viewer)
 spec fn State.is_faithful_at(self, key: (Text, Text), viewer: access.Viewer) -> Bool {
   stored = @loans.row(key) else return true
   viewer.open(stored) is not some(lent) or lent.stay.is_faithful()
+}
+
+// No stove is credited with another's meals: each of the player's loans has the design that its
+// prototype has now, whatever has been corrected since it was lent.
+spec fn State.loans_match_prototypes(self, viewer: access.Viewer) -> Bool {
+  every id: Text {
+    if @loans.row(viewer.key(id)) is some(row) and viewer.open(row) is some(lent) {
+      @prototypes.row(viewer.key(lent.prototype)) is some(stored)
+        and viewer.open(stored)?.design == lent.stay.design
+    }
+  }
 }
