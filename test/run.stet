@@ -10,7 +10,8 @@ import web
 data Join is Json { name: Text, password: Text, code: Text }
 data Joined is Json { token: Text }
 data Made is Json { id: Text }
-data Prototypes is Json { prototypes: List<Made> }
+data Prototype { id: Text, name: Text }
+data Prototypes is Json { prototypes: List<Prototype> }
 data Loan is Json { days_played: Int }
 data Loans is Json { loans: List<Loan> }
 data Total { meals: Int, saved_g: Int }
@@ -136,6 +137,25 @@ fn fill_quotas(api: web.Client, prototype: Str) {
   if api.get_json<Loans>("/loans?limit=200").loans.size != 200 { panic("the page isn't full") }
 }
 
+fn correct(api: web.Client, prototype: Str, body: Str) {
+  _ = api.request("/prototypes/{prototype}", web.Request { method: "PATCH", body: :json(body) })
+}
+
+// Renames the prototype that has all the loans, and corrects every field of the newest one.
+fn correct_full_account(api: web.Client, lent: Str) {
+  name = `"name":"` + `\ud83d\udd25`.repeat(80) + `"`
+  design = `"design":{"wall_mm":120,"firebox_cm":40,"air_opening_cm2":500,"pot_gap_mm":100}`
+  newest = api.get_json<Prototypes>("/prototypes").prototypes[max_prototypes - 1].id
+  correct(api, lent, `{` + name + "}")
+  correct(api, newest, `{` + name + "," + design + "}")
+
+  prototypes = api.get_json<Prototypes>("/prototypes").prototypes
+  if prototypes.size != max_prototypes { panic("a correction added or removed a prototype") }
+  if prototypes.filter(one => one.name == "🔥".repeat(80)).map(one => one.id) != [lent, newest] {
+    panic("the corrected names aren't listed")
+  }
+}
+
 fn main() {
   try_empty_join_code()
 
@@ -159,6 +179,7 @@ fn main() {
 
   _ = api.post_json<Loan>("/loans/{loan}/recall", `{}`)
   fill_quotas(api, prototype)
+  correct_full_account(api, prototype)
   wait_for_day(api, last_loan, 28)
   hand_in(api, village, prototype)
 
