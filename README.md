@@ -55,6 +55,7 @@ At each meal your stove is `used` (perhaps with a grumble), `failed` (she starts
 | `GET /villages/:id/entries` | All of its entries for its author, best first. Anyone else gets their own |
 | `DELETE /villages/:id` | Deletes your village and its entries |
 | `POST /prototypes`, `GET /prototypes` | Builds a stove, or lists yours, with a bench test of each |
+| `PATCH /prototypes/:id` | Corrects its `name`, any measurements of its `design`, or both |
 | `GET /prototypes/:id/results` | Its score, and its first four weeks with each household. Add `?village=ID` for a village's |
 | `POST /loans` | Lends a `prototype` to a `household` for 1 to 12 `weeks` (4 if left out). With a `village`, it's one of that village's |
 | `GET /loans`, `GET /loans/:id` | Progress and totals. The list takes `limit`, and its `next` as `from` |
@@ -64,6 +65,29 @@ At each meal your stove is `used` (perhaps with a grumble), `failed` (she starts
 | `DELETE /loans/:id`, `DELETE /prototypes/:id` | Deletes a loan with its diary, or a prototype that has no loans |
 | `POST /join`, `POST /login`, `POST /logout`, `DELETE /me` | Accounts |
 | `GET /healthz` | Whether the server is up |
+
+### Correcting a prototype
+
+Before you lend Moto, try a wider pot gap on the bench, and give it a name to match:
+
+    curl -X PATCH 127.0.0.1:8080/prototypes/PROTOTYPE -H 'Authorization: Bearer TOKEN' --json '{"name": "Moto 16", "design": {"pot_gap_mm": 16}}'
+
+The reply has the form of a new prototype's, with the bench test of the stove as it now is: 32 percent, where it was 31. Whatever you leave out stays as it is, and so do the prototype's `id`, its place in your list and any entry that you've handed in. It works even if you have 1,000 prototypes.
+
+A name can be corrected at any time. **Measurements can't be changed while the prototype has loans,** because its results would then credit one stove with another's meals. Delete the loans first, or build a new prototype to keep their diaries.
+
+A correction that's refused changes nothing. These are the reasons:
+
+| Reply | Why |
+|-|-|
+| 400, with the `field` | A name that doesn't have 1 to 80 characters, a measurement outside its range, a value of the wrong kind, a null or an unknown field |
+| 400 | The body isn't a JSON object, gives a field twice or is nested too deeply |
+| 401 | There's no valid token |
+| 404 | The prototype doesn't exist, or is someone else's |
+| 409 `has_loans` | It would change a measurement, and the prototype has a loan in any village or with the original six, even one that has come back |
+| 409 `key_reused` | Its `idempotency-key` header was already used for a different request |
+| 413 | The body is over 64 KiB |
+| 503 or 507 | As with any write, the server is too busy, or its memory or disk is full |
 
 ## An exercise
 
@@ -145,10 +169,11 @@ Savings are measured against the old stove, so it has to work. It's tried on eac
 - There's a score just when all of those households have a loan of that prototype, in that village, with 28 days played, and `waiting_for` has just those that don't.
 - Each of them with a loan of that prototype in that village has a row. The row has the figures of the loan that it names, which is chosen as above, taking the highest id as the one lent last.
 - The score is worked out as above, from the percentages shown, which are one for each household, in the village's order. It can't be above 0 unless a meal was cooked on the stove.
+- The bench test that comes with a prototype is of the measurements beside it. Its results have its name and bench efficiency as it now is.
 - An entry that's handed in has that prototype's name and design, each household's percentage from the four-week loan that counts there, and their average.
 
 **Proved of every route and job**, and also checked at each change to the data
-- Players change only their own rows, except that deleting a village deletes all of its entries. A village is never edited. A prototype isn't altered, or deleted while it has loans.
+- Players change only their own rows, except that deleting a village deletes all of its entries. A village is never edited. While a prototype has loans, it isn't deleted and its measurements don't change.
 - A new loan has the design of one of your prototypes, and true copies of its household and of its village's list of households. It keeps all of those, and its start and its day length.
 - An entry is saved only with the figures that its player's stove has in that village at that moment.
 - Days that were played are never changed, and a loan that has come back never goes out again or gains a day.
@@ -157,6 +182,7 @@ Savings are measured against the old stove, so it has to work. It's tried on eac
 **Also proved**
 - The heat model can't crash, whatever the design, dish, pot and fuel.
 - When a loan catches up with the clock or is recalled, it plays each of its agreed days that has ended, and no other. Its `next_day_ends` is just when the next one can be played.
+- No change leaves a player's loan with another design than its prototype has now, provided that none had one before.
 - Only `POST /join` makes an account. While there's a join code, it does so only after the library's password check has passed for that request.
 - A saved prototype or loan can only be opened for its owner, and an entry only for its player and its village's author.
 - The check of a new village refuses it just when an id is used twice, or an old stove fails one of the first five needs at a meal that's tried. Every meal of a loan is among those.
@@ -165,7 +191,7 @@ Savings are measured against the old stove, so it has to work. It's tried on eac
 **Where the proofs stop**
 - They trust the library's store and sign-in, and are about calls that return. Outside the heat model, that nothing crashes is only tested.
 - They take the cook's nine checks and each household's calendar as given.
-- They end at the functions that work out a total, a diary, a score or an entry. Calling those for the right player, and putting their answers in the JSON, is only tested.
+- They end at the functions that work out a bench test, a total, a diary, a score or an entry. Calling those for the right player, and putting their answers in the JSON, is only tested.
 - Saved meals aren't worked out again. So if the model's figures are changed, what's proved of every meal applies to the loans that begin after that. Nor are the old stoves of saved villages tried again.
 
 **Only checked at each change to the data**
@@ -179,6 +205,7 @@ Savings are measured against the old stove, so it has to work. It's tried on eac
 - That a later loan gets a higher id, and the order of `waiting_for`, of the entries, and of the results' rows while there's no score.
 - A village's limits, and that `POST /villages` runs its check. That a copy of a household plays as she does.
 - That an entry has its player's name, and goes only when she replaces it or leaves, or with its village. That a player's villages go when she leaves.
+- That a correction changes just the fields that it gives, within their limits, and is made whole or not at all. That it leaves entries as they were.
 - That data from before there were villages still opens.
 - The pages of `GET /loans` and `GET /villages`, and that the lists, the results and the writes give away nothing of other players.
 - That `JOIN_CODE` is read, that just its exact text passes the check, that guesses are limited, and that it's in no reply or log.
