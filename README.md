@@ -154,43 +154,47 @@ Savings are measured against the old stove, so it has to work. It's tried on eac
 
 ## What's proved, and what isn't
 
+A cook checks nine needs in turn: the pot fits, the base is steady, the fuel fits, enough heat, gentle heat, ready in time, smoke, leaving the fire, and thrift.
+
 **Proved of every meal of a loan**
 - Each day has that household's meals for that day. Each is worked out for the loan's own design and for that household's old stove, on the same potful.
 - The heat that reaches the pot, the walls and the air never exceeds what was in the fuel that the meal is charged for. With the smoke, it adds up to exactly what the fuel gave, and the meal is charged for just that fuel, rounded up to a gram.
 - A meal counts as cooked on your stove only if the dish came out, and the cook's checks of the pot, the base and the fuel passed. A failed dish wastes just what your stove burned under it.
 - Every rejection, failure and grumble names its meal's dish, and a need whose check your stove fails for that dish on the day that's cited.
-- A grudge lasts as long as NOTES.md says, and rejections don't prolong it. A cook with no grudge complains of the first check that fails, and uses your stove without a word if none does.
+- After a failure or a grumble, she rejects your stove for that dish for her `days_before_retry`, times the number of such letdowns. Rejections don't prolong that.
+- At any other meal she complains of the first check that fails, and uses your stove without a word if none does.
 
 **Proved of what you read**
 - Savings come only from meals that were cooked on your stove. Less the fuel wasted on failed dishes, they equal the usual fuel minus the fuel burned.
 - The diary has each day once, in its own week. The weeks' meals, fuel, savings and waiting add up to the loan's total.
 - A week lists all of its failed dishes, rejections and grumbles by dish and need, with the right counts, and no others.
-- Results are about the original six, or about all the households of the village that's named. Once that's deleted, they're about the list that one of your loans there has kept, and any such loan is enough.
+- Results are about the original six, or about all the households of the village that's named. If it has been deleted, they're still about its households, as long as you have a loan there.
 - There's a score just when all of those households have a loan of that prototype, in that village, with 28 days played, and `waiting_for` has just those that don't.
-- Each of them with a loan of that prototype in that village has a row. The row has the figures of the loan that it names, which is chosen as above, taking the highest id as the one lent last.
-- The score is worked out as above, from the percentages shown, which are one for each household, in the village's order. It can't be above 0 unless a meal was cooked on the stove.
-- The bench test that comes with a prototype is of the measurements beside it. Its results have its name and bench efficiency as it now is.
+- Each household with a loan of that prototype there has a row, with the figures of the loan that it names. That loan is chosen as "Playing" says, where the one lent last is the one with the highest id.
+- The score is worked out as "Playing" says, from the percentages shown, which are one for each household, in the village's order. It can't be above 0 unless a meal was cooked on the stove.
+- A prototype's bench test is run on the measurements that are shown beside it. Its results have its current name, and the bench efficiency of its current measurements.
 - An entry that's handed in has that prototype's name and design, each household's percentage from the four-week loan that counts there, and their average.
 
 **Proved of every route and job**, and also checked at each change to the data
-- Players change only their own rows, except that deleting a village deletes all of its entries. A village is never edited. While a prototype has loans, it isn't deleted and its measurements don't change.
+- Players change only their own prototypes, loans, villages and entries, except that deleting a village deletes all of its entries. A village is never edited. While a prototype has loans, it isn't deleted and its measurements don't change.
 - A new loan has the design of one of your prototypes, and true copies of its household and of its village's list of households. It keeps all of those, and its start and its day length.
 - An entry is saved only with the figures that its player's stove has in that village at that moment.
 - Days that were played are never changed, and a loan that has come back never goes out again or gains a day.
-- No day is played before it has ended, or beyond the loan's `days_agreed`.
+- No day is played before it has ended, counting from the loan's saved start, or beyond its `days_agreed`.
 
 **Also proved**
 - The heat model can't crash, whatever the design, dish, pot and fuel.
 - When a loan catches up with the clock or is recalled, it plays each of its agreed days that has ended, and no other. Its `next_day_ends` is just when the next one can be played.
-- No change leaves a player's loan with another design than its prototype has now, provided that none had one before.
-- Only `POST /join` makes an account. While there's a join code, it does so only after the library's password check has passed for that request.
+- No correction or other change can make a loan's design differ from its prototype's.
+- Only `POST /join` makes an account. While there's a join code, it does so only after a check of the code has passed.
 - A saved prototype or loan can only be opened for its owner, and an entry only for its player and its village's author.
-- The check of a new village refuses it just when an id is used twice, or an old stove fails one of the first five needs at a meal that's tried. Every meal of a loan is among those.
+- The check of a new village refuses it just when a household's id is used twice, or an old stove fails one of the first five needs. It tries every meal that a loan could bring.
 - A loan's page, its diary and its days, and the refusals of those, don't depend on another player's prototypes or loans, or on any village. That says nothing of how long a reply takes.
 
 **Where the proofs stop**
-- They trust the library's store and sign-in, and are about calls that return. Outside the heat model, that nothing crashes is only tested.
-- They take the cook's nine checks and each household's calendar as given.
+- They trust the library's store and sign-in.
+- They say what's in an answer, and not that you get one. That a valid request isn't refused, and that nothing outside the heat model crashes, is only tested.
+- They take as given how the bench test is worked out, how a cook checks each need, and each household's meals, rain and guests.
 - They end at the functions that work out a bench test, a total, a diary, a score or an entry. Calling those for the right player, and putting their answers in the JSON, is only tested.
 - Saved meals aren't worked out again. So if the model's figures are changed, what's proved of every meal applies to the loans that begin after that. Nor are the old stoves of saved villages tried again.
 
@@ -199,9 +203,11 @@ Savings are measured against the old stove, so it has to work. It's tried on eac
 - A player's prototypes, loans and villages are within the quotas.
 
 **Only tested**
-- The physics' trade-offs, the menus, rain and guests, and each need's threshold and place in the order.
+- The physics' trade-offs, the bench test's figures, the menus, rain and guests, and each need's threshold and place in the order.
 - That a cook gives up only on a dish that wouldn't begin to cook within her hour.
 - The words and figures in a complaint's reason and in a diary's entry.
+- That a loan starts when you make it, and lasts the `weeks` that you asked for unless you recall it.
+- That your prototypes, loans and diaries stay until you delete them or leave.
 - That a later loan gets a higher id, and the order of `waiting_for`, of the entries, and of the results' rows while there's no score.
 - A village's limits, and that `POST /villages` runs its check. That a copy of a household plays as she does.
 - That an entry has its player's name, and goes only when she replaces it or leaves, or with its village. That a player's villages go when she leaves.
