@@ -6,6 +6,10 @@ import settings
 import tasks
 import unix
 import web
+import ./helpers/largest {
+  household_id, largest_village, max_households, max_loans, max_prototypes, max_villages,
+  new_prototype,
+}
 
 data Join is Json { name: Text, password: Text, code: Text }
 data Joined is Json { token: Text }
@@ -21,13 +25,6 @@ data Saving { percent_saved: Int }
 data Entry is Json { score: Int, households: List<Saving> }
 
 const join_code = "jiko-2027"
-const max_prototypes = 1_000
-const max_loans = 500
-const max_villages = 20
-const max_households = 12
-
-const new_prototype =
-  `{"name":"Moto","design":{"wall_mm":30,"firebox_cm":16,"air_opening_cm2":100,"pot_gap_mm":20}}`
 
 fn program() -> exec.Command { settings.program("PROGRAM") else panic("PROGRAM isn't set") }
 
@@ -73,31 +70,6 @@ fn wait_for_day(api: web.Client, loan: Str, day: Int) {
   }
 
   panic("the days aren't passing")
-}
-
-fn household_id(number: Int) -> Text { "a".repeat(20 - number) + "b".repeat(number) }
-
-// Every list and text is at its limit, and the text is escaped, as many clients send it.
-fn largest_village() -> Text {
-  flame = `\ud83d\udd25`
-  name = `"name":"` + flame.repeat(80) + `"`
-  dish = `{"dish":"githeri","pot":"clay_pot","minutes_allowed":600,"minutes_away":120}`
-  sittings = ["breakfast", "lunch", "supper"].map(mealtime => {
-    `{"mealtime":"` + mealtime + `","dishes":[` + List.filled(7, dish).join(",") + "]}"
-  })
-
-  rest = [
-    `"story":"` + flame.repeat(500) + `"`,
-    `"people":5,"fuel":"split_wood","rainy_days_percent":20`,
-    `"old_stove":{` + name,
-    `"design":{"wall_mm":2,"firebox_cm":24,"air_opening_cm2":200,"pot_gap_mm":45}}`,
-    `"tolerance":{"smoke_percent":300,"fuel_percent":300,"days_before_retry":14}`,
-    `"schedule":[` + sittings.join(",") + "]",
-  ].join(",")
-
-  households =
-    List.filled_by(max_households, at => `{"id":"` + household_id(at) + `",` + rest + "}")
-  `{` + name + `,"households":[` + households.join(",") + "]}"
 }
 
 // Sets as many villages as a player can, and lends to all of the last. Returns that village and the
