@@ -1,0 +1,98 @@
+// Scenes of what the server keeps for a player's idempotency keys.
+import json
+import tasks
+import server/scenarios { Reply, TestClient, day, start, stored_rows, wait }
+import ./main { build, log_in, sign_up, wait_days, with_server }
+import ./samples { tea_drinker, village_body }
+import ./village { Household }
+import ./villages { lend_in }
+
+with scenarios
+
+// README.md's figure for an account allows for this many keys, of about this size.
+const keys_in_a_day = 5_000
+const bytes_for_a_key = 3_000
+
+fn keyed(player: TestClient, key: Str) -> TestClient { player.with_header("idempotency-key", key) }
+
+// All that the store holds, in our tables and the library's.
+fn stored_bytes() -> Int { stored_rows().sum(row => row.key.size + row.value.size) }
+
+type HouseholdCount = Int where 1 <= it <= 12
+type StoryLength = Int where 0 <= it <= 500
+type KeyLength = Int where 0 <= it <= 20_000
+
+fn village_of(count: HouseholdCount, story_length: StoryLength) -> Text {
+  village_body(List.filled_by(count, at => {
+    Household { ..tea_drinker("a".repeat(at + 1)), story: "🔥".repeat(story_length) }
+  }))
+}
+
+test "whatever a player makes and deletes, she leaves only a little for each key" (
+  count: HouseholdCount,
+  story_length: StoryLength,
+  key_length: KeyLength,
+) {
+  set_time_limit(2m)
+  with_server(() => {
+    ann = sign_up("ann")
+    empty = stored_bytes()
+    by_key = List.filled_by(8, at => keyed(ann, "{at}" + "k".repeat(key_length)))
+    village_id = by_key[0].post("/villages", village_of(count, story_length)).text_at("id")
+    prototype = build(by_key[1]).text_at("id")
+    expect rename(by_key[2], prototype, "🔥".repeat(80)).status() == 200
+    loan = lend_in(by_key[3], village_id, prototype, "a").text_at("id")
+    expect by_key[4].post("/loans/{loan}/recall", "").status() == 200
+    for at, path in ["/loans/{loan}", "/prototypes/{prototype}", "/villages/{village_id}"] {
+      expect by_key[5 + at].delete(path).status() == 204
+    }
+
+    expect stored_rows().all(row => row.key.size + row.value.size <= bytes_for_a_key)
+    expect stored_bytes() - empty <= by_key.size * bytes_for_a_key
+  })
+}
+
+fn rename(player: TestClient, prototype: Str, name: Str) -> Reply {
+  player.patch("/prototypes/{prototype}", json.object().put("name", name).finish())
+}
+
+test "a player's keys run out for a day, and nobody else's do" {
+  set_time_limit(3m)
+  with_server(() => {
+    (ann, bob) = (sign_up("ann"), sign_up("bob"))
+    id = build(ann).text_at("id")
+    for at in 1..keys_in_a_day {
+      expect rename(keyed(ann, "{at}"), id, "{at}").status() == 200
+    }
+
+    last_two = tasks.map_index(2, at => build(keyed(ann, "last {at}")).status())
+    expect last_two.sorted() == [201, 429]
+
+    // Neither a new session nor a restart gives her more.
+    start([])
+    full = log_in("ann")
+    before = stored_bytes()
+    refused = build(keyed(full, "another"))
+    expect refused.status() == 429 and refused.text_at("error") == "too_many"
+    expect stored_bytes() == before
+
+    // A repeat is still answered, and still isn't done again.
+    expect rename(keyed(ann, "1"), id, "1").text_at("name") == "1"
+    expect ann.get("/prototypes").text_at("prototypes.0.name") == "{keys_in_a_day - 1}"
+    expect build(ann).status() == 201 and build(keyed(bob, "another")).status() == 201
+
+    wait(day + 1m)
+    expect build(keyed(ann, "another")).status() == 201
+  })
+}
+
+test "a player who leaves takes her keys with her" {
+  with_server(() => {
+    ann = sign_up("ann")
+    for at in 0..3 { expect build(keyed(ann, "{at}")).status() == 201 }
+    expect stored_rows("kit_keys_used").size == 3
+    expect keyed(ann, "leave").delete("/me").status() == 204
+    wait(1m)
+    expect stored_rows("kit_keys_used") == []
+  })
+}
