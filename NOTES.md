@@ -22,6 +22,8 @@
 16. An entry stays as it was handed in, until I hand in another there, or my account or the village is deleted.
 17. A correction is made whole or not at all.
 18. The bench test that I'm shown is always of the measurements that I'm shown.
+19. No player can take more of the server's memory than README.md says, whatever she sends. If someone must be refused, it's she alone.
+20. A repeat under the same idempotency key is never done twice, for as long as the key lasts.
 
 ## Other rules
 - A meal is one dish in one pot, and the stove starts cold. There's one at each of the household's mealtimes.

@@ -9,7 +9,7 @@ A game for training cookstove designers, played over HTTP with JSON. You design 
 
 It listens on `HOST` and `PORT` (127.0.0.1 and 8080), and keeps its data in the folder `DATA` (data). A game day lasts `DAY_SECONDS` (10), which can be 1 to 86400. Data from before there were villages still opens, but an older build can't read what this one saves, so back it up first.
 
-**Set `JOIN_CODE` whenever others can reach the server.** Without it anyone can join. A full account takes up to about 65 MB of memory, and 2 KB more for each village that it has an entry in. Once memory is full, everyone's days stop until something is deleted.
+**Set `JOIN_CODE` whenever others can reach the server.** Without it anyone can join. Whatever a player sends, all that's kept for her takes at most 100 MB of memory, counting her idempotency keys, and 2 KB more for each village that she has an entry in. Once memory is full, everyone's days stop until something is deleted.
 
 With it set, `POST /join` needs exactly that text as `code` in its body, and otherwise answers 403 `bad_join_code`. Players who have joined don't need it again, so you can change it at any restart. The server won't start if it's set but empty.
 
@@ -85,9 +85,24 @@ A correction that's refused changes nothing. These are the reasons:
 | 401 | There's no valid token |
 | 404 | The prototype doesn't exist, or is someone else's |
 | 409 `has_loans` | It would change a measurement, and the prototype has a loan in any village or with the original six, even one that has come back |
-| 409 `key_reused` | Its `idempotency-key` header was already used for a different request |
 | 413 | The body is over 64 KiB |
 | 503 or 507 | As with any write, the server is too busy, or its memory or disk is full |
+
+Its `idempotency-key` header can also get it refused, as the next section says.
+
+### Sending a write again
+
+If a write's reply is lost, you can't tell whether it was done. So give it an `idempotency-key` header with any text that you haven't used before, and send it again under the same key. A repeat isn't done again, and gets the first reply, even if what it made has since been deleted.
+
+A key is yours alone, and lasts for 24 hours from the write that used it, across restarts and logins. After that it counts as new. A write that's refused doesn't use its key. Reads, `POST /join`, `POST /login` and `POST /logout` ignore the header.
+
+| Reply | Why |
+|-|-|
+| 400 `odd_key` | The header is empty, isn't UTF-8 or is sent twice |
+| 409 `already_done` | It's a repeat of a write that was done, but the first reply wasn't kept, since it was over 2,000 bytes. Only a village's can be, so look for it in `GET /villages` |
+| 409 `key_reused` | The key was used with another method, path or body |
+| 429 `too_many` | You've used 5,000 keys in the last 24 hours, and this is a new one. Repeats and writes without a key still work, and no other player is held up |
+| 507 | The server's memory is 70 percent full, and you've used 1,000 keys in the last 24 hours |
 
 ## An exercise
 
@@ -212,6 +227,7 @@ A cook checks nine needs in turn: the pot fits, the base is steady, the fuel fit
 - A village's limits, and that `POST /villages` runs its check. That a copy of a household plays as she does.
 - That an entry has its player's name, and goes only when she replaces it or leaves, or with its village. That a player's villages go when she leaves.
 - That a correction changes just the fields that it gives, within their limits, and is made whole or not at all. That it leaves entries as they were.
+- What an idempotency key does, and the limits on what's kept for it. The 100 MB for an account was measured by hand.
 - That data from before there were villages still opens.
 - The pages of `GET /loans` and `GET /villages`, and that the lists, the results and the writes give away nothing of other players.
 - That `JOIN_CODE` is read, that just its exact text passes the check, that guesses are limited, and that it's in no reply or log.

@@ -6,6 +6,7 @@ import ./main { build, log_in, sign_up, wait_days, with_server }
 import ./samples { tea_drinker, village_body }
 import ./village { Household }
 import ./villages { lend_in }
+import ./entries
 
 with scenarios
 
@@ -94,5 +95,62 @@ test "a player who leaves takes her keys with her" {
     expect keyed(ann, "leave").delete("/me").status() == 204
     wait(1m)
     expect stored_rows("kit_keys_used") == []
+  })
+}
+
+test "a village that's sent twice under one key is set once, whatever its size" {
+  (count, is_kept) = each((1, true), (12, false))
+  with_server(() => {
+    ann = keyed(sign_up("ann"), "once")
+    body = village_of(count, 100)
+    first = ann.post("/villages", body)
+    start([])
+    again = ann.post("/villages", body)
+    expect first.status() == 201
+    if is_kept {
+      expect again.status() == 201 and again.body == first.body
+    } else {
+      expect again.status() == 409 and again.text_at("error") == "already_done"
+    }
+
+    other = ann.post("/villages", village_of(count, 99))
+    expect other.status() == 409 and other.text_at("error") == "key_reused"
+    expect ann.get("/villages").int_at("villages.size") == 1
+  })
+}
+
+test "whatever fails, a large village that's sent at once and again is set once" {
+  with_server(() => {
+    ann = keyed(sign_up("ann"), "once")
+    body = village_of(2, 500)
+    _ = simulate(() => tasks.map_index(2, _ => ann.post("/villages", body)))
+    expect ann.post("/villages", body).status() is 201 | 409
+    expect ann.get("/villages").int_at("villages.size") == 1
+  })
+}
+
+test "the largest entry's reply is kept for a repeat" {
+  with_server(() => {
+    ann = sign_up("a".repeat(64))
+    households = List.filled_by(12, at => tea_drinker("a".repeat(20 - at) + "b".repeat(at)))
+    village_id = villages.set_village(ann, households)
+    prototype = villages.lend_to_village(ann, village_id).prototype
+    expect rename(ann, prototype, "🔥".repeat(80)).status() == 200
+    wait_days(28)
+    replies = [1, 2].map(_ => entries.post_entry(keyed(ann, "once"), village_id, prototype))
+    expect replies[1].status() == 201 and replies[1].body == replies[0].body
+  })
+}
+
+test "a refused write doesn't use its key, and an empty key is refused" {
+  with_server(() => {
+    ann = sign_up("ann")
+    expect build(keyed(ann, "once"), "").status() == 400
+    expect build(keyed(ann, "once")).status() == 201
+
+    // A test client leaves out a header that has no text at all.
+    odd = build(keyed(ann, " "))
+    expect odd.status() == 400 and odd.text_at("error") == "odd_key"
+    expect ann.get("/prototypes").int_at("prototypes.size") == 1
   })
 }

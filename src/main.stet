@@ -33,6 +33,8 @@
 // - A correction is half made. `prototypes.correct` saves it as one row, in one change.
 // - A bench test is shown beside other measurements than its own. It's never saved, and the claims
 //   on `prototypes.view` and `reports.results_reply` say which design it's worked out from.
+// - One player fills the server's memory. `State.rules` has the quotas on her rows, and the two
+//   limits below bound what the library keeps for her idempotency keys. keys.tests looks at both.
 // - Someone gets an account without the join code. The claims on signing up, below, refuse that.
 
 import cores
@@ -82,6 +84,12 @@ claim never uses members.add_admin_from_env_with
 claim never uses members.sign_up_as_guest
 claim never uses members.sign_up_with_identity
 
+// An idempotency key and its reply stay for a day, even if what they made is deleted, so
+// README.md's figure for an account allows for this many, of this size. Filling every quota and
+// recalling each loan takes 2,020 keys, and only a village's reply can be larger.
+const max_keys_in_a_day = 5_000
+const max_kept_reply_bytes = 2_000
+
 fn add_routes(edit router: http.Router<Text>) {
   accounts.add_routes(edit router)
   households.add_routes(edit router)
@@ -107,12 +115,15 @@ fn main() {
 
   http_config = http.Config {
     max_body: 65_536,
+    max_kept_response: max_kept_reply_bytes,
     logged_params: ["id"],  // The log shows each write's :id, so it mustn't be a secret.
   }
 
+  store_options = saved_state.Options { max_idempotency_keys_per_caller: max_keys_in_a_day }
+
   // Check the settings first, since opening the data may upgrade it, and that can't be undone.
   http_config.validate(host)
-  with saved_state.Store = database.open(),
+  with saved_state.Store = database.open(store_options),
       settings.Given = settings.give(pace),
       settings.Given = settings.give(code) {
     // Up to four cores serve requests. They share what's provided above, and each has its own
