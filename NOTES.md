@@ -47,7 +47,7 @@
 - While I have any loan in a deleted village, I can read my results there for any of my prototypes. Once I have none, they answer 404.
 - An empty `village` is an unknown one, and doesn't mean the original six.
 - In a tie, an entry that replaced another counts from when it was itself handed in. That goes by the order of handing in, even if the server's clock was set back.
-- Entries have no quota, since a player has one at most in each village.
+- A player can have entries in 2,000 villages, so that rule 19 holds however many there are. One more gets 409, but she can still replace one.
 - A refused entry leaves my earlier one as it was. An author can hand in to her own village.
 - The join code is checked before the name and the password, so a refusal doesn't tell whether a name is taken. A `code` that's missing or isn't text counts as a wrong guess, and a right one doesn't count. The code appears in no reply or log.
 - All addresses together get 600 wrong codes, and then one every 6 seconds, as at one player's password. So guessers on many networks can hold up joining.

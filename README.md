@@ -9,7 +9,7 @@ A game for training cookstove designers, played over HTTP with JSON. You design 
 
 It listens on `HOST` and `PORT` (127.0.0.1 and 8080), and keeps its data in the folder `DATA` (data). A game day lasts `DAY_SECONDS` (10), which can be 1 to 86400. Data from before there were villages still opens, but an older build can't read what this one saves, so back it up first.
 
-**Set `JOIN_CODE` whenever others can reach the server.** Without it anyone can join. Whatever a player sends, all that's kept for her takes at most 100 MB of memory, counting her idempotency keys, and 2 KB more for each village that she has an entry in. Once memory is full, everyone's days stop until something is deleted.
+**Set `JOIN_CODE` whenever others can reach the server.** Without it anyone can join. Whatever a player sends, all that's kept for her takes at most 100 MB of memory, counting her idempotency keys. Once memory is full, everyone's days stop until something is deleted.
 
 With it set, `POST /join` needs exactly that text as `code` in its body, and otherwise answers 403 `bad_join_code`. Players who have joined don't need it again, so you can change it at any restart. The server won't start if it's set but empty.
 
@@ -215,7 +215,7 @@ A cook checks nine needs in turn: the pot fits, the base is steady, the fuel fit
 
 **Only checked at each change to the data**
 - A household has only one of a player's stoves at a time.
-- A player's prototypes, loans and villages are within the quotas.
+- A player's prototypes, loans, villages and entries are within the quotas.
 
 **Only tested**
 - The physics' trade-offs, the bench test's figures, the menus, rain and guests, and each need's threshold and place in the order.

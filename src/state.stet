@@ -13,6 +13,7 @@ import ./village { Village }
 const max_prototypes = 1_000
 const max_loans = 500
 const max_villages = 20
+const max_entries = 2_000
 
 pub type PrototypeName = Text where 1 <= it.char_count() <= 80
 pub data Prototype { name: PrototypeName, design: Design }
@@ -255,6 +256,12 @@ fn guard_quotas(after: State, edit tx: Tx) {
     "a player's villages are within the quota",
     after.villages.count_by(it => it.author, tx.user_id) <= max_villages,
     message: "You have too many villages. Delete one first.",
+  )
+
+  tx.guard_rule(
+    "a player's entries are within the quota",
+    after.entries.count_by(it => it.player, tx.user_id) <= max_entries,
+    message: "You have entries in too many villages.",
   )
 }
 

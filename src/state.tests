@@ -217,10 +217,11 @@ fn put_entry(edit state: State, village_id: Str, owner: Str, entry: Entry = fair
 }
 
 // Like `broken_rule`, once Ann has had four weeks in Tess's village "0" and has an entry there.
-// Tess also has a village "1", with the same household.
-fn broken_entry_rule(player: Str, make_edit: fn(edit State)) -> Text? {
+// Tess also has a village "1", with the same household. Ann has `elsewhere` more entries.
+fn broken_entry_rule(player: Str, make_edit: fn(edit State), elsewhere: Size = 0) -> Text? {
   var before = State {}
   for number in [0, 1] { add_village(edit before, "tess", number) }
+  for number in 0..elsewhere { put_entry(edit before, "other {number}", "ann") }
   add_prototype(edit before, "ann", 0)
   roster = Roster { village: "0", households: ["wanjiku"] }
   put_loan(edit before, "ann", 0, Loan { ..loan_of(28), roster })
@@ -257,6 +258,12 @@ test "an entry has the figures that its stove earned in that village" {
   )
 
   expect broken_entry_rule("ann", state => put_entry(edit state, "0", "ann", forged)) == rule
+}
+
+test "a player has at most 2,000 entries, and can replace one when she has that many" {
+  expect broken_entry_rule("ann", state => put_entry(edit state, "0", "ann"), 1_999) is none
+  expect broken_entry_rule("ann", state => put_entry(edit state, "0", "ann"), 2_000)
+    == "You have entries in too many villages."
 }
 
 test "a removed player's rows are deleted, and nobody else's are" {
