@@ -1,6 +1,10 @@
 import ./cast { Original }
-import ./samples { roaring, rocket, stay_of, tiny }
+import ./samples { moto, roaring, rocket, sitting, stay_of, stay_with, tiny, zawadi }
+import ./score
+import ./stay { Stay }
 import ./stove { Design }
+import ./tally { Tally }
+import ./village { Mealtime, Schedule }
 
 // Plays four weeks, and returns the meals at which the household had this dish.
 fn month_of(dish: Dish, id: Original, design: Design) -> List<Meal> {
@@ -41,4 +45,32 @@ test "a scorched dish fails, and she holds that against the stove for that dish 
 test "a pot that boils in the last minute of her hour is cooked, and not thrown out" {
   slow = Design { wall_mm: 30, firebox_cm: 10, air_opening_cm2: 21, pot_gap_mm: 20 }
   expect month_of(:githeri, :wanjiku, slow)[0].outcome is :used(Firing { minutes: 180, .. }, _)
+}
+
+fn meals_at(mealtime: Mealtime, stay: Stay) -> List<Meal> {
+  stay.meals().filter(meal => meal.occasion.mealtime == mealtime)
+}
+
+test "a breakfast that's late, or needs watching, isn't held against supper" {
+  (breakfast, need) = each(
+    (sitting(:breakfast, :chai, 12), Need.ready_in_time),
+    (sitting(:breakfast, :chai, 60, away: 30), Need.left_alone),
+  )
+
+  stay = stay_with(28, moto, zawadi([breakfast, sitting(:supper, :chai, 60)]))
+  expect meals_at(:supper, stay).count(meal => meal.outcome is :used(_, none)) == 28
+  expect days_lit(meals_at(:breakfast, stay)) == [1, 6, 16]
+  expect meals_at(:breakfast, stay).all(meal => meal.complaint()?.need == need)
+  expect stay.tally().used == 31 and score.percent_saved(stay) == 27
+}
+
+test "smoke at supper is held against breakfast too" {
+  schedule: Schedule = [sitting(:breakfast, :chai, 12), sitting(:supper, :chai, 60)]
+  stay = stay_with(28, moto, zawadi(schedule, smoke_percent: 50))
+  (breakfasts, suppers) = (meals_at(:breakfast, stay), meals_at(:supper, stay))
+  expect days_lit(breakfasts) == [1] and days_lit(suppers) == [1, 6, 16]
+  expect breakfasts[0].complaint()?.need == :ready_in_time
+  expect breakfasts[1].outcome is :rejected(Complaint { need: :clean_air, day: 1, .. })
+  expect suppers.all(meal => meal.complaint()?.need == :clean_air)
+  expect stay.tally() is Tally { used: 4, rejected: 52, .. } and score.percent_saved(stay) == 3
 }

@@ -5,7 +5,8 @@ import ./cooking { Firing }
 import ./heat { Heat }
 import ./stay { Stay }
 import ./stove { Design }
-import ./village { Household }
+import ./kitchen { Dish }
+import ./village { Habit, Household, Mealtime, Schedule, Sitting, Tolerance }
 
 // Efficient, and right for a middling pot. It's too narrow for branches or a large sufuria.
 pub const rocket = Design { wall_mm: 30, firebox_cm: 16, air_opening_cm2: 100, pot_gap_mm: 20 }
@@ -16,8 +17,16 @@ pub const roaring = Design { wall_mm: 30, firebox_cm: 22, air_opening_cm2: 200, 
 // Frugal, but too slow for a hurried breakfast and too weak for ugali.
 pub const tiny = Design { wall_mm: 40, firebox_cm: 10, air_opening_cm2: 40, pot_gap_mm: 16 }
 
+// The two stoves in README.md.
+pub const moto = Design { wall_mm: 20, firebox_cm: 13, air_opening_cm2: 60, pot_gap_mm: 12 }
+pub const kuni = Design { wall_mm: 35, firebox_cm: 18, air_opening_cm2: 90, pot_gap_mm: 16 }
+
 pub fn stay_of(days: Int, design: Design, household: Original) -> Stay {
-  var stay = Stay(design, cast.household(household))
+  stay_with(days, design, cast.household(household))
+}
+
+pub fn stay_with(days: Int, design: Design, home: Household) -> Stay {
+  var stay = Stay(design, home)
   stay.play_through(days)
   stay
 }
@@ -30,6 +39,25 @@ pub fn firing(fuel_g: Size, minutes: Size) -> Firing {
 pub fn tea_drinker(id: Str) -> Household {
   wanjiku = cast.household(:wanjiku)
   Household { ..wanjiku, id, schedule: [wanjiku.schedule[0]] }
+}
+
+// A household that's easy to please, unless a test gives her a limit.
+pub fn zawadi(schedule: Schedule, smoke_percent: Int = 300, fuel_percent: Int = 300) -> Household {
+  Household {
+    id: "zawadi",
+    story: "",
+    people: 5,
+    fuel: :split_wood,
+    rainy_days_percent: 0,
+    old_stove: cast.household(:wanjiku).old_stove,
+    tolerance: Tolerance { smoke_percent, fuel_percent, days_before_retry: 5 },
+    schedule,
+  }
+}
+
+pub fn sitting(mealtime: Mealtime, dish: Dish, minutes: Int, away: Int = 0) -> Sitting {
+  habit = Habit { dish, pot: :sufuria, minutes_allowed: minutes, minutes_away: away }
+  Sitting { mealtime, dishes: [habit] }
 }
 
 pub fn village_body(households: [Household], name: Str = "Small pots") -> Text {
