@@ -44,6 +44,13 @@ pub fn serve(trial: Trial, earlier: [Meal]) -> Meal {
         or earlier.any(meal => meal.complaint() == complaint))
   }
 
+  // She never holds one mealtime's timing against another, whatever was saved before.
+  claim if result.complaint() is some(why) and why.need is :ready_in_time | :left_alone {
+    (why.day == trial.occasion.day and not trial.meets(why.need)) or earlier.any(meal => {
+      meal.occasion.mealtime == trial.occasion.mealtime and meal.complaint() == why
+    })
+  }
+
   // A stove that meets every need, and has never let her down with this dish, gets used.
   claim if every need: Need { trial.meets(need) } {
     result.outcome is :used(_, none) or earlier.any(meal => meal.complaint()?.dish == result.dish())

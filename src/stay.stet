@@ -6,7 +6,7 @@ import ./cast { Original }
 import ./cooking { Firing }
 import ./kitchen { Potful }
 import ./meals { Meal }
-import ./needs { Complaint, Trial }
+import ./needs { Complaint, Need, Trial }
 import ./stove { Design }
 import ./tally { Tally }
 import ./village { Household, Occasion }

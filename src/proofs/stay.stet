@@ -37,7 +37,8 @@ spec fn is_paid_for(firing: Firing, potful: Potful) -> Bool {
 }
 
 // A complaint names its meal's dish. Even if it's repeated from memory, the household had that dish
-// on the day that it cites, and this design failed that need then.
+// on the day that it cites, and this design failed that need then. If it's about timing, that was
+// at the same mealtime.
 pub proof fn complaints_are_true(stay: Stay) {
   require stay.is_faithful()
 
@@ -47,7 +48,7 @@ pub proof fn complaints_are_true(stay: Stay) {
       complaint.dish == meal.dish()
         and 1 <= complaint.day <= stay.days.size
         and any cited in home.occasions(complaint.day) {
-          is_true_of(cited, complaint, stay.design, home)
+          is_true_of(cited, complaint, stay.design, home) and bears_on(cited, meal, complaint.need)
         }
     }
   }
@@ -60,6 +61,10 @@ spec fn is_true_of(cited: Occasion, complaint: Complaint, design: Design, home: 
     and cited.potful.dish == complaint.dish
     and Trial.of(design, home, cited) returns _
     and not Trial.of(design, home, cited).meets(complaint.need)
+}
+
+spec fn bears_on(cited: Occasion, meal: Meal, need: Need) -> Bool {
+  cited.mealtime == meal.occasion.mealtime or need is not :ready_in_time | :left_alone
 }
 
 proof fn each_was_served(served: [Meal], design: Design, home: Household) {
@@ -76,8 +81,10 @@ proof fn complaints_were_seen(served: [Meal], design: Design, home: Household) {
   require were_served(served, design, home)
   claim every meal in served {
     if meal.complaint() is some(complaint) {
-      complaint.dish == meal.dish()
-        and any seen in served { is_true_of(seen.occasion, complaint, design, home) }
+      complaint.dish == meal.dish() and any seen in served {
+        is_true_of(seen.occasion, complaint, design, home)
+          and bears_on(seen.occasion, meal, complaint.need)
+      }
     }
   }
 
