@@ -24,6 +24,7 @@
 18. The bench test that I'm shown is always of the measurements that I'm shown.
 19. No player can take more of the server's memory than README.md says, whatever she sends. If someone must be refused, it's she alone.
 20. A repeat under the same idempotency key is never done twice, for as long as the key lasts.
+21. A cook never holds one mealtime's timing against another.
 
 ## Other rules
 - A meal is one dish in one pot, and the stove starts cold. There's one at each of the household's mealtimes.
@@ -32,7 +33,7 @@
 - A cook complains only of the first need that isn't met, in this order: the pot fits, the base is steady, the fuel fits, enough heat, gentle heat, ready in time, smoke, leaving the fire, and thrift.
 - She rejects a stove on sight for the first three. The next two fail the dish. With the last four the meal is still cooked on the new stove, and its savings count.
 - She waits an hour for a dish to begin cooking, and no longer, even if it could still be ready in time.
-- After a failure or a grumble, she rejects the stove for that dish for her `days_before_retry`, times the number of such letdowns. That goes for the dish at any mealtime and in any pot. A new loan starts with no grudges.
+- After a failure or a grumble, she rejects the stove for that dish for her `days_before_retry`, times the number of such letdowns. That goes for the dish in any pot and at any mealtime, except that a letdown over `ready_in_time` or `left_alone` counts only at the mealtime where it happened. She gives the latest of those that count as her reason. A new loan starts with no grudges.
 - She doesn't hold the new stove to a schedule that her old one would miss that day. Her old stove's time is then the limit, and a reason gives both.
 - A meal's savings are what the old stove would have burned on that same meal, less what the new one did. They can be negative. A failed dish saves nothing, and its fuel is reported as wasted.
 - Each player has a private copy of every household. A loan keeps its household as she was when it began.

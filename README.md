@@ -175,8 +175,8 @@ A cook checks nine needs in turn: the pot fits, the base is steady, the fuel fit
 - Each day has that household's meals for that day. Each is worked out for the loan's own design and for that household's old stove, on the same potful.
 - The heat that reaches the pot, the walls and the air never exceeds what was in the fuel that the meal is charged for. With the smoke, it adds up to exactly what the fuel gave, and the meal is charged for just that fuel, rounded up to a gram.
 - A meal counts as cooked on your stove only if the dish came out, and the cook's checks of the pot, the base and the fuel passed. A failed dish wastes just what your stove burned under it.
-- Every rejection, failure and grumble names its meal's dish, and a need whose check your stove fails for that dish on the day that's cited.
-- After a failure or a grumble, she rejects your stove for that dish for her `days_before_retry`, times the number of such letdowns. Rejections don't prolong that.
+- Every rejection, failure and grumble names its meal's dish, and a need whose check your stove fails for that dish on the day that's cited. If that's being ready in time or leaving the fire, it fails at the same mealtime.
+- After a failure or a grumble, she rejects your stove for that dish for her `days_before_retry`, times the number of such letdowns. Those two needs count only at the mealtime where they let her down, and rejections don't prolong a grudge.
 - At any other meal she complains of the first check that fails, and uses your stove without a word if none does.
 
 **Proved of what you read**

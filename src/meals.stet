@@ -85,7 +85,7 @@ pub spec fn is_served(meal: Meal, trial: Trial, earlier: [Meal]) -> Bool {
 }
 
 spec fn is_her_choice(outcome: Outcome, trial: Trial, earlier: [Meal]) -> Bool {
-  letdowns = earlier.filter_map(meal => letdown(meal, trial.occasion.potful.dish))
+  letdowns = earlier.filter_map(meal => letdown(meal, trial.occasion))
   if letdowns.last() is some(latest)
       and trial.occasion.day - latest.day < letdowns.size * trial.tolerance.days_before_retry {
     outcome == :rejected(latest)
@@ -95,12 +95,15 @@ spec fn is_her_choice(outcome: Outcome, trial: Trial, earlier: [Meal]) -> Bool {
 }
 
 // A complaint about this dish, from a meal for which she lit the stove. A rejection isn't one, so a
-// grudge can't keep itself going.
-spec fn letdown(meal: Meal, dish: Dish) -> Complaint? {
-  if meal.outcome is not :rejected(_) and meal.complaint()?.dish == dish {
-    meal.complaint()
-  } else {
+// grudge can't keep itself going. Nor is a complaint about another mealtime's timing.
+spec fn letdown(meal: Meal, today: Occasion) -> Complaint? {
+  why = try meal.complaint()
+  is_other_timing =
+    why.need is :ready_in_time | :left_alone and meal.occasion.mealtime != today.mealtime
+  if meal.outcome is :rejected(_) or why.dish != today.potful.dish or is_other_timing {
     none
+  } else {
+    why
   }
 }
 
@@ -139,15 +142,16 @@ fn choose(trial: Trial, earlier: [Meal]) -> Outcome {
 // The complaint that still keeps her from trying this dish on the prototype. Each letdown makes her
 // wait longer before she gives it another chance.
 fn grudge(trial: Trial, earlier: [Meal]) -> Complaint? {
-  letdowns = earlier.filter_map(meal => meal.letdown_with(trial.occasion.potful.dish))
+  letdowns = earlier.filter_map(meal => meal.letdown_for(trial.occasion))
   latest = try letdowns.last()
   retry_day = latest.day + letdowns.size * trial.tolerance.days_before_retry
   if trial.occasion.day < retry_day { latest } else { none }
 }
 
-fn Meal.letdown_with(self, dish: Dish) -> Complaint? {
-  match @outcome {
-    :used(_, some(complaint)) | :failed(_, complaint) if complaint.dish == dish => complaint
-    else => none
-  }
+// What she holds against the prototype from this meal, when she comes to cook `today`'s.
+fn Meal.letdown_for(self, today: Occasion) -> Complaint? {
+  (:used(_, some(complaint)) | :failed(_, complaint)) = @outcome else return none
+  if complaint.dish != today.potful.dish { return none }
+  if complaint.need.is_about_timing() and @occasion.mealtime != today.mealtime { return none }
+  complaint
 }

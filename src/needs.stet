@@ -21,6 +21,9 @@ pub table Need  | noticed: Noticed | wish: Str {
   thrift        | :after_cooking   | "a stove that spares her fuel"
 }
 
+// These depend on how long she has, and how long she's away, which differ between mealtimes.
+pub fn Need.is_about_timing(self) -> Bool { self is :ready_in_time | :left_alone }
+
 // A stove's pot rests reach inward, so they hold a pot that's this much narrower than the firebox.
 const pot_rests_cm = 4
 
