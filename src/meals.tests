@@ -1,10 +1,12 @@
 import ./cast { Original }
-import ./samples { moto, roaring, rocket, sitting, stay_of, stay_with, tiny, zawadi }
+import ./samples {
+  kuni, moto, roaring, rocket, sitting, stay_of, stay_with, tiny, zawadi, zawadi_on_charcoal,
+}
 import ./score
 import ./stay { Stay }
 import ./stove { Design }
 import ./tally { Tally }
-import ./village { Mealtime, Schedule }
+import ./village { Household, Mealtime, Schedule }
 
 // Plays four weeks, and returns the meals at which the household had this dish.
 fn month_of(dish: Dish, id: Original, design: Design) -> List<Meal> {
@@ -73,4 +75,25 @@ test "smoke at supper is held against breakfast too" {
   expect breakfasts[1].outcome is :rejected(Complaint { need: :clean_air, day: 1, .. })
   expect suppers.all(meal => meal.complaint()?.need == :clean_air)
   expect stay.tally() is Tally { used: 4, rejected: 52, .. } and score.percent_saved(stay) == 3
+}
+
+test "a fire that never needs feeding can be left, however long she's away" {
+  stay = stay_with(28, kuni, zawadi_on_charcoal())
+  expect stay.meals()[0].outcome is :used(Firing { minutes: 10, unattended_minutes: 26, .. }, _)
+  expect stay.meals().count(meal => meal.outcome is :used(_, none)) == 28
+  expect score.percent_saved(stay) == 24
+}
+
+// Her second day's meal on Kuni, if an earlier build saved this grumble on the first.
+fn day_after_saved(home: Household, need: Need, reason: Str) -> Meal {
+  (first, second) = (home.occasions(1)[0], home.occasions(2)[0])
+  tried = Trial.of(kuni, home, first)
+  outcome = Outcome.used(tried.new, Complaint { dish: :chai, need, day: 1, reason })
+  serve(Trial.of(kuni, home, second), [Meal { occasion: first, usual: tried.usual, outcome }])
+}
+
+test "she drops a saved grudge against a load that outlasted the dish" {
+  reason =
+    "For chai she needs a fire that she can leave: a load lasted 26 minutes, and she's away for 30."
+  expect day_after_saved(zawadi_on_charcoal(), :left_alone, reason).outcome is :used(_, none)
 }

@@ -55,6 +55,12 @@ pub fn zawadi(schedule: Schedule, smoke_percent: Int = 300, fuel_percent: Int = 
   }
 }
 
+// She makes only chai, on charcoal, and is away for longer than it takes.
+pub fn zawadi_on_charcoal(fuel_percent: Int = 300) -> Household {
+  home = zawadi([sitting(:breakfast, :chai, 25, away: 30)], fuel_percent: fuel_percent)
+  Household { ..home, people: 2, fuel: :charcoal, old_stove: cast.household(:amina).old_stove }
+}
+
 pub fn sitting(mealtime: Mealtime, dish: Dish, minutes: Int, away: Int = 0) -> Sitting {
   habit = Habit { dish, pot: :sufuria, minutes_allowed: minutes, minutes_away: away }
   Sitting { mealtime, dishes: [habit] }
