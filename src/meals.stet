@@ -51,6 +51,12 @@ pub fn serve(trial: Trial, earlier: [Meal]) -> Meal {
     })
   }
 
+  // Nor does she fault a load that outlasts the dish, even from memory.
+  claim if result.complaint() is some(why) and why.need is :left_alone {
+    (why.day == trial.occasion.day and trial.new.unattended_minutes < trial.new.minutes)
+      or earlier.any(meal => meal.complaint() == why and needed_feeding(meal))
+  }
+
   // A stove that meets every need, and has never let her down with this dish, gets used.
   claim if every need: Need { trial.meets(need) } {
     result.outcome is :used(_, none) or earlier.any(meal => meal.complaint()?.dish == result.dish())
@@ -75,6 +81,11 @@ pub fn serve(trial: Trial, earlier: [Meal]) -> Meal {
   }
 
   Meal { occasion: trial.occasion, usual: trial.usual, outcome: choose(trial, earlier) }
+}
+
+spec fn needed_feeding(meal: Meal) -> Bool {
+  meal.outcome is :used(firing, _) | :failed(firing, _)
+    and firing.unattended_minutes < firing.minutes
 }
 
 pub spec fn is_served(meal: Meal, trial: Trial, earlier: [Meal]) -> Bool {

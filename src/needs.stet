@@ -103,6 +103,11 @@ pub fn Trial.complaint(self) -> Complaint? {
     every need: Need { @meets(need) }
   }
 
+  // She only faults a fire that would have needed feeding while she was away.
+  claim if result?.need == :left_alone {
+    @new.unattended_minutes < min(@new.minutes, @occasion.minutes_away)
+  }
+
   need = try Need.all.first_where(each_need => not @meets(each_need))
   dish = @occasion.potful.dish
   reason = "For {dish.name.replace("_", " ")} she needs {need.wish}: {@evidence(need)}."
