@@ -24,7 +24,7 @@
 18. The bench test that I'm shown is always of the measurements that I'm shown.
 19. No player can take more of the server's memory than README.md says, whatever she sends. If someone must be refused, it's she alone.
 20. A repeat under the same idempotency key is never done twice, for as long as the key lasts.
-21. A cook never holds one mealtime's timing against another.
+21. A cook never holds one mealtime's timing against another, or faults a load that outlasts the dish.
 
 ## Other rules
 - A meal is one dish in one pot, and the stove starts cold. There's one at each of the household's mealtimes.
@@ -35,6 +35,8 @@
 - She waits an hour for a dish to begin cooking, and no longer, even if it could still be ready in time.
 - After a failure or a grumble, she rejects the stove for that dish for her `days_before_retry`, times the number of such letdowns. That goes for the dish in any pot and at any mealtime, except that a letdown over `ready_in_time` or `left_alone` counts only at the mealtime where it happened. She gives the latest of those that count as her reason. A new loan starts with no grudges.
 - She doesn't hold the new stove to a schedule that her old one would miss that day. Her old stove's time is then the limit, and a reason gives both.
+- She can leave a fire if one load lasts as long as she's away, or as long as the dish takes on the new stove.
+- A loan that's out at an upgrade follows the new rules from its next day. A saved letdown that they wouldn't have faulted no longer counts toward a grudge.
 - A meal's savings are what the old stove would have burned on that same meal, less what the new one did. They can be negative. A failed dish saves nothing, and its fuel is reported as wasted.
 - Each player has a private copy of every household. A loan keeps its household as she was when it began.
 - The score is rounded twice on purpose, so that a trainee can work it out from the percentages shown.

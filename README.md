@@ -178,6 +178,7 @@ A cook checks nine needs in turn: the pot fits, the base is steady, the fuel fit
 - Every rejection, failure and grumble names its meal's dish, and a need whose check your stove fails for that dish on the day that's cited. If that's being ready in time or leaving the fire, it fails at the same mealtime.
 - After a failure or a grumble, she rejects your stove for that dish for her `days_before_retry`, times the number of such letdowns. Those two needs count only at the mealtime where they let her down, and rejections don't prolong a grudge.
 - At any other meal she complains of the first check that fails, and uses your stove without a word if none does.
+- She never faults a load that lasts as long as the dish takes.
 
 **Proved of what you read**
 - Savings come only from meals that were cooked on your stove. Less the fuel wasted on failed dishes, they equal the usual fuel minus the fuel burned.

@@ -9,7 +9,8 @@
 // - More heat arrives than the fuel gave. The claims on `Heat` and `cooking.cook` refuse that.
 // - A rejection lacks its dish or its need. It can't be made without a `Complaint`, and the claims
 //   on `meals.serve` and `diary.write_week` say that it's the right one, and that it's reported.
-// - One mealtime's timing is held against another. The claims on `meals.serve` refuse that.
+// - One mealtime's timing is held against another, or a load that outlasts the dish is faulted. The
+//   claims on `meals.serve` refuse both.
 // - A diary loses a day or repeats one. The claims on `diary.weeks` refuse that.
 // - A diary is rewritten. The claim on `Stay` refuses that, and so does `State.rules`.
 // - A stove is credited with another's meals. `State.rules` ties each loan to its prototype, whose

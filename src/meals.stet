@@ -96,7 +96,7 @@ pub spec fn is_served(meal: Meal, trial: Trial, earlier: [Meal]) -> Bool {
 }
 
 spec fn is_her_choice(outcome: Outcome, trial: Trial, earlier: [Meal]) -> Bool {
-  letdowns = earlier.filter_map(meal => letdown(meal, trial.occasion))
+  letdowns = earlier.filter_map(meal => letdown(meal, trial))
   if letdowns.last() is some(latest)
       and trial.occasion.day - latest.day < letdowns.size * trial.tolerance.days_before_retry {
     outcome == :rejected(latest)
@@ -106,16 +106,14 @@ spec fn is_her_choice(outcome: Outcome, trial: Trial, earlier: [Meal]) -> Bool {
 }
 
 // A complaint about this dish, from a meal for which she lit the stove. A rejection isn't one, so a
-// grudge can't keep itself going. Nor is a complaint about another mealtime's timing.
-spec fn letdown(meal: Meal, today: Occasion) -> Complaint? {
-  why = try meal.complaint()
+// grudge can't keep itself going. Nor is a complaint about another mealtime's timing, or one that
+// the meal's own figures don't bear out under today's rules.
+spec fn letdown(meal: Meal, today: Trial) -> Complaint? {
+  (:used(new, some(why)) | :failed(new, why)) = meal.outcome else return none
   is_other_timing =
-    why.need is :ready_in_time | :left_alone and meal.occasion.mealtime != today.mealtime
-  if meal.outcome is :rejected(_) or why.dish != today.potful.dish or is_other_timing {
-    none
-  } else {
-    why
-  }
+    why.need is :ready_in_time | :left_alone and meal.occasion.mealtime != today.occasion.mealtime
+  is_met = Trial { ..today, occasion: meal.occasion, new, usual: meal.usual }.meets(why.need)
+  if why.dish != today.occasion.potful.dish or is_other_timing or is_met { none } else { why }
 }
 
 // This names the needs itself, so that a slip in their `noticed` column is caught.
@@ -153,16 +151,20 @@ fn choose(trial: Trial, earlier: [Meal]) -> Outcome {
 // The complaint that still keeps her from trying this dish on the prototype. Each letdown makes her
 // wait longer before she gives it another chance.
 fn grudge(trial: Trial, earlier: [Meal]) -> Complaint? {
-  letdowns = earlier.filter_map(meal => meal.letdown_for(trial.occasion))
+  letdowns = earlier.filter_map(meal => meal.letdown_for(trial))
   latest = try letdowns.last()
   retry_day = latest.day + letdowns.size * trial.tolerance.days_before_retry
   if trial.occasion.day < retry_day { latest } else { none }
 }
 
 // What she holds against the prototype from this meal, when she comes to cook `today`'s.
-fn Meal.letdown_for(self, today: Occasion) -> Complaint? {
-  (:used(_, some(complaint)) | :failed(_, complaint)) = @outcome else return none
-  if complaint.dish != today.potful.dish { return none }
-  if complaint.need.is_about_timing() and @occasion.mealtime != today.mealtime { return none }
-  complaint
+fn Meal.letdown_for(self, today: Trial) -> Complaint? {
+  (:used(new, some(complaint)) | :failed(new, complaint)) = @outcome else return none
+  Occasion { mealtime, potful, .. } = today.occasion
+  if complaint.dish != potful.dish { return none }
+  if complaint.need.is_about_timing() and @occasion.mealtime != mealtime { return none }
+
+  // An earlier build may have saved the meal, under other rules.
+  then = Trial { ..today, occasion: @occasion, new, usual: @usual }
+  if then.meets(complaint.need) { none } else { complaint }
 }

@@ -66,7 +66,7 @@ pub fn Trial.meets(self, need: Need) -> Bool {
     :gentle_heat => @new.doneness is not :scorched
     :ready_in_time => @new.minutes <= @minutes_allowed()
     :clean_air => is_within(@new.heat.smoke_j, @usual.heat.smoke_j, @tolerance.smoke_percent)
-    :left_alone => @new.unattended_minutes >= @minutes_away()
+    :left_alone => @new.unattended_minutes >= min(@minutes_away(), @new.minutes)
     :thrift => is_within(@new.fuel_g, @usual.fuel_g, @tolerance.fuel_percent)
   }
 }

@@ -118,6 +118,12 @@ test "she grumbles one step past each limit, and gives the figures" {
     == "For chai she needs a stove that spares her fuel: it burned 551 g, where her old stove burns 500 g."
 }
 
+test "a load has to last only until the dish is done" {
+  expect reason(Firing { ..borderline, minutes: 12, unattended_minutes: 12 }) is none
+  expect reason(Firing { ..borderline, minutes: 12, unattended_minutes: 11 })
+    == "For chai she needs a fire that she can leave: a load lasted 11 minutes, and she's away for 15."
+}
+
 test "on a day when her old stove would miss her schedule, its times are the limits" {
   usual = Firing { ..old_firing, minutes: 40, unattended_minutes: 10 }
   expect reason(usual, usual) is none
