@@ -97,3 +97,20 @@ test "she drops a saved grudge against a load that outlasted the dish" {
     "For chai she needs a fire that she can leave: a load lasted 26 minutes, and she's away for 30."
   expect day_after_saved(zawadi_on_charcoal(), :left_alone, reason).outcome is :used(_, none)
 }
+
+const burned_too_much =
+  "For chai she needs a stove that spares her fuel: it burned 50 g, where her old stove burns 66 g"
+
+test "a complaint of smoke or fuel says how much she puts up with" {
+  smoky = stay_with(1, moto, zawadi([sitting(:supper, :ugali, 60)], smoke_percent: 50))
+  expect smoky.meals()[0].complaint()?.reason
+    == "For ugali she needs less smoke: it smoked 98% as much as her old stove, and she puts up with 50%."
+  expect stay_with(1, kuni, zawadi_on_charcoal(fuel_percent: 50)).meals()[0].complaint()?.reason
+    == "{burned_too_much}, and she puts up with 50% of that."
+}
+
+test "so does a new rejection for a grudge that was saved without it" {
+  meal = day_after_saved(zawadi_on_charcoal(fuel_percent: 50), :thrift, "{burned_too_much}.")
+  expect meal.outcome is :rejected(Complaint { need: :thrift, day: 1, .. })
+  expect meal.complaint()?.reason == "{burned_too_much}, and she puts up with 50% of that."
+}
