@@ -196,3 +196,32 @@ test "every figure in a reason is true of that meal" (design: Design, id: Origin
     }
   }
 }
+
+// The words for the limit that she judges this need by, if it has one.
+fn limit_of(need: Need, tried: Trial) -> Text? {
+  Trial { occasion, tolerance, .. } = tried
+  match need {
+    :pot_fits | :steady_base => "her {occasion.potful.pot.width_cm} cm pot"
+    :fuel_fits => "the pieces need {occasion.potful.fuel.piece_cm} cm"
+    :enough_heat => "after {cooking.longest_wait_minutes} minutes"
+    :gentle_heat => none
+    :ready_in_time => "she had {occasion.minutes_allowed}"
+    :clean_air => "she puts up with {tolerance.smoke_percent}%"
+    :left_alone => "she's away for {occasion.minutes_away}"
+    :thrift => "she puts up with {tolerance.fuel_percent}% of that"
+  }
+}
+
+test "every reason gives the limit that the stove missed" (
+  design: Design,
+  id: Original,
+  tolerance: Tolerance,
+) {
+  home = Household { ..cast.household(id), tolerance }
+  for occasion in [1, 2, 3].flat_map(day => home.occasions(day)) {
+    tried = Trial.of(design, home, occasion)
+    for need in Need.all.filter(each_need => not tried.meets(each_need)) {
+      expect tried.evidence(need).contains(limit_of(need, tried) else continue)
+    }
+  }
+}
