@@ -36,7 +36,8 @@
 - After a failure or a grumble, she rejects the stove for that dish for her `days_before_retry`, times the number of such letdowns. That goes for the dish in any pot and at any mealtime, except that a letdown over `ready_in_time` or `left_alone` counts only at the mealtime where it happened. She gives the latest of those that count as her reason. A new loan starts with no grudges.
 - She doesn't hold the new stove to a schedule that her old one would miss that day. Her old stove's time is then the limit, and a reason gives both.
 - She can leave a fire if one load lasts as long as she's away, or as long as the dish takes on the new stove.
-- A loan that's out at an upgrade follows the new rules from its next day. A saved letdown that they wouldn't have faulted no longer counts toward a grudge.
+- A loan that's out at an upgrade follows the new rules from its next day. A saved letdown that they wouldn't have faulted no longer counts toward a grudge, and a new rejection for an old letdown is in today's words.
+- A reason for `clean_air` or `thrift` ends with the percentage that she puts up with.
 - A meal's savings are what the old stove would have burned on that same meal, less what the new one did. They can be negative. A failed dish saves nothing, and its fuel is reported as wasted.
 - Each player has a private copy of every household. A loan keeps its household as she was when it began.
 - The score is rounded twice on purpose, so that a trainee can work it out from the percentages shown.

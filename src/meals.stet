@@ -41,20 +41,20 @@ pub fn serve(trial: Trial, earlier: [Meal]) -> Meal {
   claim if result.complaint() is some(complaint) {
     complaint.dish == result.dish()
       and ((complaint.day == trial.occasion.day and not trial.meets(complaint.need))
-        or earlier.any(meal => meal.complaint() == complaint))
+        or earlier.any(meal => repeats(complaint, meal)))
   }
 
   // She never holds one mealtime's timing against another, whatever was saved before.
   claim if result.complaint() is some(why) and why.need is :ready_in_time | :left_alone {
     (why.day == trial.occasion.day and not trial.meets(why.need)) or earlier.any(meal => {
-      meal.occasion.mealtime == trial.occasion.mealtime and meal.complaint() == why
+      meal.occasion.mealtime == trial.occasion.mealtime and repeats(why, meal)
     })
   }
 
   // Nor does she fault a load that outlasts the dish, even from memory.
   claim if result.complaint() is some(why) and why.need is :left_alone {
     (why.day == trial.occasion.day and trial.new.unattended_minutes < trial.new.minutes)
-      or earlier.any(meal => meal.complaint() == why and needed_feeding(meal))
+      or earlier.any(meal => repeats(why, meal) and needed_feeding(meal))
   }
 
   // A stove that meets every need, and has never let her down with this dish, gets used.
@@ -83,6 +83,14 @@ pub fn serve(trial: Trial, earlier: [Meal]) -> Meal {
   Meal { occasion: trial.occasion, usual: trial.usual, outcome: choose(trial, earlier) }
 }
 
+// The words may differ, if an earlier build saved the meal.
+spec fn repeats(complaint: Complaint, meal: Meal) -> Bool {
+  meal.complaint() is some(first)
+    and first.dish == complaint.dish
+    and first.need == complaint.need
+    and first.day == complaint.day
+}
+
 spec fn needed_feeding(meal: Meal) -> Bool {
   meal.outcome is :used(firing, _) | :failed(firing, _)
     and firing.unattended_minutes < firing.minutes
@@ -96,24 +104,25 @@ pub spec fn is_served(meal: Meal, trial: Trial, earlier: [Meal]) -> Bool {
 }
 
 spec fn is_her_choice(outcome: Outcome, trial: Trial, earlier: [Meal]) -> Bool {
-  letdowns = earlier.filter_map(meal => letdown(meal, trial))
+  letdowns = earlier.filter(meal => is_letdown(meal, trial))
   if letdowns.last() is some(latest)
-      and trial.occasion.day - latest.day < letdowns.size * trial.tolerance.days_before_retry {
-    outcome == :rejected(latest)
+      and latest.complaint() is some(first)
+      and trial.occasion.day - first.day < letdowns.size * trial.tolerance.days_before_retry {
+    outcome is :rejected(why) and repeats(why, latest)
   } else {
     is_fresh_verdict(outcome, trial)
   }
 }
 
-// A complaint about this dish, from a meal for which she lit the stove. A rejection isn't one, so a
-// grudge can't keep itself going. Nor is a complaint about another mealtime's timing, or one that
-// the meal's own figures don't bear out under today's rules.
-spec fn letdown(meal: Meal, today: Trial) -> Complaint? {
-  (:used(new, some(why)) | :failed(new, why)) = meal.outcome else return none
+// She lit the stove for this dish, and complained. A rejection doesn't count, so a grudge can't
+// keep itself going. Nor does a complaint about another mealtime's timing, or one that the meal's
+// own figures don't bear out under today's rules.
+spec fn is_letdown(meal: Meal, today: Trial) -> Bool {
+  (:used(new, some(why)) | :failed(new, why)) = meal.outcome else return false
   is_other_timing =
     why.need is :ready_in_time | :left_alone and meal.occasion.mealtime != today.occasion.mealtime
   is_met = Trial { ..today, occasion: meal.occasion, new, usual: meal.usual }.meets(why.need)
-  if why.dish != today.occasion.potful.dish or is_other_timing or is_met { none } else { why }
+  why.dish == today.occasion.potful.dish and not is_other_timing and not is_met
 }
 
 // This names the needs itself, so that a slip in their `noticed` column is caught.
@@ -151,20 +160,24 @@ fn choose(trial: Trial, earlier: [Meal]) -> Outcome {
 // The complaint that still keeps her from trying this dish on the prototype. Each letdown makes her
 // wait longer before she gives it another chance.
 fn grudge(trial: Trial, earlier: [Meal]) -> Complaint? {
-  letdowns = earlier.filter_map(meal => meal.letdown_for(trial))
+  letdowns = earlier.filter(meal => meal.counts_against(trial))
   latest = try letdowns.last()
-  retry_day = latest.day + letdowns.size * trial.tolerance.days_before_retry
-  if trial.occasion.day < retry_day { latest } else { none }
+  (then, complaint) = try latest.recalled(trial)
+  retry_day = complaint.day + letdowns.size * trial.tolerance.days_before_retry
+  if trial.occasion.day >= retry_day { return none }
+  Complaint { ..complaint, reason: then.reason(complaint.need) }
 }
 
-// What she holds against the prototype from this meal, when she comes to cook `today`'s.
-fn Meal.letdown_for(self, today: Trial) -> Complaint? {
-  (:used(new, some(complaint)) | :failed(new, complaint)) = @outcome else return none
-  Occasion { mealtime, potful, .. } = today.occasion
-  if complaint.dish != potful.dish { return none }
-  if complaint.need.is_about_timing() and @occasion.mealtime != mealtime { return none }
+fn Meal.counts_against(self, today: Trial) -> Bool {
+  (then, complaint) = @recalled(today) else return false
+  complaint.dish == today.occasion.potful.dish
+    and (@occasion.mealtime == today.occasion.mealtime or not complaint.need.is_about_timing())
+    and not then.meets(complaint.need)
+}
 
-  // An earlier build may have saved the meal, under other rules.
-  then = Trial { ..today, occasion: @occasion, new, usual: @usual }
-  if then.meets(complaint.need) { none } else { complaint }
+// The trial and the complaint, if she lit the prototype and it let her down. An earlier build may
+// have saved the meal, so its figures are judged and put into words by today's rules.
+fn Meal.recalled(self, today: Trial) -> (Trial, Complaint)? {
+  (:used(new, some(complaint)) | :failed(new, complaint)) = @outcome else return none
+  (Trial { ..today, occasion: @occasion, new, usual: @usual }, complaint)
 }

@@ -109,9 +109,11 @@ pub fn Trial.complaint(self) -> Complaint? {
   }
 
   need = try Need.all.first_where(each_need => not @meets(each_need))
-  dish = @occasion.potful.dish
-  reason = "For {dish.name.replace("_", " ")} she needs {need.wish}: {@evidence(need)}."
-  Complaint { dish, need, day: @occasion.day, reason }
+  Complaint { dish: @occasion.potful.dish, need, day: @occasion.day, reason: @reason(need) }
+}
+
+pub fn Trial.reason(self, unmet: Need) -> Text {
+  "For {@occasion.potful.dish.name.replace("_", " ")} she needs {unmet.wish}: {@evidence(unmet)}."
 }
 
 fn Trial.evidence(self, unmet: Need) -> Text {
@@ -127,13 +129,19 @@ fn Trial.evidence(self, unmet: Need) -> Text {
       if @usual.minutes <= @occasion.minutes_allowed { return late }
       "{late} (her old stove takes {@usual.minutes})"
     }
-    :clean_air => "it smoked {(@new.heat.smoke_j * 100).ceil_div(@usual.heat.smoke_j)}% as much as her old stove"
+    :clean_air => {
+      percent = (@new.heat.smoke_j * 100).ceil_div(@usual.heat.smoke_j)
+      "it smoked {percent}% as much as her old stove, and she puts up with {@tolerance.smoke_percent}%"
+    }
     :left_alone => {
       away = @occasion.minutes_away
       short = "a load lasted {@new.unattended_minutes} minutes, and she's away for {away}"
       if @usual.unattended_minutes >= away { return short }
       "{short} (her old stove's lasts {@usual.unattended_minutes})"
     }
-    :thrift => "it burned {@new.fuel_g} g, where her old stove burns {@usual.fuel_g} g"
+    :thrift => {
+      burned = "it burned {@new.fuel_g} g, where her old stove burns {@usual.fuel_g} g"
+      "{burned}, and she puts up with {@tolerance.fuel_percent}% of that"
+    }
   }
 }

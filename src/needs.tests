@@ -111,11 +111,11 @@ test "she grumbles one step past each limit, and gives the figures" {
   expect reason(Firing { ..borderline, minutes: 31 })
     == "For chai she needs the meal to be ready in time: it took 31 minutes, and she had 30."
   expect reason(Firing { ..borderline, heat: smoke(1_201) })
-    == "For chai she needs less smoke: it smoked 121% as much as her old stove."
+    == "For chai she needs less smoke: it smoked 121% as much as her old stove, and she puts up with 120%."
   expect reason(Firing { ..borderline, unattended_minutes: 14 })
     == "For chai she needs a fire that she can leave: a load lasted 14 minutes, and she's away for 15."
   expect reason(Firing { ..borderline, fuel_g: 551 })
-    == "For chai she needs a stove that spares her fuel: it burned 551 g, where her old stove burns 500 g."
+    == "For chai she needs a stove that spares her fuel: it burned 551 g, where her old stove burns 500 g, and she puts up with 110% of that."
 }
 
 test "a load has to last only until the dish is done" {
@@ -166,7 +166,7 @@ test "a weak fire isn't blamed for failing to cook githeri in an hour" {
 
 // Each way in which a reason may truthfully give a figure about this meal.
 fn true_statements(tried: Trial) -> List<Text> {
-  Trial { design, occasion, new, usual, .. } = tried
+  Trial { design, occasion, tolerance, new, usual } = tried
   [
     "her {occasion.potful.pot.width_cm} cm pot",
     "the {design.firebox_cm} cm firebox",
@@ -182,6 +182,8 @@ fn true_statements(tried: Trial) -> List<Text> {
     "her old stove's lasts {usual.unattended_minutes}",
     "it burned {new.fuel_g} g",
     "her old stove burns {usual.fuel_g} g",
+    "her old stove, and she puts up with {tolerance.smoke_percent}%",
+    "she puts up with {tolerance.fuel_percent}% of that",
   ]
 }
 

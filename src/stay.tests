@@ -23,6 +23,7 @@ fn expect_true_complaints(design: Design, household: Original) {
     expect home.occasions(complaint.day).any(cited => {
       cited.potful.dish == complaint.dish
         and not Trial.of(design, home, cited).meets(complaint.need)
+        and Trial.of(design, home, cited).complaint() == complaint
     })
   }
 }
