@@ -233,3 +233,27 @@ test "a player who has 1,000 prototypes can correct one" {
     expect build(ann).status() == 409
   })
 }
+
+pub const bad_names: List<Text> = [" ", "\u{a0}", "a\u{0}b", "a\nb", "\u{1b}[2Jx"]
+pub const odd_names: List<Text> = [" Jiko la Wanjirũ ", "🔥"]
+
+test "a prototype's name can't be blank or have control characters, and is kept as it was sent" {
+  with_server(() => {
+    ann = sign_up("ann")
+    made = build(ann)
+    id = made.text_at("id")
+    for name in bad_names {
+      for reply in [build(ann, name), patch(ann, id, json.object().put("name", name).finish())] {
+        expect reply.status() == 400 and reply.text_at("field") == "name"
+      }
+    }
+
+    expect ann.get("/prototypes").json_at("prototypes") == "[{made.body}]"
+    for at, name in odd_names {
+      expect build(ann, name).status() == 201
+      expect patch(ann, id, json.object().put("name", name).finish()).status() == 200
+      listed = ann.get("/prototypes")
+      expect [0, at + 1].all(row => listed.text_at("prototypes.{row}.name") == name)
+    }
+  })
+}

@@ -5,6 +5,7 @@ import ./cast
 import ./main { build, has_score, percents, sign_up, wait_days, waiting_for, with_server }
 import ./samples { village_body }
 import ./stove { Design }
+import ./prototypes
 
 with scenarios
 
@@ -129,6 +130,34 @@ test "each text is accepted at its limits, and refused by name beyond them" {
     expect refused_field(tess, edited("griddle", "wok"))
       == "households[0].schedule[2].dishes[2].pot"
     expect refused_field(tess, edited("split_wood", "gas")) == "households[0].fuel"
+  })
+}
+
+fn with_old_stove_named(name: Str) -> Household {
+  Household { ..wanjiku, old_stove: village.OldStove { ..wanjiku.old_stove, name } }
+}
+
+test "a village's names can't be blank, and neither they nor its stories have control characters" {
+  with_server(() => {
+    tess = sign_up("tess")
+    for name in prototypes.bad_names {
+      expect refused_field(tess, village_body([wanjiku], name)) == "name"
+      expect refused_field(tess, village_body([with_old_stove_named(name)]))
+        == "households[0].old_stove.name"
+    }
+
+    expect refused_field(tess, village_body([Household { ..wanjiku, story: "a\u{1b}b" }]))
+      == "households[0].story"
+
+    for name in prototypes.odd_names {
+      for story in ["", "a\nb", " \t\r\n"] {
+        households = [Household { ..with_old_stove_named(name), story }]
+        id = tess.post("/villages", village_body(households, name)).text_at("id")
+        shown = tess.get("/villages/{id}")
+        expect shown.text_at("name") == name
+          and shown.json_at("households") == json.encode(households)
+      }
+    }
   })
 }
 
