@@ -9,6 +9,7 @@ import ./entry { HandedIn }
 import ./loan { Loan }
 import ./stove { Design }
 import ./village { Village }
+import ./wording
 
 const max_prototypes = 1_000
 const max_loans = 500
@@ -105,6 +106,15 @@ pub State is saved_state.Stored {
     kept_same_design = tx.keeps_rule("a prototype keeps its design while it has loans", same_design)
     proved require kept_same_design
 
+    well_named = after.prototypes.all_changes(before.prototypes, (_, was, now) => {
+      later = viewer.open(now else return true) else return false
+      wording.is_name(later.name)
+        or (was is some(stored) and viewer.open(stored)?.name == later.name)
+    })
+
+    kept_well_named = tx.keeps_rule("a prototype's new name is fit to read", well_named)
+    proved require kept_well_named
+
     no_loans_left = after.prototypes.all_changes(before.prototypes, (key, _, now) => {
       now is not none or after.loans.count_by(it => it.prototype, key) == 0
     })
@@ -195,6 +205,13 @@ pub State is saved_state.Stored {
     kept_villages_fixed = tx.keeps_rule("a village is never edited", villages_fixed)
     proved require kept_villages_fixed
 
+    well_worded = after.villages.all_changes(before.villages, (_, _, now) => {
+      now is not some(added) or is_fit_to_read(added)
+    })
+
+    kept_well_worded = tx.keeps_rule("a new village's text is fit to read", well_worded)
+    proved require kept_well_worded
+
     own_entries = after.entries.all_changes(before.entries, (key, _, now) => {
       is_own(tx.user_id, key.1, now) or (now is none and not after.villages.has(key.0))
     })
@@ -229,6 +246,13 @@ pub State is saved_state.Stored {
 // Whether a changed row is under the player's key and, unless it was removed, private to them.
 fn is_own<T>(player: Str, key_owner: Str, row: Private<T>?) -> Bool {
   key_owner == player and (row is not some(stored) or stored.owner == player)
+}
+
+fn is_fit_to_read(added: Village) -> Bool {
+  wording.is_name(added.name)
+    and added.households.all(
+      home => wording.is_story(home.story) and wording.is_name(home.old_stove.name)
+    )
 }
 
 // Whether the loan has true copies of its household, and of the list of those in her village.

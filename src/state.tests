@@ -4,7 +4,7 @@ import ./cast
 import ./entry { Entry, Saving }
 import ./samples { rocket, stay_of, tiny }
 import ./stay { Stay }
-import ./village { Household, Roster }
+import ./village { Household, OldStove, Roster }
 
 // Returns the rule that refuses this edit by `player`. Ann has the prototype "0", and its loan "0"
 // has been played for two of `days_agreed` days. It was lent `age` ago, at a day a second. Tess has
@@ -81,6 +81,12 @@ test "a prototype keeps its design while it has loans, even those that have come
     state.loans.remove(("ann", "0"))
     add_prototype(edit state, "ann", 0, design: tiny)
   })
+}
+
+test "a prototype's new name is fit to read" {
+  number = each(0, 1)  // Ann's prototype, and a new one.
+  expect broken_rule("ann", state => add_prototype(edit state, "ann", number, " "))
+    == "a prototype's new name is fit to read"
 }
 
 test "a prototype outlasts its loans" {
@@ -200,6 +206,19 @@ test "a village is never edited" {
   })
 
   expect refusal == "a village is never edited"
+}
+
+test "a new village's text is fit to read" {
+  wanjiku = cast.household(:wanjiku)
+  (name, home) = each(
+    (" ", wanjiku),
+    ("Nyeri", Household { ..wanjiku, story: "\u{1b}" }),
+    ("Nyeri", Household { ..wanjiku, old_stove: OldStove { ..wanjiku.old_stove, name: " " } }),
+  )
+
+  added = Village { name, author: "bo", author_id: "bo", households: [home] }
+  expect broken_rule("bo", state => state.villages.insert("1", added))
+    == "a new village's text is fit to read"
 }
 
 // What Ann's rocket stove earns in four weeks with Wanjiku.
