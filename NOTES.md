@@ -48,6 +48,8 @@
 - Days that end while the server is down are played when it's back. A recall drops the day that's under way. A loan keeps the day length that it began with.
 - `GET /loans` and `GET /villages` list the newest first, 50 to a page unless `limit` asks for 1 to 200.
 - A player can keep 1,000 prototypes, 500 loans in all villages together, and 20 villages. A prototype's name has 1 to 80 characters.
+- White space in a name is what Unicode calls White_Space, so a zero-width space isn't. Accepted text is kept as it was sent.
+- Names and stories that were saved before there was a rule for their characters stay, and work everywhere. A correction that leaves `name` out keeps such a name, and one that sends it again gets 400.
 - While I have any loan in a deleted village, I can read my results there for any of my prototypes. Once I have none, they answer 404.
 - An empty `village` is an unknown one, and doesn't mean the original six.
 - In a tie, an entry that replaced another counts from when it was itself handed in. That goes by the order of handing in, even if the server's clock was set back.

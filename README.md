@@ -80,7 +80,7 @@ A correction that's refused changes nothing. These are the reasons:
 
 | Reply | Why |
 |-|-|
-| 400, with the `field` | A name that doesn't have 1 to 80 characters, a measurement outside its range, a value of the wrong kind, a null or an unknown field |
+| 400, with the `field` | A name that doesn't have 1 to 80 characters, is blank or has a control character, a measurement outside its range, a value of the wrong kind, a null or an unknown field |
 | 400 | The body isn't a JSON object, gives a field twice or is nested too deeply |
 | 401 | There's no valid token |
 | 404 | The prototype doesn't exist, or is someone else's |
@@ -149,10 +149,10 @@ A village is never edited, and a player can keep 20. Anything outside these limi
 
 | Field | Limits |
 |-|-|
-| `name`, of the village or an old stove | 1 to 80 characters |
+| `name`, of the village or an old stove | 1 to 80 characters, as for a prototype. At least one isn't white space, and none is a control character (U+0000 to U+001F, and U+007F to U+009F) |
 | `households` | 1 to 12 |
 | `id` | 1 to 20 letters from a to z, and unique in its village |
-| `story` | at most 500 characters |
+| `story` | at most 500 characters, and may be blank. Its only control characters are tabs, line feeds and carriage returns |
 | `people` | 1 to 20 |
 | `fuel` | `split_wood`, `damp_wood`, `branches`, `damp_branches`, `maize_cobs`, `damp_cobs` or `charcoal`. Rain makes any but charcoal damp |
 | `rainy_days_percent` | 0 to 100 |
@@ -195,6 +195,7 @@ A cook checks nine needs in turn: the pot fits, the base is steady, the fuel fit
 - Players change only their own prototypes, loans, villages and entries, except that deleting a village deletes all of its entries. A village is never edited. While a prototype has loans, it isn't deleted and its measurements don't change.
 - A new loan has the design of one of your prototypes, and true copies of its household and of its village's list of households. It keeps all of those, and its start and its day length.
 - An entry is saved only with the figures that its player's stove has in that village at that moment.
+- A new or changed name of a prototype, a village or an old stove isn't blank and has no control character, and a new story has none but tabs and line breaks. Which characters those are is only tested.
 - Days that were played are never changed, and a loan that has come back never goes out again or gains a day.
 - No day is played before it has ended, counting from the loan's saved start, or beyond its `days_agreed`.
 

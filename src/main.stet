@@ -35,6 +35,7 @@
 // - A correction is half made. `prototypes.correct` saves it as one row, in one change.
 // - A bench test is shown beside other measurements than its own. It's never saved, and the claims
 //   on `prototypes.view` and `reports.results_reply` say which design it's worked out from.
+// - A name is saved blank, or any text with a control character. `State.rules` refuses that.
 // - One player fills the server's memory. `State.rules` has the quotas on her rows, and the two
 //   limits below bound what the library keeps for her idempotency keys. keys.tests looks at both.
 // - Someone gets an account without the join code. The claims on signing up, below, refuse that.

@@ -6,8 +6,9 @@ import server/private_rows { Private }
 import server/verbs { Verbs }
 import ./access { Viewer }
 import ./bench { BenchTest }
-import ./state { database, Prototype, PrototypeName, State }
+import ./state { database, Prototype, State }
 import ./stove { Design }
+import ./wording { NewName }
 
 pub fn add_routes(edit router: http.Router<Text>) {
   router.write("POST /prototypes", create)
@@ -30,10 +31,9 @@ fn view(id: Str, prototype: Prototype) -> PrototypeView {
   }
 }
 
-// What a player sends: all of it for a new prototype, or any part of it for a correction.
-data SentPrototype is Json { name: PrototypeName, design: Design }
+data NewPrototype is Json { name: NewName, design: Design }
 
-fn create(caller: SignedIn<Text>, request: Request, new: SentPrototype) -> Response {
+fn create(caller: SignedIn<Text>, request: Request, new: NewPrototype) -> Response {
   database.write(request, caller, (state, tx) => {
     id = tx.new_id()
     prototype = Prototype { name: new.name, design: new.design }
@@ -55,16 +55,20 @@ fn list(caller: SignedIn<Text>, request: Request) -> PrototypeList {
   })
 }
 
+// `name` is none unless it's sent, since the saved one may be older than the rule for names.
+data Correction { name: NewName?, design: Design }
+Correction is Json { null_is_none = false }
+
 fn correct(
   caller: SignedIn<Text>,
   request: Request,
   id: Str,
-  patch: http.Patch<SentPrototype>,
+  patch: http.Patch<Correction>,
 ) -> Response {
   database.write(request, caller, (state, tx) => {
     viewer = access.writer_for(tx)
     was = access.prototype(state, viewer, id)
-    sent = patch.applied_to(SentPrototype { name: was.name, design: was.design })
+    sent = patch.applied_to(Correction { name: none, design: was.design })
 
     // Its loans' meals were cooked on the old design, and would be credited to the new one.
     if sent.design != was.design and has_loans(state, viewer, id) {
@@ -74,7 +78,7 @@ fn correct(
       )
     }
 
-    corrected = Prototype { name: sent.name, design: sent.design }
+    corrected = Prototype { name: sent.name else was.name, design: sent.design }
     state.prototypes.put(viewer.key(id), Private(tx.user_id, corrected))
     http.json_of(200, view(id, corrected))
   })

@@ -7,7 +7,8 @@ import ./access
 import ./loans { Wanted }
 import ./old_stove { Fault }
 import ./state { database }
-import ./village { Household, Households, Name, Village }
+import ./village { Household, Households, Village }
+import ./wording { NewName }
 
 // The largest village is about 160 KB, if it's indented and all of its text is escaped.
 const large_body = http.Options { max_body: 262_144 }
@@ -25,7 +26,26 @@ fn view(id: Str, shown: Village) -> VillageView {
   VillageView { id, name: shown.name, author: shown.author, households: shown.households }
 }
 
-data NewVillage is Json { name: Name, households: Households }
+data NewVillage is Json { name: NewName, households: Households }
+
+// A household's type is also a saved one, so it allows any characters.
+fn check_wording(households: [Household]) {
+  claim succeeds == every home in households {
+    wording.is_story(home.story) and wording.is_name(home.old_stove.name)
+  }
+
+  for at, home in households {
+    if not wording.is_story(home.story) {
+      refusal = error.bad_request("can't have a control character, except a tab or a line break")
+      fail error.with_field(refusal, "households[{at}].story")
+    }
+
+    if not wording.is_name(home.old_stove.name) {
+      refusal = error.bad_request("can't be blank or have a control character")
+      fail error.with_field(refusal, "households[{at}].old_stove.name")
+    }
+  }
+}
 
 // What the households' types can't say.
 fn check_households(households: [Household]) {
@@ -51,6 +71,7 @@ fn check_households(households: [Household]) {
 }
 
 fn create(caller: SignedIn<Text>, request: Request, new: NewVillage) -> Response {
+  check_wording(new.households)
   check_households(new.households)
   database.write(request, caller, (state, tx) => {
     id = tx.new_id()

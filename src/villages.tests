@@ -148,6 +148,8 @@ test "a village's names can't be blank, and neither they nor its stories have co
 
     expect refused_field(tess, village_body([Household { ..wanjiku, story: "a\u{1b}b" }]))
       == "households[0].story"
+    expect refused_field(tess, village_body([cast.household(:amina), with_old_stove_named(" ")]))
+      == "households[1].old_stove.name"
 
     for name in prototypes.odd_names {
       for story in ["", "a\nb", " \t\r\n"] {
