@@ -1,7 +1,8 @@
 # Notes
 
 ## Open questions
-- Should the measurements of a prototype that has loans be correctable? The ticket doesn't say, but the new stove would then be shown, and handed in, with the old one's meals, against rule 7. So that gets 409 `has_loans` until the loans are deleted, even those that have come back. Its name can always be corrected.
+- Is 2,000 entries enough for a player? The ticket names no such quota, but without one, no figure could cover all that's kept for her (rule 19).
+- Is a day long enough for an idempotency key? A repeat is "never done twice", but keys can't be both bounded and kept forever, so one that's sent after 24 hours counts as new, as it always has.
 
 ## Rules that must always hold
 1. I'm credited with savings only for meals that were really cooked on my stove.
@@ -44,6 +45,7 @@
 - One prototype can be with several households at once.
 - Sending a measurement that a prototype already has doesn't change it, so that's allowed while it has loans.
 - A correction's values are checked after its prototype is found and before its loans are counted, so 404 comes before 400, and 400 before 409.
+- Unknown query parameters are ignored, and nobody can remove another player's account.
 - "Lent last" goes by the order in which the loans were made, even if the server's clock was set back between them.
 - Days that end while the server is down are played when it's back. A recall drops the day that's under way. A loan keeps the day length that it began with.
 - `GET /loans` and `GET /villages` list the newest first, 50 to a page unless `limit` asks for 1 to 200.
@@ -53,7 +55,7 @@
 - While I have any loan in a deleted village, I can read my results there for any of my prototypes. Once I have none, they answer 404.
 - An empty `village` is an unknown one, and doesn't mean the original six.
 - In a tie, an entry that replaced another counts from when it was itself handed in. That goes by the order of handing in, even if the server's clock was set back.
-- A player can have entries in 2,000 villages, so that rule 19 holds however many there are. One more gets 409, but she can still replace one.
+- A player who has 2,000 entries can still replace one.
 - A refused entry leaves my earlier one as it was. An author can hand in to her own village.
 - The join code is checked before the name and the password, so a refusal doesn't tell whether a name is taken. A `code` that's missing or isn't text counts as a wrong guess, and a right one doesn't count. The code appears in no reply or log.
 - All addresses together get 600 wrong codes, and then one every 6 seconds, as at one player's password. So guessers on many networks can hold up joining.

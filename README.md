@@ -7,7 +7,7 @@ A game for training cookstove designers, played over HTTP with JSON. You design 
     stet build
     tmp/main
 
-It listens on `HOST` and `PORT` (127.0.0.1 and 8080), and keeps its data in the folder `DATA` (data). A game day lasts `DAY_SECONDS` (10), which can be 1 to 86400. Data from before there were villages still opens, but an older build can't read what this one saves, so back it up first.
+It listens on `HOST` and `PORT` (127.0.0.1 and 8080), and keeps its data in the folder `DATA` (data). A game day lasts `DAY_SECONDS` (10), which can be 1 to 86400. Data from older builds still opens, but one from before there were villages can't read what this one saves, so back it up first.
 
 **Set `JOIN_CODE` whenever others can reach the server.** Without it anyone can join. Whatever a player sends, all that's kept for her takes at most 100 MB of memory, counting her idempotency keys. Once memory is full, everyone's days stop until something is deleted.
 
@@ -64,7 +64,7 @@ At each meal your stove is `used` (perhaps with a grumble), `failed` (she starts
 | `POST /loans/:id/recall` | Takes the stove back early, and keeps the diary |
 | `DELETE /loans/:id`, `DELETE /prototypes/:id` | Deletes a loan with its diary, or a prototype that has no loans |
 | `POST /join`, `POST /login`, `POST /logout`, `DELETE /me` | Accounts |
-| `GET /healthz` | Whether the server is up |
+| `GET /healthz` | Says only that the server is up. It answers 200 even while a full disk or full memory has stopped the days |
 
 ### Correcting a prototype
 
@@ -139,9 +139,9 @@ Tess reads the entries, and deletes the village when the class is over.
     curl 127.0.0.1:8080/villages/VILLAGE/entries -H 'Authorization: Bearer TESS'
     curl -X DELETE 127.0.0.1:8080/villages/VILLAGE -H 'Authorization: Bearer TESS'
 
-An entry has the player's name, the prototype's name and design, its score and each household's percentage. Tess sees nothing else of Ann's. It stays as it was until Ann's next entry there replaces it, even with a worse one. The highest score comes first, and in a tie the earlier entry.
+An entry has the player's name, the prototype's name and design, its score and each household's percentage. Tess sees nothing else of Ann's. Two players' names may look alike, as "ann" does with a Cyrillic "а", so a name alone doesn't show whose entry it is. It stays as it was until Ann's next entry there replaces it, even with a worse one. The highest score comes first, and in a tie the earlier entry.
 
-Deleting an account deletes its entries and its villages. Deleting a village deletes its entries, but its loans play on, and their diaries and results can still be read.
+A player can have entries in 2,000 villages, and gets 409 for one more. Deleting an account deletes its entries and its villages. Deleting a village deletes its entries, but its loans play on, and their diaries and results can still be read.
 
 ### What a village can have
 
@@ -213,7 +213,7 @@ A cook checks nine needs in turn: the pot fits, the base is steady, the fuel fit
 - They say what's in an answer, and not that you get one. That a valid request isn't refused, and that nothing outside the heat model crashes, is only tested.
 - They take as given how the bench test is worked out, how a cook checks each need, and each household's meals, rain and guests.
 - They end at the functions that work out a bench test, a total, a diary, a score or an entry. Calling those for the right player, and putting their answers in the JSON, is only tested.
-- Saved meals aren't worked out again. So if the model's figures are changed, what's proved of every meal applies to the loans that begin after that. Nor are the old stoves of saved villages tried again.
+- Saved meals aren't worked out again. So if the model's figures or a cook's rules are changed, what's proved of every meal applies to the loans that begin after that. Nor are the old stoves of saved villages tried again.
 
 **Only checked at each change to the data**
 - A household has only one of a player's stoves at a time.
@@ -229,8 +229,8 @@ A cook checks nine needs in turn: the pot fits, the base is steady, the fuel fit
 - A village's limits, and that `POST /villages` runs its check. That a copy of a household plays as she does.
 - That an entry has its player's name, and goes only when she replaces it or leaves, or with its village. That a player's villages go when she leaves.
 - That a correction changes just the fields that it gives, within their limits, and is made whole or not at all. That it leaves entries as they were.
-- What an idempotency key does, and the limits on what's kept for it. The 100 MB for an account was measured by hand.
-- That data from before there were villages still opens.
+- What an idempotency key does, and the limits on what's kept for it. The 100 MB for an account isn't tested: the fullest that could be made by hand took 83 MB, and 2,000 entries add about 4 MB. That leaves out requests that are under way.
+- That data from before there were villages still opens, and that old names and loans still work under today's rules.
 - The pages of `GET /loans` and `GET /villages`, and that the lists, the results and the writes give away nothing of other players.
 - That `JOIN_CODE` is read, that just its exact text passes the check, that guesses are limited, and that it's in no reply or log.
 - That the days are played on time, through crashes, disk faults and a restart with another `DAY_SECONDS`.
@@ -241,7 +241,7 @@ The model's figures are invented, and haven't been compared with measurements of
 
 In src/, each line builds on the ones before it.
 - **Physics:** stove, kitchen, heat, fire, cooking, bench.
-- **Cooks:** village, cast (the original six), needs, old_stove, meals.
+- **Cooks:** village, wording, cast (the original six), needs, old_stove, meals.
 - **Records:** tally, stay, diary, score, loan, entry.
 - **Server:** state, access, join_code, the routes (accounts, households, prototypes, loans, villages, reports, entries) and main.
 - **Proofs that nothing calls:** proofs/stay and privacy. The other claims are beside their code.
