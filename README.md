@@ -139,7 +139,7 @@ Tess reads the entries, and deletes the village when the class is over.
     curl 127.0.0.1:8080/villages/VILLAGE/entries -H 'Authorization: Bearer TESS'
     curl -X DELETE 127.0.0.1:8080/villages/VILLAGE -H 'Authorization: Bearer TESS'
 
-An entry has the player's name, the prototype's name and design, its score and each household's percentage. Tess sees nothing else of Ann's. Two players' names may look alike, as "ann" does with a Cyrillic "а", so a name alone doesn't show whose entry it is. It stays as it was until Ann's next entry there replaces it, even with a worse one. The highest score comes first, and in a tie the earlier entry.
+An entry has the player's name, the prototype's name and design, its score and each household's percentage. Tess sees nothing else of Ann's. It stays as it was until Ann's next entry there replaces it, even with a worse one. The highest score comes first, and in a tie the earlier entry. Two players' names may look alike, as "ann" does with a Cyrillic "а", so a name alone doesn't show whose entry it is.
 
 A player can have entries in 2,000 villages, and gets 409 for one more. Deleting an account deletes its entries and its villages. Deleting a village deletes its entries, but its loans play on, and their diaries and results can still be read.
 
@@ -229,11 +229,13 @@ A cook checks nine needs in turn: the pot fits, the base is steady, the fuel fit
 - A village's limits, and that `POST /villages` runs its check. That a copy of a household plays as she does.
 - That an entry has its player's name, and goes only when she replaces it or leaves, or with its village. That a player's villages go when she leaves.
 - That a correction changes just the fields that it gives, within their limits, and is made whole or not at all. That it leaves entries as they were.
-- What an idempotency key does, and the limits on what's kept for it. The 100 MB for an account isn't tested: the fullest that could be made by hand took 83 MB, and 2,000 entries add about 4 MB. That leaves out requests that are under way.
+- What an idempotency key does, and the limits on what's kept for it.
 - That data from before there were villages still opens, and that old names and loans still work under today's rules.
 - The pages of `GET /loans` and `GET /villages`, and that the lists, the results and the writes give away nothing of other players.
 - That `JOIN_CODE` is read, that just its exact text passes the check, that guesses are limited, and that it's in no reply or log.
 - That the days are played on time, through crashes, disk faults and a restart with another `DAY_SECONDS`.
+
+The 100 MB for an account was measured by hand. With its keys and its other quotas full, one took 83 MB, and 2,000 entries would add about 4 MB. That leaves out requests that are under way.
 
 The model's figures are invented, and haven't been compared with measurements of real stoves.
 
