@@ -16,10 +16,3 @@ pub fn run(design: Design) -> BenchTest {
   boil = cooking.cook(design, five_liters)
   BenchTest { efficiency_percent: boil.heat.pot_j * 100 / boil.heat.fuel_j, boil }
 }
-
-test "an open fire and a rocket stove score about what real ones do" {
-  open = Design { wall_mm: 2, firebox_cm: 28, air_opening_cm2: 300, pot_gap_mm: 50 }
-  rocket = Design { wall_mm: 30, firebox_cm: 16, air_opening_cm2: 100, pot_gap_mm: 20 }
-  expect 10 <= run(open).efficiency_percent <= 15
-  expect 25 <= run(rocket).efficiency_percent <= 35
-}

@@ -9,10 +9,10 @@ test "a middling stove cooks every dish" {
   expect cook(rocket, family_pot(each(Dish.all))).doneness == :done
 }
 
-test "a tiny stove makes tea, but is too weak for ugali" {
-  tiny = Design { ..rocket, firebox_cm: 8, air_opening_cm2: 25 }
-  expect cook(tiny, family_pot(:chai)).doneness == :done
-  expect cook(tiny, family_pot(:ugali)) is Firing { doneness: :undercooked, minutes: 60, .. }
+test "a feeble stove makes tea, but is too weak for ugali" {
+  feeble = Design { ..rocket, firebox_cm: 8, air_opening_cm2: 25 }
+  expect cook(feeble, family_pot(:chai)).doneness == :done
+  expect cook(feeble, family_pot(:ugali)) is Firing { doneness: :undercooked, minutes: 60, .. }
 }
 
 test "a roaring stove is quick with tea, but scorches rice" {

@@ -3,9 +3,9 @@ import tasks
 import server/scenarios { TestClient, anonymous, move_clock, start }
 import server/two_worlds
 import ./main { build, log_in, sign_up, wait_days, with_server }
-import ./samples
+import ./samples { kuni }
 import ./stove { Design }
-import ./villages { all_rounder, lend_to_village, results_in, set_village }
+import ./villages { lend_to_village, results_in, set_village }
 
 with scenarios
 
@@ -40,7 +40,7 @@ test "the author sees every entry, best first, and a trainee sees only her own" 
     made = post_entry(bob, id, bobs.prototype)
     expect made.status() == 201
     expect made.body
-      == `{"player":"bob","name":"Moto","design":`
+      == `{"player":"bob","name":"Jiko","design":`
         + json.encode(slim)
         + `,"score":51,"households":[{"household":"naserian","percent_saved":51},`
         + `{"household":"wanjiku","percent_saved":52},{"household":"akinyi","percent_saved":51}]}`
@@ -74,7 +74,7 @@ test "an entry stays as it was, until its player hands in another or leaves" {
     expect ann.get("/villages/{id}/entries").json_at("entries") == "[{made.body}]"
 
     move_clock(clock_change)
-    worse = lend_to_village(bob, id, all_rounder)
+    worse = lend_to_village(bob, id, kuni)
     wait_days(28)
     expect board(tess, id) == ["bob 51", "ann 29"]
     expect post_entry(bob, id, worse.prototype).status() == 201
@@ -98,7 +98,7 @@ test "an entry stays as it was when its prototype is corrected" {
     expect tess.get("/villages/{id}/entries").json_at("entries") == "[{made.body}]"
 
     again = post_entry(ann, id, anns.prototype)
-    expect again.body == made.body.replace("Moto", "Kuni")
+    expect again.body == made.body.replace("Jiko", "Kuni")
 
     // The corrected stove has to earn a score of its own.
     for loan in anns.loans { expect ann.delete("/loans/{loan}").status() == 204 }

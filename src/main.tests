@@ -9,7 +9,7 @@ import server/scenarios {
 import server/two_worlds
 import ./bench
 import ./diary as diaries
-import ./samples { roaring, rocket, stay_of }
+import ./samples { kuni, roaring, rocket, stay_of }
 import ./stove { Design }
 
 pub fn with_server(scenario: fn()) { scenarios.run(main, scenario) }
@@ -27,7 +27,7 @@ fn prototype_body(name: Str, design: Design) -> Text {
   json.object().put("name", name).put("design", design).finish()
 }
 
-pub fn build(player: TestClient, name: Str = "Moto", design: Design = rocket) -> Reply {
+pub fn build(player: TestClient, name: Str = "Jiko", design: Design = rocket) -> Reply {
   player.post("/prototypes", prototype_body(name, design))
 }
 
@@ -72,7 +72,7 @@ test "a new prototype comes with its bench test" with scenarios {
 
 test "a measurement that's out of range is refused by name" with scenarios {
   with_server(() => {
-    reply = sign_up("ann").post("/prototypes", prototype_body("Moto", rocket).replace("30", "121"))
+    reply = sign_up("ann").post("/prototypes", prototype_body("Jiko", rocket).replace("30", "121"))
     expect reply.status() == 400 and reply.text_at("field") == "design.wall_mm"
   })
 }
@@ -443,8 +443,7 @@ test "a row is of the latest loan with four weeks, among those that are left" wi
   clock_change = each(0s, -1h)
   with_server(() => {
     ann = sign_up("ann")
-    all_rounder = Design { wall_mm: 35, firebox_cm: 18, air_opening_cm2: 90, pot_gap_mm: 16 }
-    prototype = build(ann, design: all_rounder).text_at("id")
+    prototype = build(ann, design: kuni).text_at("id")
     first = lend(ann, prototype, weeks: 12).text_at("id")
     wait_days(84)
     move_clock(clock_change)

@@ -1,6 +1,6 @@
 import ./cast { Original }
 import ./samples {
-  kuni, moto, roaring, rocket, sitting, stay_of, stay_with, tiny, zawadi, zawadi_on_charcoal,
+  kuni, moto, roaring, rocket, sitting, slow, stay_of, stay_with, tiny, zawadi, zawadi_on_charcoal,
 }
 import ./score
 import ./stay { Stay }
@@ -45,7 +45,6 @@ test "a scorched dish fails, and she holds that against the stove for that dish 
 
 // Githeri simmers for 120 minutes, and Wanjiku allows it 180.
 test "a pot that boils in the last minute of her hour is cooked, and not thrown out" {
-  slow = Design { wall_mm: 30, firebox_cm: 10, air_opening_cm2: 21, pot_gap_mm: 20 }
   expect month_of(:githeri, :wanjiku, slow)[0].outcome is :used(Firing { minutes: 180, .. }, _)
 }
 

@@ -1,6 +1,6 @@
 import ./cast { Original }
 import ./heat { Heat, Shares }
-import ./samples { rocket }
+import ./samples { roaring, rocket }
 
 fn sized(wall_mm: Int, firebox_cm: Int, air_opening_cm2: Int, pot_gap_mm: Int) -> Design {
   Design { wall_mm, firebox_cm, air_opening_cm2, pot_gap_mm }
@@ -20,15 +20,15 @@ fn unmet(id: Original, dish: Dish, design: Design) -> Need? {
 
 test "each need is the one that some stove fails" {
   expect unmet(:wanjiku, :chai, sized(30, 25, 150, 20)) == :pot_fits
-  expect unmet(:akinyi, :ugali, sized(30, 16, 100, 20)) == :steady_base
-  expect unmet(:naserian, :chai, sized(30, 16, 100, 20)) == :fuel_fits
+  expect unmet(:akinyi, :ugali, rocket) == :steady_base
+  expect unmet(:naserian, :chai, rocket) == :fuel_fits
   expect unmet(:wanjiku, :ugali, sized(30, 16, 20, 20)) == :enough_heat
-  expect unmet(:mwende, :rice, sized(30, 22, 200, 25)) == :gentle_heat
+  expect unmet(:mwende, :rice, roaring) == :gentle_heat
   expect unmet(:wanjiku, :chai, sized(30, 10, 60, 20)) == :ready_in_time
   expect unmet(:naserian, :chai, sized(30, 20, 100, 10)) == :clean_air
   expect unmet(:wanjiku, :githeri, sized(30, 14, 100, 20)) == :left_alone
   expect unmet(:amina, :chai, sized(30, 24, 500, 40)) == :thrift
-  expect unmet(:wanjiku, :ugali, sized(30, 16, 100, 20)) is none
+  expect unmet(:wanjiku, :ugali, rocket) is none
 }
 
 test "she checks her needs in the order that NOTES.md gives" {
@@ -53,7 +53,7 @@ test "a stove that only just fits is accepted" {
 }
 
 test "a complaint's words name the dish, the need and what was seen" {
-  expect trial(:akinyi, :fish_stew, sized(30, 16, 100, 20)).complaint()?.reason
+  expect trial(:akinyi, :fish_stew, rocket).complaint()?.reason
     == "For fish stew she needs a stove that won't tip: her 38 cm pot rocks on a base of 220 mm."
 }
 

@@ -2,12 +2,10 @@
 import tasks
 import server/scenarios { TestClient, anonymous, start }
 import ./main { build, lend_to_all, percents, results_of, sign_up, wait_days, with_server }
-import ./villages { all_rounder }
-import ./samples
+import ./samples { kuni, moto }
+import ./villages
 
 with scenarios
-
-const narrow = Design { wall_mm: 20, firebox_cm: 13, air_opening_cm2: 60, pot_gap_mm: 12 }
 
 const wider_gap = `{"design":{"pot_gap_mm":16}}`
 
@@ -26,7 +24,7 @@ fn bench_figures(reply: scenarios.Reply) -> List<Int> {
 test "a corrected name keeps the prototype's id, design, bench test and place" {
   with_server(() => {
     ann = sign_up("ann")
-    (made, second) = (build(ann, "Mtoo", narrow), build(ann, "Second"))
+    (made, second) = (build(ann, "Mtoo", moto), build(ann, "Second"))
     expect bench_figures(made) == [31, 356, 34]
 
     renamed = patch(ann, made.text_at("id"), `{"name":"Moto"}`)
@@ -38,10 +36,10 @@ test "a corrected name keeps the prototype's id, design, bench test and place" {
 test "a corrected measurement gets a new bench test, and the rest stays as it is" {
   with_server(() => {
     ann = sign_up("ann")
-    id = build(ann, "Moto", narrow).text_at("id")
+    id = build(ann, "Moto", moto).text_at("id")
     corrected = patch(ann, id, wider_gap)
     expect corrected.status() == 200 and corrected.text_at("name") == "Moto"
-    expect corrected.json_at("design") == json.encode(Design { ..narrow, pot_gap_mm: 16 })
+    expect corrected.json_at("design") == json.encode(Design { ..moto, pot_gap_mm: 16 })
     expect bench_figures(corrected) == [32, 343, 30]
     expect results_of(ann, id).int_at("bench_efficiency_percent") == 32
 
@@ -58,9 +56,9 @@ test "a corrected measurement gets a new bench test, and the rest stays as it is
 test "a stove is lent as it was corrected, and can be renamed once it has a score" {
   with_server(() => {
     ann = sign_up("ann")
-    id = build(ann, "Moto", Design { ..narrow, pot_gap_mm: 16 }).text_at("id")
-    kuni = patch(ann, id, json.object().put("name", "Kuni").put("design", all_rounder).finish())
-    expect kuni.text_at("name") == "Kuni" and bench_figures(kuni) == [30, 355, 21]
+    id = build(ann, "Moto", Design { ..moto, pot_gap_mm: 16 }).text_at("id")
+    corrected = patch(ann, id, json.object().put("name", "Kuni").put("design", kuni).finish())
+    expect corrected.text_at("name") == "Kuni" and bench_figures(corrected) == [30, 355, 21]
 
     _ = lend_to_all(ann, id)
     wait_days(28)
@@ -75,7 +73,7 @@ test "a stove is lent as it was corrected, and can be renamed once it has a scor
 test "a correction with a bad field is refused whole, by name" {
   with_server(() => {
     bob = sign_up("bob")
-    made = build(bob, "Jiko", narrow)
+    made = build(bob, "Jiko", moto)
     refusals: List<(Text, Text)> = [
       (`{"name":"Jiko 2","design":{"wall_mm":121}}`, "design.wall_mm"),
       (`{"name":"","design":{"wall_mm":30}}`, "name"),
@@ -132,7 +130,7 @@ test "a correction has the same limits as a new prototype" {
 test "someone else's prototype can't be corrected, and looks as if it didn't exist" {
   with_server(() => {
     (ann, bob) = (sign_up("ann"), sign_up("bob"))
-    made = build(bob, "Jiko", narrow)
+    made = build(bob, "Jiko", moto)
     for body in [`{"name":"Mine"}`, `{"name":null}`] {
       (theirs, unknown) = (patch(ann, made.text_at("id"), body), patch(ann, "unknown", body))
       expect theirs.status() == 404 and unknown.status() == 404 and theirs.body == unknown.body
@@ -147,7 +145,7 @@ test "someone else's prototype can't be corrected, and looks as if it didn't exi
 test "measurements can't be corrected until all of the stove's loans are deleted" {
   with_server(() => {
     ann = sign_up("ann")
-    made = build(ann, "Moto", narrow)
+    made = build(ann, "Moto", moto)
     id = made.text_at("id")
     village_id = villages.set_village(ann)
     loans = [none, some(village_id)].map(place => {
@@ -155,7 +153,7 @@ test "measurements can't be corrected until all of the stove's loans are deleted
     })
 
     // Sending the measurements that it already has changes none.
-    same = json.object().put("design", narrow).finish()
+    same = json.object().put("design", moto).finish()
     expect patch(ann, id, same).body == made.body
     expect patch(ann, id, `{"design":{"pot_gap_mm":101}}`).status() == 400
     expect patch(ann, build(ann).text_at("id"), wider_gap).status() == 200
@@ -178,13 +176,13 @@ test "measurements can't be corrected until all of the stove's loans are deleted
 test "a stove that's lent and corrected at once is lent with the design that it ends up with" {
   with_server(() => {
     ann = sign_up("ann")
-    id = build(ann, "Moto", narrow).text_at("id")
+    id = build(ann, "Moto", moto).text_at("id")
     replies = simulate(only: [], () => tasks.map_index(2, at => {
       if at == 0 { villages.lend_in(ann, none, id, "wanjiku") } else { patch(ann, id, wider_gap) }
     }))
 
     expect replies.map(reply => reply.status()) is [201, 200 | 409]
-    design = if replies[1].status() == 200 { Design { ..narrow, pot_gap_mm: 16 } } else { narrow }
+    design = if replies[1].status() == 200 { Design { ..moto, pot_gap_mm: 16 } } else { moto }
     expect ann.get("/prototypes").json_at("prototypes.0.design") == json.encode(design)
 
     wait_days(2)
@@ -196,7 +194,7 @@ test "a stove that's lent and corrected at once is lent with the design that it 
 test "whatever fails, corrections that come at once are each made whole or not at all" {
   with_server(() => {
     ann = sign_up("ann")
-    id = build(ann, "Moto", narrow).text_at("id")
+    id = build(ann, "Moto", moto).text_at("id")
     bodies = [
       `{"name":"Kuni","design":{"wall_mm":35}}`,
       `{"design":{"firebox_cm":18,"pot_gap_mm":16}}`,

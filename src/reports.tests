@@ -2,7 +2,7 @@ import server/private_rows { Private }
 import server/saved_state
 import ./cast { Original }
 import ./loan { Loan }
-import ./samples { rocket, stay_of }
+import ./samples { rocket, slow, stay_of }
 import ./state { Prototype }
 import ./stay { stale_stay }
 import ./stove { Design }
@@ -11,7 +11,7 @@ import ./stove { Design }
 // so on, in the order that they were lent.
 fn results_of(design: Design, stays: [Stay]) -> Results {
   var saved = State {}
-  saved.prototypes.put(("ann", "p"), Private("ann", Prototype { name: "Moto", design }))
+  saved.prototypes.put(("ann", "p"), Private("ann", Prototype { name: "Jiko", design }))
   for at, stay in stays {
     lent = Loan {
       prototype: "p",
@@ -29,7 +29,6 @@ fn results_of(design: Design, stays: [Stay]) -> Results {
 }
 
 test "lending again corrects a result that was played under older figures" {
-  slow = Design { wall_mm: 30, firebox_cm: 10, air_opening_cm2: 21, pot_gap_mm: 20 }
   stale = stale_stay(slow, :wanjiku)
   (before, after) = (stay_of(27, slow, :wanjiku), stay_of(28, slow, :wanjiku))
   expect results_of(slow, [stale, before]).households

@@ -17,8 +17,13 @@ pub const roaring = Design { wall_mm: 30, firebox_cm: 22, air_opening_cm2: 200, 
 // Frugal, but too slow for a hurried breakfast and too weak for ugali.
 pub const tiny = Design { wall_mm: 40, firebox_cm: 10, air_opening_cm2: 40, pot_gap_mm: 16 }
 
-// The two stoves in README.md.
+// So short of air that githeri boils only in the last minute that a cook will wait.
+pub const slow = Design { wall_mm: 30, firebox_cm: 10, air_opening_cm2: 21, pot_gap_mm: 20 }
+
+// README.md's narrow stove, which does well on the bench and tips under a large pot.
 pub const moto = Design { wall_mm: 20, firebox_cm: 13, air_opening_cm2: 60, pot_gap_mm: 12 }
+
+// README.md's all-rounder, which suits each of the original six.
 pub const kuni = Design { wall_mm: 35, firebox_cm: 18, air_opening_cm2: 90, pot_gap_mm: 16 }
 
 pub fn stay_of(days: Int, design: Design, household: Original) -> Stay {

@@ -1,7 +1,10 @@
 import ./cast { Original }
 import ./bench
-import ./samples { rocket, stay_of }
+import ./samples { kuni, rocket, stay_of }
 import ./stove { Design }
+
+// It has too little air to cook a dish.
+const choked = Design { ..rocket, air_opening_cm2: 10 }
 
 fn score_of(stays: [Stay]) -> Int? {
   var standings = Standings(cast.households().map(home => home.id))
@@ -35,18 +38,16 @@ test "a longer loan scores the same as one of four weeks" {
 
 test "the stove that wins on the bench loses in the village" {
   bench_winner = Design { wall_mm: 35, firebox_cm: 8, air_opening_cm2: 30, pot_gap_mm: 16 }
-  all_rounder = Design { wall_mm: 35, firebox_cm: 18, air_opening_cm2: 90, pot_gap_mm: 16 }
-  expect bench.run(bench_winner).efficiency_percent > bench.run(all_rounder).efficiency_percent
+  expect bench.run(bench_winner).efficiency_percent > bench.run(kuni).efficiency_percent
   expect village_score(bench_winner) == 0
-  expect village_score(all_rounder) == 41
+  expect village_score(kuni) == 41
 }
 
 test "a stove that only spoils dishes scores below zero" {
-  expect village_score(Design { ..rocket, air_opening_cm2: 10 }) is some(mean) and mean < 0
+  expect village_score(choked) is some(mean) and mean < 0
 }
 
 test "a percentage and the score are rounded toward zero, for a loss as for a gain" {
-  choked = Design { ..rocket, air_opening_cm2: 10 }
   (chebet, amina) = (stay_of(28, choked, :chebet), stay_of(28, choked, :amina))
   expect scored_total(chebet) is Tally { saved_g: 0, wasted_g: 6_240, usual_g: 48_271, .. }
   expect percent_saved(chebet) == -12                                    // from -12.93

@@ -33,7 +33,7 @@ fn add_prototype(
   edit state: State,
   owner: Str,
   number: Int,
-  name: PrototypeName = "Moto",
+  name: PrototypeName = "Jiko",
   design: Design = rocket,
 ) {
   state.prototypes.put((owner, "{number}"), Private(owner, Prototype { name, design }))
@@ -67,7 +67,7 @@ test "a player can change only their own prototypes" {
   expect broken_rule("bo", state => add_prototype(edit state, "ann", 0, "Mine"))
     == "a player can change only their own prototypes"
 
-  planted = Private("ann", Prototype { name: "Moto", design: rocket })
+  planted = Private("ann", Prototype { name: "Jiko", design: rocket })
   expect not is_allowed("bo", state => state.prototypes.insert(("bo", "1"), planted))
 }
 
@@ -224,7 +224,7 @@ test "a new village's text is fit to read" {
 // What Ann's rocket stove earns in four weeks with Wanjiku.
 const fair_entry = Entry {
   player: "ann",
-  name: "Moto",
+  name: "Jiko",
   design: rocket,
   score: 46,
   households: [Saving { household: "wanjiku", percent_saved: 46 }],

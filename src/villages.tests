@@ -3,7 +3,7 @@ import tasks
 import server/scenarios { TestClient, anonymous, start }
 import ./cast
 import ./main { build, has_score, percents, sign_up, wait_days, waiting_for, with_server }
-import ./samples { village_body }
+import ./samples { kuni, moto, village_body }
 import ./stove { Design }
 import ./prototypes
 
@@ -245,8 +245,6 @@ test "a player can keep 20 villages, even if two come at once" {
   })
 }
 
-pub const all_rounder = Design { wall_mm: 35, firebox_cm: 18, air_opening_cm2: 90, pot_gap_mm: 16 }
-
 pub fn lend_in(
   player: TestClient,
   village_id: Text?,
@@ -260,11 +258,7 @@ pub fn lend_in(
 // A prototype, and its loans of four weeks to each of a village's households.
 pub data Exercise { prototype: Text, loans: List<Text> }
 
-pub fn lend_to_village(
-  player: TestClient,
-  village_id: Str,
-  design: Design = all_rounder,
-) -> Exercise {
+pub fn lend_to_village(player: TestClient, village_id: Str, design: Design = kuni) -> Exercise {
   prototype = build(player, design: design).text_at("id")
   shown = player.get("/villages/{village_id}")
   loans = List.filled_by(shown.int_at("households.size"), at => {
@@ -355,8 +349,7 @@ test "loans play on when their village is deleted, and their results can still b
   with_server(() => {
     (tess, ann, bob) = (sign_up("tess"), sign_up("ann"), sign_up("bob"))
     id = set_village(tess)
-    narrow = Design { wall_mm: 20, firebox_cm: 13, air_opening_cm2: 60, pot_gap_mm: 12 }
-    Exercise { prototype, loans } = lend_to_village(bob, id, narrow)
+    Exercise { prototype, loans } = lend_to_village(bob, id, moto)
     unlent = build(bob).text_at("id")
     wait_days(10)
 
