@@ -2,18 +2,16 @@
 import tasks
 import server/scenarios { TestClient, anonymous, move_clock, start }
 import server/two_worlds
-import ./main { build, log_in, sign_up, wait_days, with_server }
-import ./samples { kuni }
+import ./samples { kuni, tea_drinker }
+import ./scenes {
+  build, lend_to_village, log_in, patch, post_entry, results_of, set_village, sign_up, wait_days,
+  with_server,
+}
 import ./stove { Design }
-import ./villages { lend_to_village, results_in, set_village }
 
 with scenarios
 
 const slim = Design { wall_mm: 35, firebox_cm: 17, air_opening_cm2: 90, pot_gap_mm: 12 }
-
-pub fn post_entry(player: TestClient, village_id: Str, prototype: Str) -> scenarios.Reply {
-  player.post("/villages/{village_id}/entries", json.object().put("prototype", prototype).finish())
-}
 
 // Each entry that this player sees, as in "ann 29".
 fn board(player: TestClient, village_id: Str) -> List<Text> {
@@ -54,7 +52,7 @@ test "the author sees every entry, best first, and a trainee sees only her own" 
 
     loan = "/loans/{anns.loans[0]}"
     for path in [loan, "{loan}/diary", "{loan}/days/1"] { expect tess.get(path).status() == 404 }
-    expect results_in(tess, id, anns.prototype).status() == 404
+    expect results_of(tess, anns.prototype, id).status() == 404
   })
 }
 
@@ -91,10 +89,9 @@ test "an entry stays as it was when its prototype is corrected" {
     (tess, ann) = (sign_up("tess"), sign_up("ann"))
     id = set_village(tess)
     anns = lend_to_village(ann, id)
-    prototype = "/prototypes/{anns.prototype}"
     wait_days(28)
     made = post_entry(ann, id, anns.prototype)
-    expect ann.patch(prototype, `{"name":"Kuni"}`).status() == 200
+    expect patch(ann, anns.prototype, `{"name":"Kuni"}`).status() == 200
     expect tess.get("/villages/{id}/entries").json_at("entries") == "[{made.body}]"
 
     again = post_entry(ann, id, anns.prototype)
@@ -102,7 +99,7 @@ test "an entry stays as it was when its prototype is corrected" {
 
     // The corrected stove has to earn a score of its own.
     for loan in anns.loans { expect ann.delete("/loans/{loan}").status() == 204 }
-    expect ann.patch(prototype, `{"design":{"wall_mm":2}}`).status() == 200
+    expect patch(ann, anns.prototype, `{"design":{"wall_mm":2}}`).status() == 200
     expect post_entry(ann, id, anns.prototype).text_at("error") == "not_scored"
     expect tess.get("/villages/{id}/entries").json_at("entries") == "[{again.body}]"
   })
@@ -144,7 +141,7 @@ test "a village that's deleted while stoves are handed in takes its entries with
     for at, player in trainees {
       expect player.get("/villages/{id}/entries").status() == 404
       expect post_entry(player, id, prototypes[at]).status() == 404
-      expect results_in(player, id, prototypes[at]).int_at("score") == 29
+      expect results_of(player, prototypes[at], id).int_at("score") == 29
     }
   })
 }
@@ -153,7 +150,7 @@ test "another trainee can't tell that Ann has handed in" {
   set_time_limit(3m)
   two_worlds.run(with_server, worlds => {
     (tess, ann, bob) = (sign_up("tess"), sign_up("ann"), sign_up("bob"))
-    id = set_village(tess, [samples.tea_drinker("zawadi")])
+    id = set_village(tess, [tea_drinker("zawadi")])
     prototype = lend_to_village(ann, id).prototype
     _ = build(bob)
     _ = log_in("bob")  // Otherwise Bob is made to log in with Tess's password.

@@ -1,12 +1,12 @@
 // Scenes of what the server keeps for a player's idempotency keys.
-import json
 import tasks
 import server/scenarios { Reply, TestClient, day, start, stored_rows, wait }
-import ./main { build, log_in, sign_up, wait_days, with_server }
 import ./samples { tea_drinker, village_body }
+import ./scenes {
+  build, lend, lend_to_village, log_in, new_name, patch, post_entry, set_village, sign_up,
+  wait_days, with_server,
+}
 import ./village { Household }
-import ./villages { lend_in }
-import ./entries
 
 with scenarios
 
@@ -41,8 +41,8 @@ test "whatever a player makes and deletes, she leaves only a little for each key
     by_key = List.filled_by(8, at => keyed(ann, "{at}" + "k".repeat(key_length)))
     village_id = by_key[0].post("/villages", village_of(count, story_length)).text_at("id")
     prototype = build(by_key[1]).text_at("id")
-    expect rename(by_key[2], prototype, "🔥".repeat(80)).status() == 200
-    loan = lend_in(by_key[3], village_id, prototype, "a").text_at("id")
+    expect patch(by_key[2], prototype, new_name("🔥".repeat(80))).status() == 200
+    loan = lend(by_key[3], prototype, "a", village_id).text_at("id")
     expect by_key[4].post("/loans/{loan}/recall", "").status() == 200
     for at, path in ["/loans/{loan}", "/prototypes/{prototype}", "/villages/{village_id}"] {
       expect by_key[5 + at].delete(path).status() == 204
@@ -53,17 +53,13 @@ test "whatever a player makes and deletes, she leaves only a little for each key
   })
 }
 
-fn rename(player: TestClient, prototype: Str, name: Str) -> Reply {
-  player.patch("/prototypes/{prototype}", json.object().put("name", name).finish())
-}
-
 test "a player's keys run out for a day, and nobody else's do" {
   set_time_limit(3m)
   with_server(() => {
     (ann, bob) = (sign_up("ann"), sign_up("bob"))
     id = build(ann).text_at("id")
     for at in 1..keys_in_a_day {
-      expect rename(keyed(ann, "{at}"), id, "{at}").status() == 200
+      expect patch(keyed(ann, "{at}"), id, new_name("{at}")).status() == 200
     }
 
     last_two = tasks.map_index(2, at => build(keyed(ann, "last {at}")).status())
@@ -78,7 +74,7 @@ test "a player's keys run out for a day, and nobody else's do" {
     expect stored_bytes() == before
 
     // A repeat is still answered, and still isn't done again.
-    expect rename(keyed(ann, "1"), id, "1").text_at("name") == "1"
+    expect patch(keyed(ann, "1"), id, new_name("1")).text_at("name") == "1"
     expect ann.get("/prototypes").text_at("prototypes.0.name") == "{keys_in_a_day - 1}"
     expect build(ann).status() == 201 and build(keyed(bob, "another")).status() == 201
 
@@ -133,11 +129,11 @@ test "the largest entry's reply is kept for a repeat" {
   with_server(() => {
     ann = sign_up("a".repeat(64))
     households = List.filled_by(12, at => tea_drinker("a".repeat(20 - at) + "b".repeat(at)))
-    village_id = villages.set_village(ann, households)
-    prototype = villages.lend_to_village(ann, village_id).prototype
-    expect rename(ann, prototype, "🔥".repeat(80)).status() == 200
+    village_id = set_village(ann, households)
+    prototype = lend_to_village(ann, village_id).prototype
+    expect patch(ann, prototype, new_name("🔥".repeat(80))).status() == 200
     wait_days(28)
-    replies = [1, 2].map(_ => entries.post_entry(keyed(ann, "once"), village_id, prototype))
+    replies = [1, 2].map(_ => post_entry(keyed(ann, "once"), village_id, prototype))
     expect replies[1].status() == 201 and replies[1].body == replies[0].body
   })
 }

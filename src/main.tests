@@ -9,49 +9,12 @@ import server/scenarios {
 import server/two_worlds
 import ./bench
 import ./diary as diaries
-import ./samples { kuni, roaring, rocket, stay_of }
+import ./samples { kuni, original_six, roaring, rocket, stay_of, tea_drinker }
+import ./scenes {
+  build, expected_total, has_score, lend, lend_to_all, log_in, new_loan, percents, post_entry,
+  prototype_body, results_of, set_village, sign_up, wait_days, waiting_for, with_server,
+}
 import ./stove { Design }
-
-pub fn with_server(scenario: fn()) { scenarios.run(main, scenario) }
-
-pub fn sign_up(name: Str) -> TestClient {
-  as_user(name).with_login(anonymous().post("/join", "name={name}&password={name}+password", :form))
-}
-
-pub fn log_in(name: Str) -> TestClient {
-  as_user(name)
-    .with_login(anonymous().post("/login", "name={name}&password={name}+password", :form))
-}
-
-fn prototype_body(name: Str, design: Design) -> Text {
-  json.object().put("name", name).put("design", design).finish()
-}
-
-pub fn build(player: TestClient, name: Str = "Jiko", design: Design = rocket) -> Reply {
-  player.post("/prototypes", prototype_body(name, design))
-}
-
-fn lend(player: TestClient, prototype: Str, household: Str = "wanjiku", weeks: Int = 1) -> Reply {
-  body = json.object().put("prototype", prototype).put("household", household).put("weeks", weeks)
-  player.post("/loans", body.finish())
-}
-
-// Builds a stove and lends it, and returns the loan's path.
-fn new_loan(
-  player: TestClient,
-  design: Design = rocket,
-  household: Str = "wanjiku",
-  weeks: Int = 1,
-) -> Text {
-  prototype = build(player, design: design).text_at("id")
-  "/loans/{lend(player, prototype, household, weeks).text_at("id")}"
-}
-
-// The extra second lets the job run.
-pub fn wait_days(days: Int) { wait(10s * days + 1s) }
-
-// The totals that an undisturbed loan of the rocket stove to Wanjiku has after this many days.
-fn expected_total(days: Int) -> Text { json.encode(stay_of(days, rocket, :wanjiku).tally()) }
 
 test "anyone can read about the households" with scenarios {
   with_server(() => {
@@ -159,8 +122,8 @@ test "the pages of loans have each of a player's own once, newest first" with sc
     (anns, bos) = (build(ann).text_at("id"), build(bo).text_at("id"))
     ids = ["wanjiku", "akinyi", "naserian", "mwende", "amina"]
       .map(household => {
-        expect lend(bo, bos, household).status() == 201
-        lend(ann, anns, household).text_at("id")
+        expect lend(bo, bos, household, weeks: 1).status() == 201
+        lend(ann, anns, household, weeks: 1).text_at("id")
       })
       .reversed()
 
@@ -176,7 +139,7 @@ test "the pages of loans have each of a player's own once, newest first" with sc
 
     // It keeps its place though loans come and go, days pass and the server restarts.
     expect ann.delete("/loans/{ids[1]}").status() == 204
-    expect lend(ann, anns, "chebet").status() == 201
+    expect lend(ann, anns, "chebet", weeks: 1).status() == 201
     wait_days(1)
     start([])
     expect loan_pages(ann, 2, next).flat_map(page => page) == ids[2..]
@@ -188,7 +151,8 @@ test "a household takes one stove at a time from each player, even if two come a
   with_server(() => {
     (ann, bo) = (sign_up("ann"), sign_up("bo"))
     prototype = build(ann).text_at("id")
-    statuses = simulate(only: [], () => tasks.map_index(2, _ => lend(ann, prototype).status()))
+    statuses =
+      simulate(only: [], () => tasks.map_index(2, _ => lend(ann, prototype, weeks: 1).status()))
     expect statuses.sorted() == [201, 409]
     expect lend(ann, prototype).text_at("error") == "household_busy"
     expect lend(ann, prototype, "amina").status() == 201
@@ -347,7 +311,7 @@ test "a prototype's results come from its own loans" with scenarios {
     _ = new_loan(ann, roaring, "akinyi", weeks: 4)
     wait_days(28)
 
-    results = ann.get("/prototypes/{prototype}/results")
+    results = results_of(ann, prototype)
     expect results.int_at("households.size") == 2
     expect results.json_at("households.0.total") == expected_total(28)
     expect results.int_at("households.1.percent_saved") == 0
@@ -362,41 +326,18 @@ test "the results leave out a loan's fifth week, and don't score a short loan" w
     ann = sign_up("ann")
     prototype = build(ann).text_at("id")
     for (household, weeks) in [("wanjiku", 5), ("chebet", 3)] {
-      _ = lend(ann, prototype, household, weeks)
+      _ = lend(ann, prototype, household, weeks: weeks)
     }
 
     wait_days(35)
 
-    results = ann.get("/prototypes/{prototype}/results")
+    results = results_of(ann, prototype)
     expect results.json_at("households.0.total") == expected_total(28)
     expect [0, 1].map(at => results.json_at("households.{at}.is_scored")) == ["true", "false"]
     expect results.int_at("households.1.percent_saved") > 6
-    expect waiting_for(results) == village[1..] and not has_score(results)
+    expect waiting_for(results) == original_six[1..] and not has_score(results)
   })
 }
-
-const village: List<Text> = ["wanjiku", "akinyi", "naserian", "mwende", "amina", "chebet"]
-
-// Lends a prototype to each of these households for four weeks, and returns the loans' ids.
-pub fn lend_to_all(player: TestClient, prototype: Str, households: [Text] = village) -> List<Text> {
-  households.map(household => lend(player, prototype, household, weeks: 4).text_at("id"))
-}
-
-pub fn results_of(player: TestClient, prototype: Str) -> Reply {
-  player.get("/prototypes/{prototype}/results")
-}
-
-pub fn percents(results: Reply) -> List<Int> {
-  List.filled_by(results.int_at("households.size"), at => {
-    results.int_at("households.{at}.percent_saved")
-  })
-}
-
-pub fn waiting_for(results: Reply) -> List<Text> {
-  json.decode<List<Text>>(results.json_at("waiting_for"))
-}
-
-pub fn has_score(results: Reply) -> Bool { results.body.contains(`"score":`) }
 
 test "throwing away bad results doesn't earn a score" with scenarios {
   with_server(() => {
@@ -404,12 +345,12 @@ test "throwing away bad results doesn't earn a score" with scenarios {
     uneven = Design { wall_mm: 68, firebox_cm: 20, air_opening_cm2: 216, pot_gap_mm: 36 }
     prototype = build(ann, design: uneven).text_at("id")
     unlent = results_of(ann, prototype)
-    expect percents(unlent) == [] and waiting_for(unlent) == village and not has_score(unlent)
+    expect percents(unlent) == [] and waiting_for(unlent) == original_six and not has_score(unlent)
 
     loans = lend_to_all(ann, prototype)
     wait_days(27)
     early = results_of(ann, prototype)
-    expect percents(early).size == 6 and waiting_for(early) == village and not has_score(early)
+    expect percents(early).size == 6 and waiting_for(early) == original_six and not has_score(early)
 
     wait_days(1)
     whole = results_of(ann, prototype)
@@ -475,7 +416,8 @@ test "with no loan of four weeks, a row is of the latest of the longest" with sc
 
     results = results_of(ann, prototype)
     expect results.text_at("households.0.loan") == loans[1]
-    expect results.json_at("households.0.is_scored") == "false" and waiting_for(results) == village
+    expect results.json_at("households.0.is_scored") == "false"
+      and waiting_for(results) == original_six
   })
 }
 
@@ -496,14 +438,14 @@ fn set_up_player(name: Str) -> Customer {
   (owner, spare) = (sign_up(name), log_in(name))
   prototype = build(owner, name).text_at("id")
   _ = build(owner, name)  // This one has no loans, so it can be deleted.
-  village_id = villages.set_village(owner, [samples.tea_drinker(name)])
-  _ = villages.lend_in(owner, village_id, prototype, name)
+  village_id = set_village(owner, [tea_drinker(name)])
+  _ = lend(owner, prototype, name, village_id)
 
   // The loans overlap, since DELETE /me needs a password ten minutes after logging in.
   wait_days(21)
   _ = lend(owner, prototype, weeks: 2)
   wait_days(7)
-  _ = entries.post_entry(owner, village_id, prototype)
+  _ = post_entry(owner, village_id, prototype)
   Customer { people: [owner], leavers: [(spare, spare.new_request("POST", "/logout", ""))] }
 }
 
@@ -533,7 +475,7 @@ test "nobody else can tell that Ann has built and lent a stove" with scenarios {
     _ = worlds.secretly(
       owner: ann,
       outsiders: [bo, anonymous()],
-      () => lend(ann, build(ann).text_at("id"), "amina"),
+      () => lend(ann, build(ann).text_at("id"), "amina", weeks: 1),
     )
 
     _ = bo.delete("/prototypes/{build(bo).text_at("id")}")  // This shows how to call that route.

@@ -1,17 +1,15 @@
 // Scenes of correcting a prototype.
 import tasks
 import server/scenarios { TestClient, anonymous, start }
-import ./main { build, lend_to_all, percents, results_of, sign_up, wait_days, with_server }
-import ./samples { kuni, moto }
-import ./villages
+import ./samples { bad_names, kuni, moto, odd_names, stay_of }
+import ./scenes {
+  build, lend, lend_to_all, new_name, patch, percents, results_of, set_village, sign_up, wait_days,
+  with_server,
+}
 
 with scenarios
 
 const wider_gap = `{"design":{"pot_gap_mm":16}}`
-
-fn patch(player: TestClient, id: Str, body: Str) -> scenarios.Reply {
-  player.patch("/prototypes/{id}", body)
-}
 
 // The player's first prototype, as her list shows it.
 fn first_listed(player: TestClient) -> Text { player.get("/prototypes").json_at("prototypes.0") }
@@ -77,7 +75,7 @@ test "a correction with a bad field is refused whole, by name" {
     refusals: List<(Text, Text)> = [
       (`{"name":"Jiko 2","design":{"wall_mm":121}}`, "design.wall_mm"),
       (`{"name":"","design":{"wall_mm":30}}`, "name"),
-      (json.object().put("name", "a".repeat(81)).finish(), "name"),
+      (new_name("a".repeat(81)), "name"),
       (`{"name":null}`, "name"),
       (`{"design":null}`, "design"),
       (`{"design":16}`, "design"),
@@ -108,7 +106,7 @@ test "a correction has the same limits as a new prototype" {
     ann = sign_up("ann")
     id = build(ann).text_at("id")
     for name in ["a", "🔥".repeat(80)] {
-      expect patch(ann, id, json.object().put("name", name).finish()).text_at("name") == name
+      expect patch(ann, id, new_name(name)).text_at("name") == name
     }
 
     for (field, least, most) in [
@@ -147,10 +145,8 @@ test "measurements can't be corrected until all of the stove's loans are deleted
     ann = sign_up("ann")
     made = build(ann, "Moto", moto)
     id = made.text_at("id")
-    village_id = villages.set_village(ann)
-    loans = [none, some(village_id)].map(place => {
-      villages.lend_in(ann, place, id, "wanjiku").text_at("id")
-    })
+    village_id = set_village(ann)
+    loans = [none, some(village_id)].map(place => { lend(ann, id, "wanjiku", place).text_at("id") })
 
     // Sending the measurements that it already has changes none.
     same = json.object().put("design", moto).finish()
@@ -178,7 +174,7 @@ test "a stove that's lent and corrected at once is lent with the design that it 
     ann = sign_up("ann")
     id = build(ann, "Moto", moto).text_at("id")
     replies = simulate(only: [], () => tasks.map_index(2, at => {
-      if at == 0 { villages.lend_in(ann, none, id, "wanjiku") } else { patch(ann, id, wider_gap) }
+      if at == 0 { lend(ann, id, "wanjiku") } else { patch(ann, id, wider_gap) }
     }))
 
     expect replies.map(reply => reply.status()) is [201, 200 | 409]
@@ -187,7 +183,7 @@ test "a stove that's lent and corrected at once is lent with the design that it 
 
     wait_days(2)
     expect results_of(ann, id).json_at("households.0.total")
-      == json.encode(samples.stay_of(2, design, :wanjiku).tally())
+      == json.encode(stay_of(2, design, :wanjiku).tally())
   })
 }
 
@@ -232,16 +228,13 @@ test "a player who has 1,000 prototypes can correct one" {
   })
 }
 
-pub const bad_names: List<Text> = [" ", "\u{a0}", "a\u{0}b", "a\nb", "\u{1b}[2Jx"]
-pub const odd_names: List<Text> = [" Jiko la Wanjirũ ", "🔥"]
-
 test "a prototype's name can't be blank or have control characters, and is kept as it was sent" {
   with_server(() => {
     ann = sign_up("ann")
     made = build(ann)
     id = made.text_at("id")
     for name in bad_names {
-      for reply in [build(ann, name), patch(ann, id, json.object().put("name", name).finish())] {
+      for reply in [build(ann, name), patch(ann, id, new_name(name))] {
         expect reply.status() == 400 and reply.text_at("field") == "name"
       }
     }
@@ -249,7 +242,7 @@ test "a prototype's name can't be blank or have control characters, and is kept 
     expect ann.get("/prototypes").json_at("prototypes") == "[{made.body}]"
     for at, name in odd_names {
       expect build(ann, name).status() == 201
-      expect patch(ann, id, json.object().put("name", name).finish()).status() == 200
+      expect patch(ann, id, new_name(name)).status() == 200
       listed = ann.get("/prototypes")
       expect [0, at + 1].all(row => listed.text_at("prototypes.{row}.name") == name)
     }

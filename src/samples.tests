@@ -1,4 +1,4 @@
-// Stoves, stays and villages that several modules' tests use.
+// Stoves, stays, households and names that several modules' tests use.
 import json
 import ./cast { Original }
 import ./cooking { Firing }
@@ -71,6 +71,18 @@ pub fn sitting(mealtime: Mealtime, dish: Dish, minutes: Int, away: Int = 0) -> S
   Sitting { mealtime, dishes: [habit] }
 }
 
+pub const original_six: List<Text> = ["wanjiku", "akinyi", "naserian", "mwende", "amina", "chebet"]
+
+pub const small_pots: List<Household> = [
+  Household { ..cast.household(:naserian), people: 2 },
+  Household { ..cast.household(:wanjiku), people: 1 },
+  cast.household(:akinyi),
+]
+
 pub fn village_body(households: [Household], name: Str = "Small pots") -> Text {
   json.object().put("name", name).put("households", households).finish()
 }
+
+// Names that are refused, and unusual ones that are accepted.
+pub const bad_names: List<Text> = [" ", "\u{a0}", "a\u{0}b", "a\nb", "\u{1b}[2Jx"]
+pub const odd_names: List<Text> = [" Jiko la Wanjirũ ", "🔥"]

@@ -2,25 +2,15 @@
 import tasks
 import server/scenarios { TestClient, anonymous, start }
 import ./cast
-import ./main { build, has_score, percents, sign_up, wait_days, waiting_for, with_server }
-import ./samples { kuni, moto, village_body }
-import ./stove { Design }
-import ./prototypes
+import ./samples { bad_names, moto, odd_names, small_pots, village_body }
+import ./scenes {
+  Exercise, build, has_score, lend, lend_to_village, percents, results_of, set_village, sign_up,
+  wait_days, waiting_for, with_server,
+}
 
 with scenarios
 
 const wanjiku = cast.household(:wanjiku)
-
-pub const small_pots: List<Household> = [
-  Household { ..cast.household(:naserian), people: 2 },
-  Household { ..wanjiku, people: 1 },
-  cast.household(:akinyi),
-]
-
-// Returns the new village's id.
-pub fn set_village(author: TestClient, households: [Household] = small_pots) -> Text {
-  author.post("/villages", village_body(households)).text_at("id")
-}
 
 fn listed(page: scenarios.Reply) -> List<Text> {
   List.filled_by(page.int_at("villages.size"), at => page.text_at("villages.{at}.id"))
@@ -140,7 +130,7 @@ fn with_old_stove_named(name: Str) -> Household {
 test "a village's names can't be blank, and neither they nor its stories have control characters" {
   with_server(() => {
     tess = sign_up("tess")
-    for name in prototypes.bad_names {
+    for name in bad_names {
       expect refused_field(tess, village_body([wanjiku], name)) == "name"
       expect refused_field(tess, village_body([with_old_stove_named(name)]))
         == "households[0].old_stove.name"
@@ -151,7 +141,7 @@ test "a village's names can't be blank, and neither they nor its stories have co
     expect refused_field(tess, village_body([cast.household(:amina), with_old_stove_named(" ")]))
       == "households[1].old_stove.name"
 
-    for name in prototypes.odd_names {
+    for name in odd_names {
       for story in ["", "a\nb", " \t\r\n"] {
         households = [Household { ..with_old_stove_named(name), story }]
         id = tess.post("/villages", village_body(households, name)).text_at("id")
@@ -245,67 +235,41 @@ test "a player can keep 20 villages, even if two come at once" {
   })
 }
 
-pub fn lend_in(
-  player: TestClient,
-  village_id: Text?,
-  prototype: Str,
-  household: Str,
-) -> scenarios.Reply {
-  body = json.object().put("prototype", prototype).put("village", village_id)
-  player.post("/loans", body.put("household", household).finish())
-}
-
-// A prototype, and its loans of four weeks to each of a village's households.
-pub data Exercise { prototype: Text, loans: List<Text> }
-
-pub fn lend_to_village(player: TestClient, village_id: Str, design: Design = kuni) -> Exercise {
-  prototype = build(player, design: design).text_at("id")
-  shown = player.get("/villages/{village_id}")
-  loans = List.filled_by(shown.int_at("households.size"), at => {
-    lend_in(player, village_id, prototype, shown.text_at("households.{at}.id")).text_at("id")
-  })
-
-  Exercise { prototype, loans }
-}
-
-pub fn results_in(player: TestClient, village_id: Str, prototype: Str) -> scenarios.Reply {
-  player.get("/prototypes/{prototype}/results?village={village_id}")
-}
-
 test "a village's results are about its own households, and no others with their ids" {
   with_server(() => {
     (tess, ann) = (sign_up("tess"), sign_up("ann"))
     (small, other) = (set_village(tess), set_village(tess))
     Exercise { prototype, loans } = lend_to_village(ann, small)
-    original = lend_in(ann, none, prototype, "wanjiku")
+    to_original = json.object().put("prototype", prototype).put("household", "wanjiku")
+    original = ann.post("/loans", to_original.put<Text?>("village", none).finish())
     expect original.status() == 201 and not original.contains("village")
     expect ann.get("/loans/{loans[0]}").text_at("village") == small
-    expect lend_in(ann, other, prototype, "wanjiku").status() == 201
+    expect lend(ann, prototype, "wanjiku", other).status() == 201
 
-    busy = lend_in(ann, small, prototype, "wanjiku")
+    busy = lend(ann, prototype, "wanjiku", small)
     expect busy.status() == 409 and busy.text_at("error") == "household_busy"
-    expect lend_in(tess, small, build(tess).text_at("id"), "wanjiku").status() == 201
-    stranger = lend_in(ann, small, prototype, "chebet")
+    expect lend(tess, build(tess).text_at("id"), "wanjiku", small).status() == 201
+    stranger = lend(ann, prototype, "chebet", small)
     expect stranger.status() == 400 and stranger.text_at("field") == "household"
     for unknown in ["nowhere", ""] {
-      expect lend_in(ann, unknown, prototype, "amina").status() == 404
-      expect results_in(ann, unknown, prototype).status() == 404
+      expect lend(ann, prototype, "amina", unknown).status() == 404
+      expect results_of(ann, prototype, unknown).status() == 404
     }
 
     wait_days(27)
-    early = results_in(ann, small, prototype)
+    early = results_of(ann, prototype, small)
     expect waiting_for(early) == ["naserian", "wanjiku", "akinyi"] and not has_score(early)
 
     wait_days(1)
-    results = results_in(ann, small, prototype)
+    results = results_of(ann, prototype, small)
     expect percents(results) == [18, 19, 52] and results.int_at("score") == 29
     expect [0, 1, 2].map(at => results.text_at("households.{at}.loan"))[..] == loans
 
-    partial = results_in(ann, other, prototype)
+    partial = results_of(ann, prototype, other)
     expect percents(partial) == [19] and not has_score(partial)
     expect waiting_for(partial) == ["naserian", "akinyi"]
 
-    six = ann.get("/prototypes/{prototype}/results")
+    six = results_of(ann, prototype)
     expect percents(six) == [51] and not has_score(six)
     expect waiting_for(six) == ["akinyi", "naserian", "mwende", "amina", "chebet"]
   })
@@ -316,10 +280,10 @@ test "exact copies of the six play just as they do" {
     tess = sign_up("tess")
     copies = set_village(tess, cast.households())
     Exercise { prototype, loans } = lend_to_village(tess, copies)
-    originals = cast.households().map(home => lend_in(tess, none, prototype, home.id).text_at("id"))
+    originals = cast.households().map(home => lend(tess, prototype, home.id).text_at("id"))
     wait_days(28)
 
-    results = results_in(tess, copies, prototype)
+    results = results_of(tess, prototype, copies)
     expect percents(results) == [51, 52, 51, 29, 31, 34] and results.int_at("score") == 41
     for at, loan in loans {
       expect tess.get("/loans/{loan}/diary").body == tess.get("/loans/{originals[at]}/diary").body
@@ -336,7 +300,7 @@ test "a household can go without lunch" {
     prototype = lend_to_village(tess, id).prototype
     wait_days(28)
 
-    results = results_in(tess, id, prototype)
+    results = results_of(tess, prototype, id)
     expect ["meals", "used", "usual_g", "saved_g"].map(
       figure => results.int_at("households.0.total.{figure}")
     ) == [56, 56, 47_319, 24_684]
@@ -360,22 +324,22 @@ test "loans play on when their village is deleted, and their results can still b
     expect pages.map(page => bob.get(page).body) == before
 
     anns = build(ann).text_at("id")
-    expect lend_in(ann, id, anns, "wanjiku").status() == 404
-    expect results_in(ann, id, anns).status() == 404
+    expect lend(ann, anns, "wanjiku", id).status() == 404
+    expect results_of(ann, anns, id).status() == 404
 
     start([])
     wait_days(18)
-    results = results_in(bob, id, prototype)
+    results = results_of(bob, prototype, id)
     expect percents(results) == [0, 48, 13] and results.int_at("score") == 20
     for loan in loans {
       expect bob.get("/loans/{loan}/diary").int_at("weeks.size") == 4
     }
 
-    expect lend_in(bob, id, prototype, "wanjiku").status() == 404
+    expect lend(bob, prototype, "wanjiku", id).status() == 404
 
     // The village is still its three households, however few of the loans are left.
     expect bob.delete("/loans/{loans[0]}").status() == 204
-    partial = results_in(bob, id, prototype)
+    partial = results_of(bob, prototype, id)
     expect waiting_for(partial) == ["naserian"] and not has_score(partial)
   })
 }
