@@ -3,7 +3,7 @@ import tasks
 import server/scenarios { Reply, TestClient, day, start, stored_rows, wait }
 import ./samples { tea_drinker, village_body }
 import ./scenes {
-  build, lend, lend_to_village, log_in, new_name, patch, post_entry, set_village, sign_up,
+  build, lend_to_village, log_in, new_name, patch, post_entry, post_loan, set_village, sign_up,
   wait_days, with_server,
 }
 import ./village { Household }
@@ -42,7 +42,7 @@ test "whatever a player makes and deletes, she leaves only a little for each key
     village_id = by_key[0].post("/villages", village_of(count, story_length)).text_at("id")
     prototype = build(by_key[1]).text_at("id")
     expect patch(by_key[2], prototype, new_name("🔥".repeat(80))).status() == 200
-    loan = lend(by_key[3], prototype, "a", village_id).text_at("id")
+    loan = post_loan(by_key[3], prototype, "a", village_id).text_at("id")
     expect by_key[4].post("/loans/{loan}/recall", "").status() == 200
     for at, path in ["/loans/{loan}", "/prototypes/{prototype}", "/villages/{village_id}"] {
       expect by_key[5 + at].delete(path).status() == 204

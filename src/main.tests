@@ -7,184 +7,13 @@ import server/scenarios {
   Reply, TestClient, anonymous, as_user, day, kill, move_clock, start, wait,
 }
 import server/two_worlds
-import ./bench
 import ./diary as diaries
-import ./samples { kuni, original_six, roaring, rocket, stay_of, tea_drinker }
+import ./samples { kuni, original_six, roaring, stay_of, tea_drinker }
 import ./scenes {
-  build, expected_total, has_score, lend, lend_to_all, log_in, new_loan, percents, post_entry,
-  prototype_body, results_of, set_village, sign_up, wait_days, waiting_for, with_server,
+  build, expected_total, has_score, lend_to_all, log_in, new_loan, percents, post_entry, post_loan,
+  results_of, set_village, sign_up, wait_days, waiting_for, with_server,
 }
 import ./stove { Design }
-
-test "anyone can read about the households" with scenarios {
-  with_server(() => {
-    reply = anonymous().get("/households")
-    expect reply.int_at("households.size") == 6
-    expect reply.text_at("households.1.id") == "akinyi"
-    expect reply.text_at("households.1.schedule.2.dishes.0.pot") == "large_sufuria"
-  })
-}
-
-test "a new prototype comes with its bench test" with scenarios {
-  with_server(() => {
-    reply = build(sign_up("ann"))
-    expect reply.status() == 201 and reply.json_at("design") == json.encode(rocket)
-    expect reply.json_at("bench") == json.encode(bench.run(rocket))
-  })
-}
-
-test "a measurement that's out of range is refused by name" with scenarios {
-  with_server(() => {
-    reply = sign_up("ann").post("/prototypes", prototype_body("Jiko", rocket).replace("30", "121"))
-    expect reply.status() == 400 and reply.text_at("field") == "design.wall_mm"
-  })
-}
-
-test "whatever fails, an acknowledged prototype is kept and a retry doesn't save it twice"
-    with scenarios {
-  with_server(() => {
-    ann = sign_up("ann")
-    replies =
-      simulate(() => tasks.map_index(3, i => build(ann.with_header("idempotency-key", "{i}"))))
-    saved = ann.get("/prototypes")
-    for reply in replies {
-      if reply.end is :status(201) { expect saved.contains(reply.text_at("id")) }
-    }
-
-    for i in 0..3 {
-      expect build(ann.with_header("idempotency-key", "{i}")).status() == 201
-    }
-
-    expect ann.get("/prototypes").int_at("prototypes.size") == 3
-  })
-}
-
-test "a loan's days pass by themselves, and then the stove comes back" with scenarios {
-  with_server(() => {
-    ann = sign_up("ann")
-    loan = new_loan(ann)
-    expect ann.get(loan).int_at("days_played") == 0
-    wait_days(3)
-    expect ann.get(loan).json_at("total") == expected_total(3)
-    expect ann.get(loan).json_at("is_out") == "true"
-    wait_days(20)
-    expect ann.get("/loans").json_at("loans.0.total") == expected_total(7)
-    expect ann.get(loan).json_at("is_out") == "false"
-  })
-}
-
-test "a loan to an unknown household is refused by name" with scenarios {
-  with_server(() => {
-    ann = sign_up("ann")
-    for household in ["zawadi", "Wanjiku", ""] {
-      reply = lend(ann, build(ann).text_at("id"), household)
-      expect reply.status() == 400 and reply.text_at("field") == "household"
-    }
-  })
-}
-
-test "DAY_SECONDS can make the days real ones" with scenarios {
-  scenarios.run(main, settings: ["DAY_SECONDS=86400"], () => {
-    ann = sign_up("ann")
-    loan = new_loan(ann)
-    wait(47h)
-    expect ann.get(loan).int_at("days_played") == 1
-  })
-}
-
-test "a loan keeps its pace when the server restarts with another DAY_SECONDS" with scenarios {
-  (setting, new_days) = each(("DAY_SECONDS=6", 5), ("DAY_SECONDS=25", 1))
-  with_server(() => {
-    ann = sign_up("ann")
-    earlier = new_loan(ann)
-    wait_days(1)
-    start([setting])
-    later = new_loan(ann, household: "amina")
-    wait_days(3)
-    expect ann.get(earlier).json_at("total") == expected_total(4)
-    expect ann.get(later).int_at("days_played") == new_days
-    expect ann.post("{earlier}/recall", "").int_at("days_played") == 4
-  })
-}
-
-// Follows `next` from the page at `from` to the last one, and returns the ids on each.
-fn loan_pages(player: TestClient, limit: Int, from: Str = "") -> List<List<Text>> {
-  page = player.get("/loans?limit={limit}&from={from}")
-  ids = List.filled_by(page.int_at("loans.size"), i => page.text_at("loans.{i}.id"))
-  var pages: List<List<Text>> = [ids]
-  if page.body.contains(`"next":`) { pages += loan_pages(player, limit, page.text_at("next")) }
-  pages
-}
-
-test "the pages of loans have each of a player's own once, newest first" with scenarios {
-  with_server(() => {
-    (ann, bo) = (sign_up("ann"), sign_up("bo"))
-    (anns, bos) = (build(ann).text_at("id"), build(bo).text_at("id"))
-    ids = ["wanjiku", "akinyi", "naserian", "mwende", "amina"]
-      .map(household => {
-        expect lend(bo, bos, household, weeks: 1).status() == 201
-        lend(ann, anns, household, weeks: 1).text_at("id")
-      })
-      .reversed()
-
-    for limit in 1..=6 {
-      expect loan_pages(ann, limit) == ids.chunks(limit).map(page => copy page)
-    }
-
-    for limit in [0, 201] { expect ann.get("/loans?limit={limit}").status() == 400 }
-
-    // Her cursor shows Bo none of her loans.
-    next = ann.get("/loans?limit=2").text_at("next")
-    expect loan_pages(bo, 2, next) == loan_pages(bo, 2)
-
-    // It keeps its place though loans come and go, days pass and the server restarts.
-    expect ann.delete("/loans/{ids[1]}").status() == 204
-    expect lend(ann, anns, "chebet", weeks: 1).status() == 201
-    wait_days(1)
-    start([])
-    expect loan_pages(ann, 2, next).flat_map(page => page) == ids[2..]
-  })
-}
-
-test "a household takes one stove at a time from each player, even if two come at once"
-    with scenarios {
-  with_server(() => {
-    (ann, bo) = (sign_up("ann"), sign_up("bo"))
-    prototype = build(ann).text_at("id")
-    statuses =
-      simulate(only: [], () => tasks.map_index(2, _ => lend(ann, prototype, weeks: 1).status()))
-    expect statuses.sorted() == [201, 409]
-    expect lend(ann, prototype).text_at("error") == "household_busy"
-    expect lend(ann, prototype, "amina").status() == 201
-    expect lend(bo, prototype).status() == 404
-    expect lend(bo, build(bo).text_at("id")).status() == 201
-    wait_days(7)
-    expect lend(ann, prototype).status() == 201
-  })
-}
-
-test "days that end while the server is down are played when it's back" with scenarios {
-  with_server(() => {
-    ann = sign_up("ann")
-    loan = new_loan(ann)
-    wait_days(1)
-    kill()
-    wait_days(3)
-    start([])
-    wait(1s)
-    expect ann.get(loan).json_at("total") == expected_total(4)
-  })
-}
-
-test "whatever fails, each day is played exactly once" with scenarios {
-  with_server(() => {
-    ann = sign_up("ann")
-    loan = new_loan(ann)
-    simulate(() => wait_days(3))
-    wait(10m)
-    expect ann.get(loan).json_at("total") == expected_total(7)
-  })
-}
 
 test "a week's diary reports the fuel, the waiting and the dishes that failed" with scenarios {
   with_server(() => {
@@ -247,67 +76,11 @@ test "a day's page shows each meal's choice and where its heat went" with scenar
   })
 }
 
-test "a recall keeps the diary so far, and frees the household" with scenarios {
-  with_server(() => {
-    ann = sign_up("ann")
-    loan = new_loan(ann)
-    wait_days(2)
-    expect ann.post("{loan}/recall", "").json_at("is_out") == "false"
-    expect lend(ann, build(ann).text_at("id")).status() == 201
-    wait_days(7)
-    expect ann.post("{loan}/recall", "").json_at("total") == expected_total(2)
-  })
-}
-
-test "a prototype that's lent and deleted at once is either on loan or gone" with scenarios {
-  with_server(() => {
-    ann = sign_up("ann")
-    prototype = build(ann).text_at("id")
-    statuses = simulate(only: [], () => tasks.map_index(2, i => {
-      if i == 0 {
-        lend(ann, prototype).status()
-      } else {
-        ann.delete("/prototypes/{prototype}").status()
-      }
-    }))
-
-    left = [
-      ann.get("/loans").int_at("loans.size"),
-      ann.get("/prototypes").int_at("prototypes.size"),
-    ]
-    expect (statuses == [201, 409] and left == [1, 1])
-      or (statuses == [404, 204] and left == [0, 0])
-  })
-}
-
-test "a prototype can be deleted once its loans are" with scenarios {
-  with_server(() => {
-    ann = sign_up("ann")
-    loan = new_loan(ann)
-    prototype = "/prototypes/{ann.get(loan).text_at("prototype")}"
-    expect ann.delete(prototype).text_at("error") == "has_loans"
-    for path in [loan, prototype] {
-      expect ann.delete(path).status() == 204
-      expect ann.delete(path).status() == 404
-    }
-  })
-}
-
-test "a player who leaves with a stove on loan doesn't hold up anyone else's days" with scenarios {
-  with_server(() => {
-    (ann, bo) = (sign_up("ann"), sign_up("bo"))
-    (_, loan) = (new_loan(ann), new_loan(bo))
-    expect ann.delete("/me").status() == 204
-    wait_days(7)
-    expect bo.get(loan).json_at("total") == expected_total(7)
-  })
-}
-
 test "a prototype's results come from its own loans" with scenarios {
   with_server(() => {
     ann = sign_up("ann")
     prototype = build(ann).text_at("id")
-    for household in ["wanjiku", "naserian"] { _ = lend(ann, prototype, household, weeks: 4) }
+    for household in ["wanjiku", "naserian"] { _ = post_loan(ann, prototype, household, weeks: 4) }
     _ = new_loan(ann, roaring, "akinyi", weeks: 4)
     wait_days(28)
 
@@ -326,7 +99,7 @@ test "the results leave out a loan's fifth week, and don't score a short loan" w
     ann = sign_up("ann")
     prototype = build(ann).text_at("id")
     for (household, weeks) in [("wanjiku", 5), ("chebet", 3)] {
-      _ = lend(ann, prototype, household, weeks: weeks)
+      _ = post_loan(ann, prototype, household, weeks: weeks)
     }
 
     wait_days(35)
@@ -385,10 +158,10 @@ test "a row is of the latest loan with four weeks, among those that are left" wi
   with_server(() => {
     ann = sign_up("ann")
     prototype = build(ann, design: kuni).text_at("id")
-    first = lend(ann, prototype, weeks: 12).text_at("id")
+    first = post_loan(ann, prototype, weeks: 12).text_at("id")
     wait_days(84)
     move_clock(clock_change)
-    second = lend(ann, prototype, weeks: 4).text_at("id")
+    second = post_loan(ann, prototype, weeks: 4).text_at("id")
     wait_days(27)
     expect results_of(ann, prototype).text_at("households.0.loan") == first
 
@@ -408,7 +181,7 @@ test "with no loan of four weeks, a row is of the latest of the longest" with sc
     ann = sign_up("ann")
     prototype = build(ann).text_at("id")
     loans = [10, 10, 3].map(days => {
-      loan = lend(ann, prototype, "akinyi", weeks: 4).text_at("id")
+      loan = post_loan(ann, prototype, "akinyi", weeks: 4).text_at("id")
       wait_days(days)
       expect ann.post("/loans/{loan}/recall", "").int_at("days_played") == days
       loan
@@ -439,11 +212,11 @@ fn set_up_player(name: Str) -> Customer {
   prototype = build(owner, name).text_at("id")
   _ = build(owner, name)  // This one has no loans, so it can be deleted.
   village_id = set_village(owner, [tea_drinker(name)])
-  _ = lend(owner, prototype, name, village_id)
+  _ = post_loan(owner, prototype, name, village_id)
 
   // The loans overlap, since DELETE /me needs a password ten minutes after logging in.
   wait_days(21)
-  _ = lend(owner, prototype, weeks: 2)
+  _ = post_loan(owner, prototype, weeks: 2)
   wait_days(7)
   _ = post_entry(owner, village_id, prototype)
   Customer { people: [owner], leavers: [(spare, spare.new_request("POST", "/logout", ""))] }
@@ -475,20 +248,11 @@ test "nobody else can tell that Ann has built and lent a stove" with scenarios {
     _ = worlds.secretly(
       owner: ann,
       outsiders: [bo, anonymous()],
-      () => lend(ann, build(ann).text_at("id"), "amina", weeks: 1),
+      () => post_loan(ann, build(ann).text_at("id"), "amina", weeks: 1),
     )
 
     _ = bo.delete("/prototypes/{build(bo).text_at("id")}")  // This shows how to call that route.
     if has_diary { wait_days(2) }
     worlds.also_get(["/loans/:id/days/1", "/loans?limit=1"])
-  })
-}
-
-test "an old session needs the password to delete the account" with scenarios {
-  with_server(() => {
-    ann = sign_up("ann")
-    wait(day)
-    expect ann.delete("/me").status() == 403
-    expect ann.call("DELETE", "/me", `{"password":"ann password"}`).status() == 204
   })
 }

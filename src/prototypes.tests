@@ -1,13 +1,46 @@
-// Scenes of correcting a prototype.
+// Scenes of building, correcting and deleting a prototype.
 import tasks
 import server/scenarios { TestClient, anonymous, start }
-import ./samples { bad_names, kuni, moto, odd_names, stay_of }
+import ./samples { bad_names, kuni, moto, odd_names, rocket, stay_of }
 import ./scenes {
-  build, lend, lend_to_all, new_name, patch, percents, results_of, set_village, sign_up, wait_days,
-  with_server,
+  build, lend_to_all, new_loan, new_name, patch, percents, post_loan, prototype_body, results_of,
+  set_village, sign_up, wait_days, with_server,
 }
 
 with scenarios
+
+test "a new prototype comes with its bench test" {
+  with_server(() => {
+    reply = build(sign_up("ann"))
+    expect reply.status() == 201 and reply.json_at("design") == json.encode(rocket)
+    expect reply.json_at("bench") == json.encode(bench.run(rocket))
+  })
+}
+
+test "a measurement that's out of range is refused by name" {
+  with_server(() => {
+    reply = sign_up("ann").post("/prototypes", prototype_body("Jiko", rocket).replace("30", "121"))
+    expect reply.status() == 400 and reply.text_at("field") == "design.wall_mm"
+  })
+}
+
+test "whatever fails, an acknowledged prototype is kept and a retry doesn't save it twice" {
+  with_server(() => {
+    ann = sign_up("ann")
+    replies =
+      simulate(() => tasks.map_index(3, i => build(ann.with_header("idempotency-key", "{i}"))))
+    saved = ann.get("/prototypes")
+    for reply in replies {
+      if reply.end is :status(201) { expect saved.contains(reply.text_at("id")) }
+    }
+
+    for i in 0..3 {
+      expect build(ann.with_header("idempotency-key", "{i}")).status() == 201
+    }
+
+    expect ann.get("/prototypes").int_at("prototypes.size") == 3
+  })
+}
 
 const wider_gap = `{"design":{"pot_gap_mm":16}}`
 
@@ -146,7 +179,8 @@ test "measurements can't be corrected until all of the stove's loans are deleted
     made = build(ann, "Moto", moto)
     id = made.text_at("id")
     village_id = set_village(ann)
-    loans = [none, some(village_id)].map(place => { lend(ann, id, "wanjiku", place).text_at("id") })
+    loans =
+      [none, some(village_id)].map(place => { post_loan(ann, id, "wanjiku", place).text_at("id") })
 
     // Sending the measurements that it already has changes none.
     same = json.object().put("design", moto).finish()
@@ -174,7 +208,7 @@ test "a stove that's lent and corrected at once is lent with the design that it 
     ann = sign_up("ann")
     id = build(ann, "Moto", moto).text_at("id")
     replies = simulate(only: [], () => tasks.map_index(2, at => {
-      if at == 0 { lend(ann, id, "wanjiku") } else { patch(ann, id, wider_gap) }
+      if at == 0 { post_loan(ann, id, "wanjiku") } else { patch(ann, id, wider_gap) }
     }))
 
     expect replies.map(reply => reply.status()) is [201, 200 | 409]
@@ -246,5 +280,39 @@ test "a prototype's name can't be blank or have control characters, and is kept 
       listed = ann.get("/prototypes")
       expect [0, at + 1].all(row => listed.text_at("prototypes.{row}.name") == name)
     }
+  })
+}
+
+test "a prototype can be deleted once its loans are" {
+  with_server(() => {
+    ann = sign_up("ann")
+    loan = new_loan(ann)
+    prototype = "/prototypes/{ann.get(loan).text_at("prototype")}"
+    expect ann.delete(prototype).text_at("error") == "has_loans"
+    for path in [loan, prototype] {
+      expect ann.delete(path).status() == 204
+      expect ann.delete(path).status() == 404
+    }
+  })
+}
+
+test "a prototype that's lent and deleted at once is either on loan or gone" {
+  with_server(() => {
+    ann = sign_up("ann")
+    prototype = build(ann).text_at("id")
+    statuses = simulate(only: [], () => tasks.map_index(2, i => {
+      if i == 0 {
+        post_loan(ann, prototype).status()
+      } else {
+        ann.delete("/prototypes/{prototype}").status()
+      }
+    }))
+
+    left = [
+      ann.get("/loans").int_at("loans.size"),
+      ann.get("/prototypes").int_at("prototypes.size"),
+    ]
+    expect (statuses == [201, 409] and left == [1, 1])
+      or (statuses == [404, 204] and left == [0, 0])
   })
 }

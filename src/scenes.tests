@@ -41,7 +41,7 @@ pub fn set_village(author: TestClient, households: [Household] = small_pots) -> 
 }
 
 // A field that's none is left out of the request.
-pub fn lend(
+pub fn post_loan(
   player: TestClient,
   prototype: Str,
   household: Str = "wanjiku",
@@ -61,7 +61,7 @@ pub fn new_loan(
   weeks: Int = 1,
 ) -> Text {
   prototype = build(player, design: design).text_at("id")
-  "/loans/{lend(player, prototype, household, weeks: weeks).text_at("id")}"
+  "/loans/{post_loan(player, prototype, household, weeks: weeks).text_at("id")}"
 }
 
 // The totals that an undisturbed loan of the rocket stove to Wanjiku has after this many days.
@@ -74,7 +74,7 @@ pub fn lend_to_all(
   households: [Text] = original_six,
   village_id: Text? = none,
 ) -> List<Text> {
-  households.map(household => lend(player, prototype, household, village_id).text_at("id"))
+  households.map(household => post_loan(player, prototype, household, village_id).text_at("id"))
 }
 
 // A prototype, and its loans of four weeks to each of a village's households.

@@ -4,8 +4,8 @@ import server/scenarios { TestClient, anonymous, start }
 import ./cast
 import ./samples { bad_names, moto, odd_names, small_pots, village_body }
 import ./scenes {
-  Exercise, build, has_score, lend, lend_to_village, percents, results_of, set_village, sign_up,
-  wait_days, waiting_for, with_server,
+  Exercise, build, has_score, lend_to_village, percents, post_loan, results_of, set_village,
+  sign_up, wait_days, waiting_for, with_server,
 }
 
 with scenarios
@@ -244,15 +244,15 @@ test "a village's results are about its own households, and no others with their
     original = ann.post("/loans", to_original.put<Text?>("village", none).finish())
     expect original.status() == 201 and not original.contains("village")
     expect ann.get("/loans/{loans[0]}").text_at("village") == small
-    expect lend(ann, prototype, "wanjiku", other).status() == 201
+    expect post_loan(ann, prototype, "wanjiku", other).status() == 201
 
-    busy = lend(ann, prototype, "wanjiku", small)
+    busy = post_loan(ann, prototype, "wanjiku", small)
     expect busy.status() == 409 and busy.text_at("error") == "household_busy"
-    expect lend(tess, build(tess).text_at("id"), "wanjiku", small).status() == 201
-    stranger = lend(ann, prototype, "chebet", small)
+    expect post_loan(tess, build(tess).text_at("id"), "wanjiku", small).status() == 201
+    stranger = post_loan(ann, prototype, "chebet", small)
     expect stranger.status() == 400 and stranger.text_at("field") == "household"
     for unknown in ["nowhere", ""] {
-      expect lend(ann, prototype, "amina", unknown).status() == 404
+      expect post_loan(ann, prototype, "amina", unknown).status() == 404
       expect results_of(ann, prototype, unknown).status() == 404
     }
 
@@ -280,7 +280,7 @@ test "exact copies of the six play just as they do" {
     tess = sign_up("tess")
     copies = set_village(tess, cast.households())
     Exercise { prototype, loans } = lend_to_village(tess, copies)
-    originals = cast.households().map(home => lend(tess, prototype, home.id).text_at("id"))
+    originals = cast.households().map(home => post_loan(tess, prototype, home.id).text_at("id"))
     wait_days(28)
 
     results = results_of(tess, prototype, copies)
@@ -324,7 +324,7 @@ test "loans play on when their village is deleted, and their results can still b
     expect pages.map(page => bob.get(page).body) == before
 
     anns = build(ann).text_at("id")
-    expect lend(ann, anns, "wanjiku", id).status() == 404
+    expect post_loan(ann, anns, "wanjiku", id).status() == 404
     expect results_of(ann, anns, id).status() == 404
 
     start([])
@@ -335,7 +335,7 @@ test "loans play on when their village is deleted, and their results can still b
       expect bob.get("/loans/{loan}/diary").int_at("weeks.size") == 4
     }
 
-    expect lend(bob, prototype, "wanjiku", id).status() == 404
+    expect post_loan(bob, prototype, "wanjiku", id).status() == 404
 
     // The village is still its three households, however few of the loans are left.
     expect bob.delete("/loans/{loans[0]}").status() == 204
