@@ -6,7 +6,7 @@ import server/private_rows { Private }
 import server/verbs { Verbs }
 import ./access { Viewer }
 import ./entry { Entry, HandedIn, Saving }
-import ./reports { Scope }
+import ./results { Scope }
 import ./score
 import ./state { database, Prototype, State }
 import ./village
@@ -40,12 +40,11 @@ pub fn earned(state: State, viewer: Viewer, village_id: Str, prototype: Str, pla
 
   households = village.ids_of(access.village(state, village_id).households)
   Prototype { name, design } = access.prototype(state, viewer, prototype)
-  results =
-    reports.results_reply(state, viewer, prototype, Scope { village: village_id, households })
-  mean = results.score
+  shown = results.results_reply(state, viewer, prototype, Scope { village: village_id, households })
+  mean = shown.score
     else fail error.conflict("That prototype has no score in this village yet.", code: "not_scored")
 
-  savings = results.households.map(row => {
+  savings = shown.households.map(row => {
     Saving { household: row.household, percent_saved: row.percent_saved }
   })
 
@@ -60,8 +59,8 @@ spec fn was_saved(
   saving: Saving,
 ) -> Bool {
   any loan: Text {
-    reports.lent(state, viewer, prototype, village_id, loan) is some(shown)
-      and reports.counts(state, viewer, prototype, village_id, shown)
+    results.lent(state, viewer, prototype, village_id, loan) is some(shown)
+      and results.counts(state, viewer, prototype, village_id, shown)
       and shown.stay.home.id == saving.household
       and shown.stay.days.size >= 28
       and saving.percent_saved == score.percent_earned(shown.stay)

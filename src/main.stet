@@ -14,10 +14,10 @@
 // - A diary loses a day or repeats one. The claims on `diary.weeks` refuse that.
 // - A diary is rewritten. The claim on `Stay` refuses that, and so does `State.rules`.
 // - A stove is credited with another's meals. `State.rules` ties each loan to its prototype, whose
-//   design then can't change, and the claims on `reports.standings_of` say that only those loans
+//   design then can't change, and the claims on `results.standings_of` say that only those loans
 //   are scored.
 // - A score leaves a household out or counts another village's, or a household's result isn't from
-//   its latest four-week loan. The claims on `reports.scope_of` and `results_reply` refuse those.
+//   its latest four-week loan. The claims on `results.scope_of` and `results_reply` refuse those.
 // - An author changes a trainee's loans, diaries or results. A loan has its own copy of all that
 //   it needs from its village, and `State.rules` says that the copy is true and never changes.
 // - A loan that has come back goes out again. `State.rules` refuses that.
@@ -34,7 +34,7 @@
 // - An entry is seen by anyone but its player and the author. `access.open_entry` claims it isn't.
 // - A correction is half made. `prototypes.correct` saves it as one row, in one change.
 // - A bench test is shown beside other measurements than its own. It's never saved, and the claims
-//   on `prototypes.view` and `reports.results_reply` say which design it's worked out from.
+//   on `prototypes.view` and `results.results_reply` say which design it's worked out from.
 // - A name is saved blank, or any text with a control character. `State.rules` refuses that.
 // - One player fills the server's memory. `State.rules` has the quotas on her rows, and the two
 //   limits below bound what the library keeps for her idempotency keys. keys.tests looks at both.
@@ -52,13 +52,14 @@ import server/private_rows
 import server/saved_state
 import ./access
 import ./accounts
+import ./diaries
 import ./entries
 import ./households
 import ./join_code
 import ./loans
 import ./privacy
 import ./prototypes
-import ./reports
+import ./results
 import ./state { database }
 import ./villages
 
@@ -99,7 +100,8 @@ fn add_routes(edit router: http.Router<Text>) {
   villages.add_routes(edit router)
   prototypes.add_routes(edit router)
   loans.add_routes(edit router)
-  reports.add_routes(edit router)
+  diaries.add_routes(edit router)
+  results.add_routes(edit router)
   entries.add_routes(edit router)
   router.health("/healthz", () => true)
 }

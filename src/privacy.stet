@@ -4,9 +4,9 @@
 import error
 import server/private_rows { Private }
 import ./access { Viewer }
+import ./diaries { DayNumber, DayView, DiaryView }
 import ./loan { Loan }
 import ./loans { LoanView }
-import ./reports { DayNumber, DayView, DiaryView }
 import ./state { Prototype, State }
 import ./village { Village }
 
@@ -18,8 +18,8 @@ fn reply(state: State, viewer: Viewer, id: Str, page: Page) -> Reply {
   {
     match page {
       :loan => Reply.loan(loans.loan_reply(state, viewer, id))
-      :diary => Reply.diary(reports.diary_reply(state, viewer, id))
-      :day(day) => Reply.day(reports.day_reply(state, viewer, id, day))
+      :diary => Reply.diary(diaries.diary_reply(state, viewer, id))
+      :day(day) => Reply.day(diaries.day_reply(state, viewer, id, day))
     }
   } catch refusal {
     :refused(refusal)
