@@ -6,23 +6,27 @@ import ./samples { rocket, stay_of, tiny }
 import ./stay { Stay }
 import ./village { Household, OldStove, Roster }
 
-// Returns the rule that refuses this edit by `player`. Ann has the prototype "0", and its loan "0"
-// has been played for two of `days_agreed` days. It was lent `age` ago, at a day a second. Tess has
-// the village "0".
+// Returns the rule that refuses this edit by `player`, `age` after the loans in `before` were lent.
 fn broken_rule(
   player: Str,
   make_edit: fn(edit State),
-  days_agreed: Size = 7,
+  before: State = after_two_days(),
   age: Duration = 5s,
 ) -> Text? {
-  var before = State {}
-  add_prototype(edit before, "ann", 0)
-  put_loan(edit before, "ann", 0, Loan { ..loan_of(2), days_agreed })
-  add_village(edit before, "tess", 0)
   var after = copy before, tx = saved_state.fake_tx(player, Moment.epoch() + age)
   make_edit(edit after)
   saved_state.run_rules(before, after, edit tx)
   "{try tx.broken_rule}"
+}
+
+// Ann has the prototype "0", and its loan "0" has been played for two of `days_agreed` days, at a
+// day a second. Tess has the village "0".
+fn after_two_days(days_agreed: Size = 7) -> State {
+  var state = State {}
+  add_prototype(edit state, "ann", 0)
+  put_loan(edit state, "ann", 0, Loan { ..loan_of(2), days_agreed })
+  add_village(edit state, "tess", 0)
+  state
 }
 
 fn is_allowed(player: Str, make_edit: fn(edit State)) -> Bool {
@@ -72,8 +76,8 @@ test "a player can change only their own prototypes" {
 }
 
 test "a prototype keeps its design while it has loans, even those that have come back" {
-  days_agreed = each(7, 2)
-  expect broken_rule("ann", state => add_prototype(edit state, "ann", 0, design: tiny), days_agreed)
+  before = after_two_days(days_agreed: each(7, 2))
+  expect broken_rule("ann", state => add_prototype(edit state, "ann", 0, design: tiny), before)
     == "a prototype keeps its design while it has loans"
 
   expect is_allowed("ann", state => add_prototype(edit state, "ann", 0, "Other"))
@@ -164,11 +168,12 @@ test "a loan keeps its prototype, its start and its pace" {
 }
 
 test "a loan that has come back never goes out again, or gains a day" {
-  expect broken_rule("ann", state => state.loans.remove(("ann", "0")), days_agreed: 2) is none
+  back = after_two_days(days_agreed: 2)
+  expect broken_rule("ann", state => state.loans.remove(("ann", "0")), back) is none
 
   longer = each(Loan { ..loan_of(2), days_agreed: 3 }, loan_of(3))
   expect is_allowed("ann", state => put_loan(edit state, "ann", 0, longer))
-  expect broken_rule("ann", state => put_loan(edit state, "ann", 0, longer), days_agreed: 2)
+  expect broken_rule("ann", state => put_loan(edit state, "ann", 0, longer), back)
     == "a loan that has come back never goes out again"
 }
 
@@ -235,40 +240,40 @@ fn put_entry(edit state: State, village_id: Str, owner: Str, entry: Entry = fair
   state.entries.put((village_id, owner), Private(owner, row))
 }
 
-// Like `broken_rule`, once Ann has had four weeks in Tess's village "0" and has an entry there.
-// Tess also has a village "1", with the same household. Ann has `elsewhere` more entries.
-fn broken_entry_rule(player: Str, make_edit: fn(edit State), elsewhere: Size = 0) -> Text? {
-  var before = State {}
-  for number in [0, 1] { add_village(edit before, "tess", number) }
-  for number in 0..elsewhere { put_entry(edit before, "other {number}", "ann") }
-  add_prototype(edit before, "ann", 0)
+// Ann has had four weeks in Tess's village "0", and has an entry there and `elsewhere` more. Tess
+// also has a village "1", with the same household.
+fn after_handing_in(elsewhere: Size = 0) -> State {
+  var state = State {}
+  for number in [0, 1] { add_village(edit state, "tess", number) }
+  for number in 0..elsewhere { put_entry(edit state, "other {number}", "ann") }
+  add_prototype(edit state, "ann", 0)
   roster = Roster { village: "0", households: ["wanjiku"] }
-  put_loan(edit before, "ann", 0, Loan { ..loan_of(28), roster })
-  put_entry(edit before, "0", "ann", Entry { ..fair_entry, name: "Earlier" })
-  var after = copy before, tx = saved_state.fake_tx(player, Moment.epoch())
-  make_edit(edit after)
-  saved_state.run_rules(before, after, edit tx)
-  "{try tx.broken_rule}"
+  put_loan(edit state, "ann", 0, Loan { ..loan_of(28), roster })
+  put_entry(edit state, "0", "ann", Entry { ..fair_entry, name: "Earlier" })
+  state
 }
 
 test "only its player changes an entry, while its village lasts" {
+  before = after_handing_in()
   rule = "only its player changes an entry, while its village lasts"
   other = each("tess", "bo")
-  expect broken_entry_rule("ann", state => put_entry(edit state, "0", "ann")) is none
-  expect broken_entry_rule(other, state => put_entry(edit state, "0", "ann")) == rule
-  expect broken_entry_rule(other, state => state.entries.remove(("0", "ann"))) == rule
+  expect broken_rule("ann", state => put_entry(edit state, "0", "ann"), before) is none
+  expect broken_rule(other, state => put_entry(edit state, "0", "ann"), before) == rule
+  expect broken_rule(other, state => state.entries.remove(("0", "ann")), before) == rule
 }
 
 test "a village's entries go with it" {
-  expect broken_entry_rule("tess", state => state.remove_village("0")) is none
-  expect broken_entry_rule("tess", state => state.villages.remove("0"))
+  before = after_handing_in()
+  expect broken_rule("tess", state => state.remove_village("0"), before) is none
+  expect broken_rule("tess", state => state.villages.remove("0"), before)
     == "a village's entries go with it"
 }
 
 test "an entry has the figures that its stove earned in that village" {
+  before = after_handing_in()
   rule = "an entry has the figures that its stove earned"
-  expect broken_entry_rule("ann", state => put_entry(edit state, "1", "ann")) == rule
-  expect broken_entry_rule("bo", state => put_entry(edit state, "0", "bo")) == rule
+  expect broken_rule("ann", state => put_entry(edit state, "1", "ann"), before) == rule
+  expect broken_rule("bo", state => put_entry(edit state, "0", "bo"), before) == rule
 
   forged = each(
     Entry { ..fair_entry, score: 47 },
@@ -276,12 +281,13 @@ test "an entry has the figures that its stove earned in that village" {
     Entry { ..fair_entry, households: [Saving { household: "wanjiku", percent_saved: 47 }] },
   )
 
-  expect broken_entry_rule("ann", state => put_entry(edit state, "0", "ann", forged)) == rule
+  expect broken_rule("ann", state => put_entry(edit state, "0", "ann", forged), before) == rule
 }
 
 test "a player has at most 2,000 entries, and can replace one when she has that many" {
-  expect broken_entry_rule("ann", state => put_entry(edit state, "0", "ann"), 1_999) is none
-  expect broken_entry_rule("ann", state => put_entry(edit state, "0", "ann"), 2_000)
+  expect broken_rule("ann", state => put_entry(edit state, "0", "ann"), after_handing_in(1_999))
+    is none
+  expect broken_rule("ann", state => put_entry(edit state, "0", "ann"), after_handing_in(2_000))
     == "You have entries in too many villages."
 }
 
