@@ -4,6 +4,14 @@ import ./scenes { expected_total, new_loan, sign_up, wait_days, with_server }
 
 with scenarios
 
+test "logging out ends that session, and no other" {
+  with_server(() => {
+    (first, second) = (sign_up("bob"), scenes.log_in("bob"))
+    expect first.post("/logout", "").status() == 204
+    expect [first, second].map(bob => bob.get("/prototypes").status()) == [401, 200]
+  })
+}
+
 test "an old session needs the password to delete the account" {
   with_server(() => {
     ann = sign_up("ann")

@@ -14,6 +14,9 @@ with scenarios
 const keys_in_a_day = 5_000
 const bytes_for_a_key = 3_000
 
+// A test client leaves out a header that has no text at all, and the server trims this one.
+const empty_key = " "
+
 fn keyed(player: TestClient, key: Str) -> TestClient { player.with_header("idempotency-key", key) }
 
 // All that the store holds, in our tables and the library's.
@@ -115,6 +118,22 @@ test "a village that's sent twice under one key is set once, whatever its size" 
   })
 }
 
+test "a repeat gets the first reply though what it made is gone, and a key is one player's" {
+  with_server(() => {
+    (ann, bob) = (sign_up("ann"), sign_up("bob"))
+    first = build(keyed(bob, "one"))
+    expect bob.delete("/prototypes/{first.text_at("id")}").status() == 204
+    again = build(keyed(bob, "one"))
+    expect again.status() == 201 and again.body == first.body
+
+    listed = keyed(bob, empty_key).get("/prototypes")
+    expect listed.status() == 200 and listed.int_at("prototypes.size") == 0
+
+    anns = build(keyed(ann, "one"))
+    expect anns.status() == 201 and anns.text_at("id") != first.text_at("id")
+  })
+}
+
 test "whatever fails, a large village that's sent at once and again is set once" {
   with_server(() => {
     ann = keyed(sign_up("ann"), "once")
@@ -144,8 +163,7 @@ test "a refused write doesn't use its key, and an empty key is refused" {
     expect build(keyed(ann, "once"), "").status() == 400
     expect build(keyed(ann, "once")).status() == 201
 
-    // A test client leaves out a header that has no text at all.
-    odd = build(keyed(ann, " "))
+    odd = build(keyed(ann, empty_key))
     expect odd.status() == 400 and odd.text_at("error") == "odd_key"
     expect ann.get("/prototypes").int_at("prototypes.size") == 1
   })

@@ -30,6 +30,22 @@ test "a loan to an unknown household is refused by name" {
   })
 }
 
+test "a loan is refused for its weeks, then its village, its household and its prototype" {
+  with_server(() => {
+    ann = sign_up("ann")
+    expect post_loan(ann, "unknown", "amina").status() == 404
+    for weeks in [0, 13] {
+      reply = post_loan(ann, "unknown", "amina", weeks: weeks)
+      expect reply.status() == 400 and reply.text_at("field") == "weeks"
+      expect post_loan(ann, "unknown", "nobody", "nowhere", weeks).text_at("field") == "weeks"
+    }
+
+    stranger = post_loan(ann, "unknown", "nobody")
+    expect stranger.status() == 400 and stranger.text_at("field") == "household"
+    expect post_loan(ann, "unknown", "nobody", "nowhere").status() == 404
+  })
+}
+
 test "DAY_SECONDS can make the days real ones" {
   scenarios.run(main.main, settings: ["DAY_SECONDS=86400"], () => {
     ann = sign_up("ann")

@@ -1,6 +1,7 @@
 import ./cast { Original }
 import ./samples {
   kuni, moto, roaring, rocket, sitting, slow, stay_of, stay_with, tiny, zawadi, zawadi_on_charcoal,
+  zawadi_with_two_pots,
 }
 import ./score
 import ./stay { Stay }
@@ -26,6 +27,19 @@ test "a stove that won't take her fuel is never lit" {
     expect meal.outcome is :rejected(Complaint { dish: :chai, need: :fuel_fits, .. })
     expect meal.complaint()?.day == meal.occasion.day
   }
+}
+
+test "a pot that rocks isn't held against the same dish in another pot" {
+  stay = stay_with(28, moto, zawadi_with_two_pots())
+  for meal in stay.meals() {
+    if meal.occasion.day % 2 == 1 {
+      expect meal.outcome is :used(_, none)
+    } else {
+      expect meal.outcome is :rejected(Complaint { need: :steady_base, .. })
+    }
+  }
+
+  expect stay.tally() is Tally { used: 14, rejected: 14, .. } and score.percent_saved(stay) == 25
 }
 
 test "a late meal is still eaten, but she waits longer after each one before trying again" {
@@ -63,6 +77,16 @@ test "a breakfast that's late, or needs watching, isn't held against supper" {
   expect days_lit(meals_at(:breakfast, stay)) == [1, 6, 16]
   expect meals_at(:breakfast, stay).all(meal => meal.complaint()?.need == need)
   expect stay.tally().used == 31 and score.percent_saved(stay) == 27
+}
+
+test "each mealtime keeps its own grudge over timing" {
+  home = zawadi([sitting(:breakfast, :chai, 12), sitting(:supper, :chai, 60, away: 30)])
+  stay = stay_with(28, moto, home)
+  (breakfasts, suppers) = (meals_at(:breakfast, stay), meals_at(:supper, stay))
+  expect days_lit(breakfasts) == [1, 6, 16] and days_lit(suppers) == [1, 6, 16]
+  expect breakfasts.all(meal => meal.complaint()?.need == :ready_in_time)
+  expect suppers.all(meal => meal.complaint()?.need == :left_alone)
+  expect stay.tally() is Tally { used: 6, rejected: 50, .. } and score.percent_saved(stay) == 5
 }
 
 test "smoke at supper is held against breakfast too" {

@@ -3,10 +3,10 @@ import server/saved_state
 import server/scenarios { move_clock }
 import ./cast { Original }
 import ./loan { Loan }
-import ./samples { kuni, original_six, roaring, rocket, slow, stay_of }
+import ./samples { kuni, moto, original_six, roaring, rocket, slow, stay_of, zawadi_with_two_pots }
 import ./scenes {
-  build, expected_total, has_score, lend_to_all, new_loan, percents, post_loan, results_of, sign_up,
-  wait_days, waiting_for, with_server,
+  Exercise, build, expected_total, has_score, lend_to_all, lend_to_village, new_loan, percents,
+  post_loan, results_of, set_village, sign_up, wait_days, waiting_for, with_server,
 }
 import ./state { Prototype }
 import ./stay { stale_stay }
@@ -167,5 +167,22 @@ test "with no loan of four weeks, a row is of the latest of the longest" with sc
     expect results.text_at("households.0.loan") == loans[1]
     expect results.json_at("households.0.is_scored") == "false"
       and waiting_for(results) == original_six
+  })
+}
+
+test "a deleted village's results last until the player's last loan there goes" with scenarios {
+  with_server(() => {
+    ann = sign_up("ann")
+    id = set_village(ann, [zawadi_with_two_pots()])
+    Exercise { prototype, loans } = lend_to_village(ann, id, moto)
+    wait_days(28)
+    expect results_of(ann, prototype, id).int_at("score") == 25
+    expect ann.delete("/villages/{id}").status() == 204
+    expect results_of(ann, prototype, id).int_at("score") == 25
+    expect ann.delete("/loans/{loans[0]}").status() == 204
+    expect results_of(ann, prototype, id).status() == 404
+
+    misspelled = ann.get("/prototypes/{prototype}/results?villag={id}")
+    expect misspelled.status() == 200 and waiting_for(misspelled) == original_six
   })
 }

@@ -66,6 +66,12 @@ pub fn zawadi_on_charcoal(fuel_percent: Int = 300) -> Household {
   Household { ..home, people: 2, fuel: :charcoal, old_stove: cast.household(:amina).old_stove }
 }
 
+// She makes ugali every night, in a large sufuria on every other one.
+pub fn zawadi_with_two_pots() -> Household {
+  usual = sitting(:supper, :ugali, 60).dishes[0]
+  zawadi([Sitting { mealtime: :supper, dishes: [usual, Habit { ..usual, pot: :large_sufuria }] }])
+}
+
 pub fn sitting(mealtime: Mealtime, dish: Dish, minutes: Int, away: Int = 0) -> Sitting {
   habit = Habit { dish, pot: :sufuria, minutes_allowed: minutes, minutes_away: away }
   Sitting { mealtime, dishes: [habit] }
@@ -84,5 +90,14 @@ pub fn village_body(households: [Household], name: Str = "Small pots") -> Text {
 }
 
 // Names that are refused, and unusual ones that are accepted.
-pub const bad_names: List<Text> = [" ", "\u{a0}", "a\u{0}b", "a\nb", "\u{1b}[2Jx"]
-pub const odd_names: List<Text> = [" Jiko la Wanjirũ ", "🔥"]
+pub const bad_names: List<Text> = [
+  " ",
+  "\u{a0}",
+  "\u{3000}",
+  "a\u{85}b",
+  "a\u{0}b",
+  "a\nb",
+  "\u{1b}[2Jx",
+]
+
+pub const odd_names: List<Text> = [" Jiko la Wanjirũ ", "🔥", "\u{200b}"]

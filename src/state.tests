@@ -291,6 +291,26 @@ test "a player has at most 2,000 entries, and can replace one when she has that 
     == "You have entries in too many villages."
 }
 
+test "a change is refused for its prototypes, loans, villages or entries, and last for a quota" {
+  first = each(0..5)
+  refusal = broken_rule("bo", state => {
+    if first <= 0 { add_prototype(edit state, "ann", 1) }
+    if first <= 1 { add_loan(edit state, "ann", 1) }
+    if first <= 2 { add_village(edit state, "tess", 1) }
+    if first <= 3 { put_entry(edit state, "0", "ann") }
+    for number in 0..1_001 { add_prototype(edit state, "bo", number) }
+  })
+
+  expect refusal
+    == [
+      "a player can change only their own prototypes",
+      "a player can change only their own loans",
+      "only its author adds or deletes a village",
+      "only its player changes an entry, while its village lasts",
+      "You have too many prototypes. Delete one first.",
+    ][first]
+}
+
 test "a removed player's rows are deleted, and nobody else's are" {
   var state = State {}, tx = saved_state.fake_tx("ann", Moment.epoch())
   for at, owner in ["ann", "bo"] {

@@ -2,7 +2,7 @@
 import tasks
 import server/scenarios { TestClient, anonymous, start }
 import ./cast
-import ./samples { bad_names, moto, odd_names, small_pots, village_body }
+import ./samples { bad_names, moto, odd_names, sitting, small_pots, village_body, zawadi }
 import ./scenes {
   Exercise, build, has_score, lend_to_village, percents, post_loan, results_of, set_village,
   sign_up, wait_days, waiting_for, with_server,
@@ -209,6 +209,25 @@ test "a village whose old stove fails is refused, with the household, the dish a
 
     expect listed(tess.get("/villages")) == []
     expect refused_field(tess, village_body([Household { ..wanjiku, people: 8 }])) is none
+  })
+}
+
+test "a village is refused for its text first, then for an id, and then for an old stove" {
+  with_server(() => {
+    tess = sign_up("tess")
+    home = zawadi([sitting(:supper, :ugali, 60)])
+    var first = home, second = Household { ..home, story: "a\u{1b}b" }
+    first.old_stove.design.firebox_cm = 10
+    expect refused_field(tess, village_body([first, second])) == "households[1].story"
+
+    second.story = ""
+    expect refused_field(tess, village_body([first, second])) == "households[1].id"
+
+    second.id = "neema"
+    reply = tess.post("/villages", village_body([first, second]))
+    expect reply.status() == 400 and reply.text_at("error") == "old_stove_fails"
+    expect reply.text_at("field") == "households[0].old_stove"
+    expect ["zawadi", "steady_base", "ugali"].all(word => reply.text_at("message").contains(word))
   })
 }
 
