@@ -14,7 +14,7 @@
 // - A diary loses a day or repeats one. The claims on `diary.weeks` refuse that.
 // - A diary is rewritten. The claim on `Stay` refuses that, and so does `State.rules`.
 // - A stove is credited with another's meals. `State.rules` ties each loan to its prototype, whose
-//   design then can't change, and the claims on `results.standings_of` say that only those loans
+//   design then can't change, and the claims on `earnings.standings_of` say that only those loans
 //   are scored.
 // - A score leaves a household out or counts another village's, or a household's result isn't from
 //   its latest four-week loan. The claims on `results.scope_of` and `results_reply` refuse those.
@@ -30,7 +30,7 @@
 //   refuses its village, by the claims on `old_stove.fault`.
 // - A village is edited, or deleted by anyone but its author. `State.rules` refuses both.
 // - An entry has figures that its stove didn't earn there, or is changed by anyone but its player.
-//   `State.rules` refuses both, and the claims on `entries.earned` say what was earned.
+//   `State.rules` refuses both, and the claims on `earnings.entry_for` say what was earned.
 // - An entry is seen by anyone but its player and the author. `access.open_entry` claims it isn't.
 // - A correction is half made. `prototypes.correct` saves it as one row, in one change.
 // - A bench test is shown beside other measurements than its own. It's never saved, and the claims

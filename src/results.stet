@@ -6,7 +6,8 @@ import server/verbs { Verbs }
 import ./access { Viewer }
 import ./bench
 import ./cast
-import ./score { Standing, Standings }
+import ./earnings { Scope, counts, has_four_weeks, lent }
+import ./score { Standing }
 import ./state { database, State }
 import ./stay { Stay }
 import ./tally { Tally }
@@ -16,7 +17,7 @@ pub fn add_routes(edit router: http.Router<Text>) {
   router.read("GET /prototypes/:id/results", show)
 }
 
-pub data HouseholdResult {
+data HouseholdResult {
   household: HouseholdId,
   loan: Text,
   is_scored: Bool,
@@ -24,7 +25,7 @@ pub data HouseholdResult {
   total: Tally,
 }
 
-pub data Results is Json {
+data Results is Json {
   name: Text,
   bench_efficiency_percent: Int,
   score: Int?,
@@ -42,9 +43,6 @@ fn show(caller: SignedIn<Text>, request: Request, id: Str, wanted: WantedResults
     results_reply(state, viewer, id, scope_of(state, viewer, wanted.village))
   })
 }
-
-// The households that results are about. `village` is none for the original six.
-pub data Scope { village: Text?, households: List<HouseholdId> }
 
 fn scope_of(state: State, viewer: Viewer, village_id: Text?) -> Scope {
   claim if succeeds { result.village == village_id }
@@ -83,7 +81,7 @@ spec fn kept_list(state: State, viewer: Viewer, village_id: Str, loan: Text) -> 
   if roster.village == village_id { roster.households } else { none }
 }
 
-pub fn results_reply(state: State, viewer: Viewer, id: Str, scope: Scope) -> Results {
+fn results_reply(state: State, viewer: Viewer, id: Str, scope: Scope) -> Results {
   // The name and the bench figure are those of the prototype as it now is.
   claim if succeeds {
     state.prototypes.row(viewer.key(id)) is some(stored)
@@ -133,7 +131,7 @@ pub fn results_reply(state: State, viewer: Viewer, id: Str, scope: Scope) -> Res
   }
 
   prototype = access.prototype(state, viewer, id)
-  standings = standings_of(state, viewer, id, scope)
+  standings = earnings.standings_of(state, viewer, id, scope)
   prove every household: HouseholdId {
     has_four_weeks(state, viewer, id, scope.village, household)
       == (standings.counted.get(household) is some(kept) and kept.stay.days.size >= 28)
@@ -170,95 +168,6 @@ fn row_of(standing: Standing) -> HouseholdResult {
     is_scored: score.is_scored(stay),
     percent_saved: score.percent_saved(stay),
     total: score.scored_total(stay),
-  }
-}
-
-fn standings_of(state: State, viewer: Viewer, prototype: Str, scope: Scope) -> Standings {
-  // A stove is credited only with the stays of its own loans in this village.
-  claim if succeeds { result.households == scope.households }
-  claim if succeeds {
-    every _, kept in result.counted {
-      lent(state, viewer, prototype, scope.village, kept.loan) == kept
-    }
-  }
-
-  // None of those is passed over for one that should give way to it.
-  claim if succeeds {
-    every loan: Text {
-      if lent(state, viewer, prototype, scope.village, loan) is some(one) {
-        result.counted.get(one.stay.home.id) is some(kept) and one.gives_way_to(kept)
-      }
-    }
-  }
-
-  var standings = Standings(scope.households)
-  keys = state.loans.all_with_key(it => it.prototype, viewer.key(prototype)).keys()
-  for done, (_, loan) in keys {
-    invariant every _, kept in standings.counted {
-      lent(state, viewer, prototype, scope.village, kept.loan) == kept
-    }
-
-    invariant every key in keys[..done] {
-      if lent(state, viewer, prototype, scope.village, key.1) is some(one) {
-        standings.counted.get(one.stay.home.id) is some(kept) and one.gives_way_to(kept)
-      }
-    }
-
-    saved = access.loan(state, viewer, loan)
-    if saved.village() != scope.village { continue }
-
-    standing = Standing { loan, stay: saved.stay }
-    prove lent(state, viewer, prototype, scope.village, loan) == standing
-    standings.add(standing)
-  }
-
-  standings
-}
-
-// The viewer's loan with this id, if it's of this prototype and in this village.
-pub spec fn lent(
-  state: State,
-  viewer: Viewer,
-  prototype: Str,
-  village_id: Text?,
-  loan: Text,
-) -> Standing? {
-  saved = try viewer.open(try state.loans.row(viewer.key(loan)))
-  if saved.prototype == prototype and saved.roster?.village == village_id {
-    Standing { loan, stay: saved.stay }
-  } else {
-    none
-  }
-}
-
-// Whether the viewer has a loan of this prototype to this household, with 28 days played.
-spec fn has_four_weeks(
-  state: State,
-  viewer: Viewer,
-  prototype: Str,
-  village_id: Text?,
-  household: HouseholdId,
-) -> Bool {
-  any loan: Text {
-    lent(state, viewer, prototype, village_id, loan) is some(one)
-      and one.stay.home.id == household
-      and one.stay.days.size >= 28
-  }
-}
-
-// Whether every loan of this prototype to the same household gives way to this one.
-pub spec fn counts(
-  state: State,
-  viewer: Viewer,
-  prototype: Str,
-  village_id: Text?,
-  shown: Standing,
-) -> Bool {
-  every loan: Text {
-    if lent(state, viewer, prototype, village_id, loan) is some(other)
-        and other.stay.home.id == shown.stay.home.id {
-      other.gives_way_to(shown)
-    }
   }
 }
 

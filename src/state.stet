@@ -4,7 +4,7 @@ import server/saved_state { Tx }
 import server/store
 import ./access
 import ./cast
-import ./entries
+import ./earnings
 import ./entry { HandedIn }
 import ./loan { Loan }
 import ./stove { Design }
@@ -229,7 +229,7 @@ pub State is saved_state.Stored {
 
     were_earned = after.entries.all_changes(before.entries, (key, _, now) => {
       row = viewer.open(now else return true) else return false
-      due = entries.earned(before, viewer, key.0, row.prototype, row.entry.player) catch _ {
+      due = earnings.entry_for(before, viewer, key.0, row.prototype, row.entry.player) catch _ {
         return false
       }
 
