@@ -9,6 +9,7 @@ import server/verbs { Verbs }
 import ./access { Viewer }
 import ./cast
 import ./loan { DaySeconds, Loan }
+import ./paging { PageQuery }
 import ./state { database, State }
 import ./stay { Stay }
 import ./tally { Tally }
@@ -111,16 +112,14 @@ fn lend(caller: SignedIn<Text>, request: Request, new: NewLoan) -> Response {
   })
 }
 
-pub type PageSize = Int where 1 <= it <= 200
-pub data Wanted is http.Query { from: Text = "", limit: PageSize = 50 }
 data LoanPage is Json { loans: List<LoanView>, next: Text? }
 
-fn list(caller: SignedIn<Text>, request: Request, wanted: Wanted) -> LoanPage {
+fn list(caller: SignedIn<Text>, request: Request, query: PageQuery) -> LoanPage {
   database.read(request, state => {
     viewer = access.viewer_for(caller)
     rows = state.loans.all().under(viewer.player()).reversed()
     page =
-      rows.page(wanted.from, wanted.limit, ((_, id), stored) => view(id, try viewer.open(stored)))
+      rows.page(query.from, query.limit, ((_, id), stored) => view(id, try viewer.open(stored)))
     LoanPage { loans: page.items, next: page.next }
   })
 }

@@ -34,13 +34,13 @@ data Results is Json {
 }
 
 // An empty `village` is an unknown one, so that a slip doesn't show the original six in its place.
-data WantedResults { village: Text? }
-WantedResults is http.Query { null_is_none = false }
+data ResultsQuery { village: Text? }
+ResultsQuery is http.Query { null_is_none = false }
 
-fn show(caller: SignedIn<Text>, request: Request, id: Str, wanted: WantedResults) -> Results {
+fn show(caller: SignedIn<Text>, request: Request, id: Str, query: ResultsQuery) -> Results {
   database.read(request, state => {
     viewer = access.viewer_for(caller)
-    results_reply(state, viewer, id, scope_of(state, viewer, wanted.village))
+    results_reply(state, viewer, id, scope_of(state, viewer, query.village))
   })
 }
 

@@ -4,8 +4,8 @@ import json { Json }
 import server/http { Created, Reply, Request, Response, SignedIn }
 import server/verbs { Verbs }
 import ./access
-import ./loans { Wanted }
 import ./old_stove { Fault }
+import ./paging { PageQuery }
 import ./state { database }
 import ./village { Household, Households, Village }
 import ./wording { NewName }
@@ -90,10 +90,10 @@ fn create(caller: SignedIn<Text>, request: Request, new: NewVillage) -> Response
 data Listed { id: Text, name: Text, author: Text }
 data VillagePage is Json { villages: List<Listed>, next: Text? }
 
-fn list(_: SignedIn<Text>, request: Request, wanted: Wanted) -> VillagePage {
+fn list(_: SignedIn<Text>, request: Request, query: PageQuery) -> VillagePage {
   database.read(request, state => {
     rows = state.villages.all().reversed()
-    page = rows.page(wanted.from, wanted.limit, (id, row) => {
+    page = rows.page(query.from, query.limit, (id, row) => {
       Listed { id, name: row.name, author: row.author }
     })
 
