@@ -1,26 +1,14 @@
 // Sends the built server thousands of writes, each under a new idempotency key.
 import exec
 import io
-import json { Json }
+import json
 import settings
-import tasks
 import unix
 import uuid
 import web
-import ./helpers/largest { largest_village, max_loans, max_prototypes, max_villages, new_prototype }
-
-data Session is Json { token: Text }
-data Made is Json { id: Text }
-data Loan is Json { days_played: Int }
-
-fn join(name: Str) -> web.Client {
-  url = settings.url("URL") else panic("URL isn't set")
-  var api = web.Client { site: web.site(url) }
-  body = json.object().put("name", name).put("password", "a long password").finish()
-  token = api.post_json<Session>("/join", body).token
-  api.auth = web.bearer_from_secret(copy token, url)
-  api
-}
+import ./helpers/bodies { Made, NewLoan, new_prototype }
+import ./helpers/largest { largest_village, max_loans, max_prototypes, max_villages }
+import ./helpers/server { fast_days, join, start, stop, wait_for_return }
 
 // Fails unless the write succeeds, and returns the id in its reply.
 fn post(api: web.Client, path: Url, body: Str) -> Text {
@@ -30,12 +18,11 @@ fn post(api: web.Client, path: Url, body: Str) -> Text {
 }
 
 fn lend(api: web.Client, prototype: Str) -> Text {
-  body = json.object().put("prototype", prototype).put("household", "wanjiku").put("weeks", 1)
-  post(api, "/loans", body.finish())
+  post(api, "/loans", json.encode(NewLoan { prototype, household: "wanjiku", weeks: 1 }))
 }
 
-fn resident_kb(server: exec.Child) -> Int {
-  status = io.read_text("/proc/{Exec.pid(server)}/status")
+fn resident_kb(running: exec.Child) -> Int {
+  status = io.read_text("/proc/{Exec.pid(running)}/status")
   line = status.lines().first_where(one => one.starts_with("VmRSS:")) else panic("there's no VmRSS")
   line.words().get(1)?.to_int() else panic("VmRSS isn't a number")
 }
@@ -55,39 +42,21 @@ fn fill_quotas(api: web.Client) {
   }
 }
 
-fn wait_for_week(api: web.Client, loan: Str) {
-  for _ in 0..300 {
-    if api.get_json<Loan>("/loans/{loan}").days_played == 7 { return }
-    _ = tasks.sleep(100ms)
-  }
-
-  panic("the days aren't passing")
-}
-
 fn main() {
   if Process.system() is not :linux {
     reason_file = settings.path("SKIP_FILE") else panic("SKIP_FILE isn't set")
     return io.save(reason_file, "It reads the server's memory from /proc.")
   }
 
-  program = settings.program("PROGRAM") else panic("PROGRAM isn't set")
-  options = exec.Start {
-    output: :pipe,
-    settings: [exec.EnvVar { name: "DAY_SECONDS", value: "1" }],
-    overrides: exec.any_environment(),
-  }
-
-  :started(server) = exec.start(program, options) else panic("the server didn't start")
-  if Exec.stream(server, :output)?.next() is none { panic("the server didn't start") }
-
+  running = start([fast_days], shows_log: false)
   (ann, bob, cat) = (join("ann"), join("bob"), join("cat"))
-  before_kb = resident_kb(server)
+  before_kb = resident_kb(running)
   set_and_delete_villages(ann)
-  grown_kb = resident_kb(server) - before_kb
+  grown_kb = resident_kb(running) - before_kb
   if grown_kb >= 30_000 { panic("an empty account took {grown_kb} KB") }
 
   loan = lend(bob, post(bob, "/prototypes", new_prototype))
   fill_quotas(cat)
-  wait_for_week(bob, loan)
-  _ = exec.stop(server, :term, 10s)
+  _ = wait_for_return(bob, loan, 7)
+  stop(running)
 }

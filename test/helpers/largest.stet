@@ -5,9 +5,6 @@ pub const max_loans = 500
 pub const max_villages = 20
 pub const max_households = 12
 
-pub const new_prototype =
-  `{"name":"Moto","design":{"wall_mm":30,"firebox_cm":16,"air_opening_cm2":100,"pot_gap_mm":20}}`
-
 pub fn household_id(number: Int) -> Text { "a".repeat(20 - number) + "b".repeat(number) }
 
 // Every list and text is at its limit, and the text is escaped, as many clients send it.
