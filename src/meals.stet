@@ -26,75 +26,83 @@ pub fn Meal.complaint(self) -> Complaint? {
 
 // `earlier` is the meals of this loan so far, which are all that the cook remembers.
 pub fn serve(trial: Trial, earlier: [Meal]) -> Meal {
-  claim result.occasion == trial.occasion and result.usual == trial.usual
+  // This is the whole rule. The claims after it name the harms that the rule mustn't allow.
+  claim is_served(result, trial, earlier)
 
   // A meal counts as the prototype's only if her pot and her fuel fit it, and the dish came out.
   claim if result.outcome is :used(firing, _) {
-    firing == trial.new
-      and firing.doneness is :done
-      and trial.meets(:pot_fits)
-      and trial.meets(:steady_base)
-      and trial.meets(:fuel_fits)
+    firing == trial.new and firing.doneness is :done and fits(trial)
   }
 
-  // A complaint is about this meal's dish. It's true today, or else it repeats an earlier one.
-  claim if result.complaint() is some(complaint) {
-    complaint.dish == result.dish()
-      and ((complaint.day == trial.occasion.day and not trial.meets(complaint.need))
-        or earlier.any(meal => repeats(complaint, meal)))
-  }
-
-  // She never holds one mealtime's timing against another, whatever was saved before.
-  claim if result.complaint() is some(why) and why.need is :ready_in_time | :left_alone {
-    (why.day == trial.occasion.day and not trial.meets(why.need)) or earlier.any(meal => {
-      meal.occasion.mealtime == trial.occasion.mealtime and repeats(why, meal)
+  // No complaint is unfair, whatever was saved before. It's of this meal, or repeats an earlier
+  // one.
+  claim if result.complaint() is some(why) {
+    is_fair(why, trial, trial) or earlier.any(meal => {
+      remembered(meal, trial) is some(cited)
+        and cited.need == why.need
+        and is_fair(why, cited.trial, trial)
     })
-  }
-
-  // Nor does she fault a load that outlasts the dish, even from memory.
-  claim if result.complaint() is some(why) and why.need is :left_alone {
-    (why.day == trial.occasion.day and trial.new.unattended_minutes < trial.new.minutes)
-      or earlier.any(meal => repeats(why, meal) and needed_feeding(meal))
   }
 
   // A stove that meets every need, and has never let her down with this dish, gets used.
   claim if every need: Need { trial.meets(need) } {
-    result.outcome is :used(_, none) or earlier.any(meal => meal.complaint()?.dish == result.dish())
-  }
-
-  // She repeats her last letdown while her grudge lasts. Otherwise she goes by today's trial alone.
-  claim is_served(result, trial, earlier)
-
-  // No fault passes in silence.
-  claim if result.complaint() is none {
-    every need: Need { trial.meets(need) }
+    result.outcome is :used(_, none)
+      or earlier.any(meal => meal.dish() == result.dish() and meal.complaint() is not none)
   }
 
   // No grudge lasts forever. A stove that fits is lit again, however often it has been rejected.
   spec longest_grudge =
     earlier.count(meal => meal.outcome is not :rejected(_)) * trial.tolerance.days_before_retry
-  claim if result.outcome is :rejected(why)
-      and trial.meets(:pot_fits)
-      and trial.meets(:steady_base)
-      and trial.meets(:fuel_fits) {
+  claim if result.outcome is :rejected(why) and fits(trial) {
     trial.occasion.day < why.day + longest_grudge
   }
 
   Meal { occasion: trial.occasion, usual: trial.usual, outcome: choose(trial, earlier) }
 }
 
-// The words may differ, if an earlier build saved the meal.
-spec fn repeats(complaint: Complaint, meal: Meal) -> Bool {
-  meal.complaint() is some(first)
-    and first.dish == complaint.dish
-    and first.need == complaint.need
-    and first.day == complaint.day
+fn choose(trial: Trial, earlier: [Meal]) -> Outcome {
+  if grudge(trial, earlier) is some(held) {
+    return :rejected(held.trial.complaint_about(held.need))
+  }
+
+  complaint = trial.complaint() else return :used(trial.new, none)
+  match complaint.need.noticed {
+    :before_lighting => :rejected(complaint)
+    :when_dish_fails => :failed(trial.new, complaint)
+    :after_cooking => :used(trial.new, complaint)
+  }
 }
 
-spec fn needed_feeding(meal: Meal) -> Bool {
-  meal.outcome is :used(firing, _) | :failed(firing, _)
-    and firing.unattended_minutes < firing.minutes
+// A meal for which she lit the prototype, and the need that it then failed to meet.
+pub data Letdown { trial: Trial, need: Need }
+
+// The letdown that still keeps her from trying this dish on the prototype. Each one makes her wait
+// longer before she gives it another chance.
+fn grudge(today: Trial, earlier: [Meal]) -> Letdown? {
+  letdowns = earlier
+    .filter_map(meal => meal.letdown(today))
+    .filter(letdown => letdown.counts_at(today.occasion))
+  latest = try letdowns.last()
+  retry_day = latest.trial.occasion.day + letdowns.size * today.tolerance.days_before_retry
+  if today.occasion.day < retry_day { latest } else { none }
 }
+
+fn Letdown.counts_at(self, occasion: Occasion) -> Bool {
+  then = @trial.occasion
+  then.potful.dish == occasion.potful.dish
+    and (then.mealtime == occasion.mealtime or not @need.is_about_timing())
+}
+
+// This is the only place that allows for meals that an older build saved. It keeps their figures
+// and not their words, and forgets a complaint that today's rules wouldn't make of those figures.
+fn Meal.letdown(self, today: Trial) -> Letdown? {
+  (:used(new, some(why)) | :failed(new, why)) = @outcome else return none
+  trial = Trial { ..today, occasion: @occasion, new, usual: @usual }
+  if trial.meets(why.need) { none } else { Letdown { trial, need: why.need } }
+}
+
+// The rest of this file is the spec of a cook's choice. It calls none of the functions that make
+// that choice, so that a slip in one is caught.
 
 pub spec fn is_served(meal: Meal, trial: Trial, earlier: [Meal]) -> Bool {
   opaque
@@ -103,26 +111,33 @@ pub spec fn is_served(meal: Meal, trial: Trial, earlier: [Meal]) -> Bool {
     and is_her_choice(meal.outcome, trial, earlier)
 }
 
-spec fn is_her_choice(outcome: Outcome, trial: Trial, earlier: [Meal]) -> Bool {
-  letdowns = earlier.filter(meal => is_letdown(meal, trial))
+// She repeats her last letdown while her grudge lasts. Otherwise she goes by today's trial alone.
+spec fn is_her_choice(outcome: Outcome, today: Trial, earlier: [Meal]) -> Bool {
+  letdowns = earlier.filter_map(meal => remembered(meal, today)).filter(one => is_held(one, today))
+  grudge_days = letdowns.size * today.tolerance.days_before_retry
   if letdowns.last() is some(latest)
-      and latest.complaint() is some(first)
-      and trial.occasion.day - first.day < letdowns.size * trial.tolerance.days_before_retry {
-    outcome is :rejected(why) and repeats(why, latest)
+      and today.occasion.day - latest.trial.occasion.day < grudge_days {
+    outcome is :rejected(why) and why.need == latest.need and describes(why, latest.trial)
   } else {
-    is_fresh_verdict(outcome, trial)
+    is_fresh_verdict(outcome, today)
   }
 }
 
-// She lit the stove for this dish, and complained. A rejection doesn't count, so a grudge can't
-// keep itself going. Nor does a complaint about another mealtime's timing, or one that the meal's
-// own figures don't bear out under today's rules.
-spec fn is_letdown(meal: Meal, today: Trial) -> Bool {
-  (:used(new, some(why)) | :failed(new, why)) = meal.outcome else return false
+// She lit the stove and complained, and the meal's figures bear that out under today's rules. A
+// rejection doesn't count, so a grudge can't keep itself going.
+pub spec fn remembered(meal: Meal, today: Trial) -> Letdown? {
+  (:used(new, some(why)) | :failed(new, why)) = meal.outcome else return none
+  Trial { design, tolerance, .. } = today
+  trial = Trial { design, tolerance, occasion: meal.occasion, new, usual: meal.usual }
+  if not trial.meets(why.need) { Letdown { trial, need: why.need } } else { none }
+}
+
+// It was with today's dish, and wasn't over another mealtime's timing.
+spec fn is_held(letdown: Letdown, today: Trial) -> Bool {
+  then = letdown.trial.occasion
   is_other_timing =
-    why.need is :ready_in_time | :left_alone and meal.occasion.mealtime != today.occasion.mealtime
-  is_met = Trial { ..today, occasion: meal.occasion, new, usual: meal.usual }.meets(why.need)
-  why.dish == today.occasion.potful.dish and not is_other_timing and not is_met
+    letdown.need is :ready_in_time | :left_alone and then.mealtime != today.occasion.mealtime
+  then.potful.dish == today.occasion.potful.dish and not is_other_timing
 }
 
 // This names the needs itself, so that a slip in their `noticed` column is caught.
@@ -139,45 +154,28 @@ spec fn is_fresh_verdict(outcome: Outcome, trial: Trial) -> Bool {
   }
 }
 
-spec fn is_first_fault(complaint: Complaint, trial: Trial) -> Bool {
-  complaint.dish == trial.occasion.potful.dish
-    and complaint.day == trial.occasion.day
-    and not trial.meets(complaint.need)
-    and every need: Need { Int(need) >= Int(complaint.need) or trial.meets(need) }
+spec fn is_first_fault(why: Complaint, trial: Trial) -> Bool {
+  describes(why, trial) and every need: Need { Int(need) >= Int(why.need) or trial.meets(need) }
 }
 
-fn choose(trial: Trial, earlier: [Meal]) -> Outcome {
-  if grudge(trial, earlier) is some(remembered) { return :rejected(remembered) }
-
-  complaint = trial.complaint() else return :used(trial.new, none)
-  match complaint.need.noticed {
-    :before_lighting => :rejected(complaint)
-    :when_dish_fails => :failed(trial.new, complaint)
-    :after_cooking => :used(trial.new, complaint)
-  }
+// The complaint has this meal's dish and day, a need that wasn't met, and today's words for that.
+pub spec fn describes(why: Complaint, cited: Trial) -> Bool {
+  why.dish == cited.occasion.potful.dish
+    and why.day == cited.occasion.day
+    and not cited.meets(why.need)
+    and if cited.reason(why.need) returns words { why.reason == words }
 }
 
-// The complaint that still keeps her from trying this dish on the prototype. Each letdown makes her
-// wait longer before she gives it another chance.
-fn grudge(trial: Trial, earlier: [Meal]) -> Complaint? {
-  letdowns = earlier.filter(meal => meal.counts_against(trial))
-  latest = try letdowns.last()
-  (then, complaint) = try latest.recalled(trial)
-  retry_day = complaint.day + letdowns.size * trial.tolerance.days_before_retry
-  if trial.occasion.day >= retry_day { return none }
-  Complaint { ..complaint, reason: then.reason(complaint.need) }
+// It's true of the meal that it cites, and is about today's dish. It doesn't hold one mealtime's
+// timing against another, or fault a load that outlasts the dish.
+spec fn is_fair(why: Complaint, cited: Trial, today: Trial) -> Bool {
+  describes(why, cited)
+    and why.dish == today.occasion.potful.dish
+    and (why.need is not :ready_in_time | :left_alone
+      or cited.occasion.mealtime == today.occasion.mealtime)
+    and (why.need is not :left_alone or cited.new.unattended_minutes < cited.new.minutes)
 }
 
-fn Meal.counts_against(self, today: Trial) -> Bool {
-  (then, complaint) = @recalled(today) else return false
-  complaint.dish == today.occasion.potful.dish
-    and (@occasion.mealtime == today.occasion.mealtime or not complaint.need.is_about_timing())
-    and not then.meets(complaint.need)
-}
-
-// The trial and the complaint, if she lit the prototype and it let her down. An earlier build may
-// have saved the meal, so its figures are judged and put into words by today's rules.
-fn Meal.recalled(self, today: Trial) -> (Trial, Complaint)? {
-  (:used(new, some(complaint)) | :failed(new, complaint)) = @outcome else return none
-  (Trial { ..today, occasion: @occasion, new, usual: @usual }, complaint)
+spec fn fits(trial: Trial) -> Bool {
+  trial.meets(:pot_fits) and trial.meets(:steady_base) and trial.meets(:fuel_fits)
 }

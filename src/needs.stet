@@ -108,8 +108,11 @@ pub fn Trial.complaint(self) -> Complaint? {
     @new.unattended_minutes < min(@new.minutes, @occasion.minutes_away)
   }
 
-  need = try Need.all.first_where(each_need => not @meets(each_need))
-  Complaint { dish: @occasion.potful.dish, need, day: @occasion.day, reason: @reason(need) }
+  @complaint_about(try Need.all.first_where(need => not @meets(need)))
+}
+
+pub fn Trial.complaint_about(self, unmet: Need) -> Complaint {
+  Complaint { dish: @occasion.potful.dish, need: unmet, day: @occasion.day, reason: @reason(unmet) }
 }
 
 pub fn Trial.reason(self, unmet: Need) -> Text {

@@ -37,8 +37,8 @@ spec fn is_paid_for(firing: Firing, potful: Potful) -> Bool {
 }
 
 // A complaint names its meal's dish. Even if it's repeated from memory, the household had that dish
-// on the day that it cites, and this design failed that need then. If it's about timing, that was
-// at the same mealtime.
+// on the day that it cites, this design failed that need then, and the reason has the words for
+// that meal. If it's about timing, that was at the same mealtime.
 pub proof fn complaints_are_true(stay: Stay) {
   require stay.is_faithful()
 
@@ -57,10 +57,8 @@ pub proof fn complaints_are_true(stay: Stay) {
 }
 
 spec fn is_true_of(cited: Occasion, complaint: Complaint, design: Design, home: Household) -> Bool {
-  cited.day == complaint.day
-    and cited.potful.dish == complaint.dish
-    and Trial.of(design, home, cited) returns _
-    and not Trial.of(design, home, cited).meets(complaint.need)
+  Trial.of(design, home, cited) returns _
+    and meals.describes(complaint, Trial.of(design, home, cited))
 }
 
 spec fn bears_on(cited: Occasion, meal: Meal, need: Need) -> Bool {
@@ -88,7 +86,17 @@ proof fn complaints_were_seen(served: [Meal], design: Design, home: Household) {
     }
   }
 
-  if served.size > 0 {
-    complaints_were_seen(served[..served.size - 1], design, home)
+  if served.last() is some(meal) {
+    earlier = served[..served.size - 1]
+    complaints_were_seen(earlier, design, home)
+    each_was_served(earlier, design, home)
+
+    // What she remembers of an earlier meal is just how that meal went.
+    today = Trial.of(design, home, meal.occasion)
+    prove every seen in earlier {
+      if meals.remembered(seen, today) is some(letdown) {
+        letdown.trial == Trial.of(design, home, seen.occasion)
+      }
+    }
   }
 }
