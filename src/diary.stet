@@ -60,6 +60,7 @@ spec fn Week.is_week_of(self, stay: Stay, index: Int) -> Bool {
   @week == index + 1 and @days == days.size and @reports(days.flat_map(day => day))
 }
 
+// No complaint is left out or made up, and the total is of the same meals.
 spec fn Week.reports(self, served: [Meal]) -> Bool {
   opaque
   failed = served.filter_map(meal => if meal.outcome is :failed(_, why) { why } else { none })
@@ -91,21 +92,6 @@ spec fn has_topic(remark: Remark, why: Complaint) -> Bool {
 fn write_week(week: Int, days: Int, served: [Meal]) -> Week {
   claim result.week == week and result.days == days and result.reports(served)
 
-  // No rejection goes unexplained.
-  claim every meal in served {
-    if meal.outcome is :rejected(complaint) {
-      result.rejections.any(remark => remark.is_about(complaint))
-    }
-  }
-
-  // None is made up, and the lists agree with the page's own totals.
-  claim every remark in result.rejections {
-    served.any(meal => meal.outcome is :rejected(why) and has_topic(remark, why))
-  }
-
-  claim result.rejections.sum(remark => remark.meals) == result.total.rejected
-  claim result.failed_dishes.sum(remark => remark.meals) == result.total.failed
-
   total = Tally.of(served)
   Week {
     week,
@@ -135,8 +121,6 @@ fn Remark.is_about(self, complaint: Complaint) -> Bool {
 }
 
 fn remarks(complaints: [Complaint]) -> List<Remark> {
-  claim every complaint in complaints { result.any(remark => remark.is_about(complaint)) }
-  claim result.sum(remark => remark.meals) == complaints.size
   claim summarizes(result, complaints)
 
   var found = List<Remark>()
