@@ -35,6 +35,7 @@ pub fn Loan.catch_up(edit self, now: Moment) {
   }
 
   claim @days_agreed == old @days_agreed
+  claim if (old @stay).is_faithful() { @stay.is_faithful() }
 
   // The job wakes at `next_day_ends`, and that's just when there's a day to play. This leaves out
   // the last Moment of all, in the year 20237, to which any later time is clamped.
@@ -50,6 +51,7 @@ pub fn Loan.catch_up(edit self, now: Moment) {
 // Ends the loan. The days that have ended are kept, and the one that's under way isn't played.
 pub fn Loan.recall(edit self, now: Moment) {
   claim not @is_out()
+  claim if (old @stay).is_faithful() { @stay.is_faithful() }
   claim @stay.days.size
     == max(old @stay.days.size, min(old @days_agreed, (now - @lent_at).seconds() / @day_seconds))
 

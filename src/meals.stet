@@ -55,6 +55,8 @@ pub fn serve(trial: Trial, earlier: [Meal]) -> Meal {
     earlier.count(meal => meal.outcome is not :rejected(_)) * trial.tolerance.days_before_retry
   claim if result.outcome is :rejected(why) and fits(trial) {
     trial.occasion.day < why.day + longest_grudge
+  } by {
+    letdowns_were_lit(earlier, trial)
   }
 
   Meal { occasion: trial.occasion, usual: trial.usual, outcome: choose(trial, earlier) }
@@ -178,4 +180,11 @@ spec fn is_fair(why: Complaint, cited: Trial, today: Trial) -> Bool {
 
 spec fn fits(trial: Trial) -> Bool {
   trial.meets(:pot_fits) and trial.meets(:steady_base) and trial.meets(:fuel_fits)
+}
+
+proof fn letdowns_were_lit(earlier: [Meal], today: Trial) {
+  claim earlier.filter_map(meal => remembered(meal, today)).size
+    <= earlier.count(meal => meal.outcome is not :rejected(_))
+
+  if earlier.size > 0 { letdowns_were_lit(earlier[..earlier.size - 1], today) }
 }
