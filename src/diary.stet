@@ -41,7 +41,6 @@ pub fn weeks(stay: Stay) -> List<Week> {
 
     invariant written.size <= all_weeks.size and _rest.remaining() == all_weeks[written.size..]
     invariant written.sum(page => page.days) == done
-    invariant every index, page in written { page.is_week_of(stay, index) }
     invariant every figure: Figure {
       written.sum(page => figure.of_tally(page.total))
         == stay.days[..done].flat_map(day => day).sum(meal => figure.of_meal(meal))

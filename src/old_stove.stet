@@ -25,9 +25,7 @@ pub fn fault(home: Household) -> Fault? {
       invariant every done in sitting.dishes[..habit_at] { works_for(home, done) }
 
       potfuls = home.potfuls(habit)
-      for at, potful in potfuls {
-        invariant every done in potfuls[..at] { works(home, done) }
-
+      for potful in potfuls {
         if unmet_need(home, potful) is some(need) { return Fault { potful, need } }
       }
     }

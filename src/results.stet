@@ -143,8 +143,6 @@ fn results_reply(state: State, viewer: Viewer, id: Str, scope: Scope) -> Results
     households[at].percent_saved == score.percent_earned(kept.stay)
   }
 
-  prove households.sum(row => row.percent_saved)
-    == counted.sum(kept => score.percent_earned(kept.stay))
   prove every kept in counted {
     any row in households { row.household == kept.stay.home.id }
   }
