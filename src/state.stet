@@ -12,10 +12,9 @@ import ./entry { HandedIn }
 import ./loan { Loan }
 import ./stove { Design }
 import ./village { Village }
-import ./wording
+import ./wording { Name }
 
-pub type PrototypeName = Text where 1 <= it.char_count() <= 80
-pub data Prototype { name: PrototypeName, design: Design }
+pub data Prototype { name: Name, design: Design }
 
 pub data LoanIndexes {
   next_day: store.Due,

@@ -37,7 +37,7 @@ fn add_prototype(
   edit state: State,
   owner: Str,
   number: Int,
-  name: PrototypeName = "Jiko",
+  name: Name = "Jiko",
   design: Design = rocket,
 ) {
   state.prototypes.put((owner, "{number}"), Private(owner, Prototype { name, design }))

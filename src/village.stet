@@ -3,6 +3,7 @@ import json { Json }
 import random
 import ./kitchen { Dish, Fuel, Pot, Potful }
 import ./stove { Design }
+import ./wording { Name, Story }
 
 pub const days_in_week = 7
 
@@ -14,8 +15,6 @@ pub type HouseholdId = Text
   where 1 <= it.size <= 20 and it.bytes.all(letter => letter is 'a'..='z'),
     "must be 1 to 20 letters from a to z"
 
-pub type Name = Text where 1 <= it.char_count() <= 80
-pub type Story = Text where it.char_count() <= 500
 pub type People = Int where 1 <= it <= 20
 pub type Percent = Int where 0 <= it <= 100
 pub type MinutesAllowed = Int where 1 <= it <= 600

@@ -41,7 +41,7 @@ fn check_wording(households: [Household]) {
     }
 
     if not wording.is_name(home.old_stove.name) {
-      refusal = error.bad_request("can't be blank or have a control character")
+      refusal = error.bad_request(wording.refusal_of(home.old_stove.name))
       fail error.with_field(refusal, "households[{at}].old_stove.name")
     }
   }

@@ -153,6 +153,17 @@ test "a village's names can't be blank, and neither they nor its stories have co
   })
 }
 
+test "an old stove's name is refused in the same words as any other" {
+  with_server(() => {
+    tess = sign_up("tess")
+    for body in [village_body([wanjiku], " "), village_body([with_old_stove_named(" ")])] {
+      expect tess.post("/villages", body)
+        .text_at("message")
+        .ends_with("can't be blank or have a control character")
+    }
+  })
+}
+
 fn copies_of_wanjiku(count: Size) -> List<Household> {
   List.filled_by(count, at => Household { ..wanjiku, id: "a".repeat(at + 1) })
 }
