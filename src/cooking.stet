@@ -31,6 +31,7 @@ pub data Firing {
 
 pub Firing is Json
 
+// Only tests pass `patience`, to stand in for a cook who waits longer or gives up sooner.
 pub fn cook(
   design: Design,
   potful: Potful,

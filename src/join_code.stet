@@ -7,7 +7,8 @@ import server/account
 import server/http { Request }
 
 // The code is checked as the password of this name, so wrong guesses have the same limits as wrong
-// passwords. That starts no session, and no player's name can begin with "key:".
+// passwords. That starts no session. A player may take the same name, and her logins then share
+// that limit with the guesses, but neither her password nor the code passes for the other.
 const name = "key:join_code"
 
 // `hash` is none if anyone may join.

@@ -61,16 +61,16 @@ pub fn Stay.play_through(edit self, last_day: Int) {
       follows_calendar(@days, @home) and were_served(served, @design, @home)
     }
 
-    breakfast = served.size
+    day_start = served.size
     occasions = @home.occasions(@days.size + 1)
     for at, occasion in occasions {
-      invariant served[breakfast..].map(meal => meal.occasion) == occasions[..at]
+      invariant served[day_start..].map(meal => meal.occasion) == occasions[..at]
       invariant if was_faithful { were_served(served, @design, @home) }
 
       served.push(meals.serve(Trial.of(@design, @home, occasion), served))
     }
 
-    @days.push(copy served[breakfast..])
+    @days.push(copy served[day_start..])
   }
 }
 

@@ -58,7 +58,8 @@ test "a stay doesn't continue one with another design, household or past" {
   expect not Stay { ..played, days: played.days.reversed() }.continues(played)
 }
 
-// Four weeks as they were saved under older figures, when a cook gave up a minute sooner.
+// Four weeks as they were saved under older figures, when a cook gave up a minute sooner. This
+// isn't with the other samples, since only this module can write a stay's days.
 pub fn stale_stay(design: Design, household: Original) -> Stay {
   home = cast.household(household)
   var stay = Stay(design, cast.household(household))

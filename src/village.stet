@@ -106,6 +106,8 @@ pub fn Household.occasions(self, day: Int) -> List<Occasion> {
   claim result.size == @schedule.size and every occasion in result { occasion.day == day }
   claim every occasion in result { @may_cook(occasion.potful) }
 
+  // The sum of the id's letters picks her rainy days and her guests. Any other seed would change
+  // the scores, and the days that are left of loans that are out.
   var luck = random.stream(@id.bytes.sum(letter => Int(letter)), day)
   fuel = if luck.below(100) < @rainy_days_percent { kitchen.after_rain(@fuel) } else { @fuel }
   portions = if luck.below(100) < guests_percent { @people + guest_portions } else { @people }

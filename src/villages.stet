@@ -28,7 +28,8 @@ fn view(id: Str, shown: Village) -> VillageView {
 
 data NewVillage is Json { name: NewName, households: Households }
 
-// A household's type is also a saved one, so it allows any characters.
+// Refuses a story or an old stove's name that isn't fit to read. A household's type can't, since
+// it also has to hold what older builds saved.
 fn check_wording(households: [Household]) {
   claim succeeds == every home in households {
     wording.is_story(home.story) and wording.is_name(home.old_stove.name)
@@ -47,7 +48,7 @@ fn check_wording(households: [Household]) {
   }
 }
 
-// What the households' types can't say.
+// Refuses an id that's used twice, and then an old stove that doesn't work.
 fn check_households(households: [Household]) {
   claim succeeds
     == (village.first_repeat(households) is none
