@@ -1,41 +1,95 @@
 # Stoves That Get Used
 
-A game for training cookstove designers, played over HTTP with JSON. You design a stove and lend it to six invented Kenyan households, or to a village that a trainer has set. Each day the server follows the heat into every meal, and each cook picks your stove or her old one. You save fuel only when she picks yours, so the most efficient stove on the bench can score nothing.
+This is a game for training cookstove designers, and you play it over HTTP with JSON. You design a stove and lend it to six invented Kenyan households, or to a village that a trainer has set. Each day the server follows the heat into every meal, and each cook picks your stove or her old one. You save fuel only when she picks yours, so the most efficient stove on the bench can score nothing. Her diary tells you why.
 
-## Running it
+The model's figures are invented, and haven't been compared with measurements of real stoves.
+
+## A first score
+
+Build the server, and start it with days that last one second.
 
     stet build
-    tmp/main
+    DAY_SECONDS=1 tmp/main
 
-It listens on `HOST` and `PORT` (127.0.0.1 and 8080), and keeps its data in the folder `DATA` (data). A game day lasts `DAY_SECONDS` (10), which can be 1 to 86400. Data from older builds still opens, but one from before there were villages can't read what this one saves, so back it up first.
+Then paste this into Bash in another terminal. It needs `curl` and `jq`, and takes half a minute. It signs up as Ann, builds a stove, lends it to all six households, and waits for their four weeks to pass.
 
-**Set `JOIN_CODE` whenever others can reach the server.** Without it anyone can join. Whatever a player sends, all that's kept for her takes at most 100 MB of memory, counting her idempotency keys. Once memory is full, everyone's days stop until something is deleted.
+```bash
+sign_up() {
+  curl -s 127.0.0.1:8080/join --json '{"name": "'$1'", "password": "a long password"}' | jq -r .token
+}
+api() { curl -s -H "Authorization: Bearer $1" "127.0.0.1:8080$2" "${@:3}"; }
 
-With it set, `POST /join` needs exactly that text as `code` in its body, and otherwise answers 403 `bad_join_code`. Players who have joined don't need it again, so you can change it at any restart. The server won't start if it's set but empty.
+ann=$(sign_up ann)
+design='{"wall_mm": 20, "firebox_cm": 13, "air_opening_cm2": 60, "pot_gap_mm": 12}'
+moto=$(api $ann /prototypes --json '{"name": "Moto", "design": '"$design"'}' | jq -r .id)
+for cook in wanjiku naserian mwende amina chebet akinyi; do
+  loan=$(api $ann /loans --json '{"prototype": "'$moto'", "household": "'$cook'"}' | jq -r .id)
+done
+
+until api $ann /prototypes/$moto/results | jq -e .score > /dev/null; do sleep 1; done
+api $ann /prototypes/$moto/results | jq -c '{score}, (.households[] | {household, percent_saved})'
+api $ann /loans/$loan/diary | jq -r '.weeks[0] | .entry, .rejections[].reason'
+```
+
+It prints the score, the percentage of fuel that each household saved, and Akinyi's diary for her first week.
+
+```text
+{"score":14}
+{"household":"wanjiku","percent_saved":36}
+{"household":"akinyi","percent_saved":13}
+{"household":"naserian","percent_saved":0}
+{"household":"mwende","percent_saved":24}
+{"household":"amina","percent_saved":-1}
+{"household":"chebet","percent_saved":15}
+I cooked 6 of our 21 meals on your stove. We burned 17.8 kg of fuel (usually 20.3 kg) and waited 867 minutes for our food (usually 836).
+For fish stew she needs a stove that won't tip: her 38 cm pot rocks on a base of 170 mm.
+For ugali she needs a stove that won't tip: her 38 cm pot rocks on a base of 170 mm.
+For uji she needs the meal to be ready in time: it took 47 minutes, and she had 45.
+```
+
+Moto burns fuel well on the bench, but the cooks often go back to their old stoves. Read about their kitchens at `GET /households`, and try to do better. Anything over 35 is very good.
+
+## What's proved, and what's only tested
+
+The game's three rules are proved for every meal of every loan.
+
+1. **Savings count only for meals that were really cooked on your stove.** The dish has to come out, and the cook's checks of the pot, the base and the fuel have to pass. A score can't be above 0 without such a meal.
+2. **The heat that reaches the pot, the walls and the air never exceeds what the fuel gave.** With the smoke it adds up exactly, and the meal is charged for just that fuel, rounded up to a gram.
+3. **Every rejection names the dish and the need that the stove failed to meet.** So does every failure and grumble. Your stove failed that check on the day that's cited, and the reason has the words for that meal.
+
+These things are proved too.
+
+- **Meals.** Each day has its household's meals, on the loan's own design and on her old stove. Given her checks and their order, she chooses and holds grudges as "How a cook chooses" says. She never holds one mealtime's timing against another, and never faults a load that outlasts the dish. The heat model can't crash.
+- **Diaries.** Each day is in its own week once, and the weeks add up to the loan's total. A week counts all of its complaints by dish and need, and no others.
+- **Scores.** The households, the loans that count, the score and `waiting_for` are as "Scores" says, taking the loan with the highest id as the one lent last. An entry is saved only with the figures that its stove has in that village, and a bench test is of the measurements shown beside it.
+- **Loans.** A loan has its prototype's design and a true copy of its household. It plays just its agreed days that have ended, never changes a day, and never goes out again once it's back.
+- **Privacy.** A prototype or a loan can be opened or changed only for its owner. Only its player changes an entry while its village lasts, and only she and the author can open it. A loan's page, diary and days don't depend on other players' prototypes or loans, or on any village.
+- **Villages, names and accounts.** A village is never edited, and only its author deletes it. Its check finds every id that's used twice and every old stove that fails. No new name or story is saved without passing the check of its characters, and no account is made without passing the check of any join code.
+
+The proofs say what's in an answer, and not that you get one. They trust the library's store and sign-in, and end before an answer is put into JSON. Saved meals and villages aren't worked out again, so after a change to the model, what's proved of every meal applies to the loans that begin from then on.
+
+The quotas, and the rule that a household has one of your stoves at a time, are checked at each change to the data. Everything else is only tested.
+
+- **The model.** Tests cover the physics' trade-offs, the bench test's figures, the menus, rain and guests, each need's threshold and place in the order, and how a reason or a diary's entry is worded.
+- **The routes.** Tests show that each accepts a valid request and answers for the right player, that `POST /villages` runs its check, and that the lists, the results and the writes give away nothing of other players.
+- **The details of requests.** Tests cover the limits on fields and characters, the order of ids and lists, corrections, idempotency keys, the matching of a join code and the limits on guessing it.
+- **The data.** Tests show that a loan lasts the weeks that you asked for, that its days are played on time through crashes and disk faults, that deleting and leaving remove the right things, and that old data still opens.
+
+## Reference
+
+### Running it for a class
+
+The server listens on `HOST` and `PORT` (127.0.0.1 and 8080), and keeps its data in the folder `DATA` (data). A game day lasts `DAY_SECONDS` (10), which can be 1 to 86400, and a loan keeps the day length that it began with. Data from older builds still opens, but a build from before there were villages can't read what this one saves, so back it up first.
+
+**Set `JOIN_CODE` whenever others can reach the server.** Without it anyone can join, and nobody can remove another player's account.
+
+With it set, `POST /join` needs exactly that text as `code` in its body, and otherwise answers 403 `bad_join_code`. The code appears in no reply or log. Players who have joined don't need it again, so you can change it at any restart. The server won't start if it's set but empty.
 
 Wrong codes are limited as wrong passwords are. After five, an address waits 1.5 seconds for each try, and after 30 it waits 30 seconds. Tries that pile up meanwhile get 429, even with the right code.
 
-## Playing
+Whatever a player sends, all that's kept for her takes at most 100 MB of memory, counting her idempotency keys. Once memory is full, everyone's days stop until something is deleted. That figure was measured by hand, and leaves out requests that are under way. With its keys and its other quotas full, an account took 83 MB, and 2,000 entries would add about 4 MB.
 
-Meet the households, sign up, and build a stove. Put the token and the ids that come back in place of TOKEN, PROTOTYPE and LOAN.
-
-    curl 127.0.0.1:8080/households
-    curl 127.0.0.1:8080/join --json '{"name": "ann", "password": "a long password"}'
-    curl 127.0.0.1:8080/prototypes -H 'Authorization: Bearer TOKEN' --json '{"name": "Moto", "design": {"wall_mm": 20, "firebox_cm": 13, "air_opening_cm2": 60, "pot_gap_mm": 12}}'
-    curl 127.0.0.1:8080/loans -H 'Authorization: Bearer TOKEN' --json '{"prototype": "PROTOTYPE", "household": "akinyi"}'
-
-A week takes 70 seconds. Then read her diary, and see how the stove is doing:
-
-    curl 127.0.0.1:8080/loans/LOAN/diary -H 'Authorization: Bearer TOKEN'
-    curl 127.0.0.1:8080/prototypes/PROTOTYPE/results -H 'Authorization: Bearer TOKEN'
-
-> I cooked 6 of our 21 meals on your stove. We burned 17.8 kg of fuel (usually 20.3 kg) and waited 867 minutes for our food (usually 836).
->
-> For ugali she needs a stove that won't tip: her 38 cm pot rocks on a base of 170 mm.
-
-A prototype's **score** is the percentage of fuel that it saves in a loan's first four weeks, less what its failed dishes waste, averaged over all of the households: the original six, or one village's. There's a score only while all of them have a loan of it with at least 28 days played. Until then the results leave `score` out, and `waiting_for` lists the households that are missing. Each household's percentage is rounded toward zero, and then so is their average, so 12.9 is 12 and -12.9 is -12. Anything over 35 is very good.
-
-A household's row shows as soon as it has a loan, and its `loan` says which one. That's the one lent last among those with at least 28 days played. If none has 28, it's the one with the most days, and of those the one lent last. Saved meals are never worked out again, so after the model's figures are changed, lend the stove again to bring its results up to date.
+### A stove's measurements
 
 | Measurement | Range | Too little | Too much |
 |-|-|-|-|
@@ -44,7 +98,23 @@ A household's row shows as soon as it has a loan, and its `loan` says which one.
 | `air_opening_cm2` | 10 to 500 | chokes and smokes | cools the flame, won't turn down |
 | `pot_gap_mm` | 3 to 100 | smothers the flame | lets the heat miss the pot |
 
-At each meal your stove is `used` (perhaps with a grumble), `failed` (she starts the dish again on her old stove) or `rejected` (she never lights it).
+### How a cook chooses
+
+She checks nine needs in turn: the pot fits, the base is steady, the fuel fits, enough heat, gentle heat, ready in time, smoke, leaving the fire, and thrift. She complains of the first that isn't met, and uses your stove without a word if all of them are.
+
+At each meal your stove is `used` (perhaps with a grumble), `failed` (she starts the dish again on her old stove) or `rejected` (she never lights it). A failed dish saves nothing, and wastes what your stove burned under it.
+
+A failure or a grumble is a letdown. She then rejects your stove for that dish for her `days_before_retry`, times the number of such letdowns. One over being ready in time or leaving the fire counts only at the mealtime where it happened, and a rejection doesn't prolong a grudge.
+
+### Scores
+
+A prototype's score is the percentage of fuel that it saves in a loan's first four weeks, less what its failed dishes waste, averaged over all of the households: the original six, or one village's. There's a score only while all of them have a loan of it with at least 28 days played. Until then the results leave `score` out, and `waiting_for` lists the households that are missing. Each household's percentage is rounded toward zero, and then so is their average, so 12.9 is 12 and -12.9 is -12.
+
+A household's row shows as soon as it has a loan, and its `loan` says which one. That's the one lent last among those with at least 28 days played. If none has 28, it's the one with the most days, and of those the one lent last. Saved meals are never worked out again, so after the model's figures are changed, lend the stove again to bring its results up to date.
+
+### Routes
+
+Joining and logging in take a `name` and a `password`, and answer with a `token`. Every other route needs that in an `Authorization: Bearer` header, except for `GET /households` and `GET /healthz`. Unknown query parameters are ignored.
 
 | Route | What it does |
 |-|-|
@@ -68,9 +138,12 @@ At each meal your stove is `used` (perhaps with a grumble), `failed` (she starts
 
 ### Correcting a prototype
 
-Before you lend Moto, try a wider pot gap on the bench, and give it a name to match:
+This goes on from the first example. It builds another Moto, tries a wider pot gap on the bench, and gives it a name to match.
 
-    curl -X PATCH 127.0.0.1:8080/prototypes/PROTOTYPE -H 'Authorization: Bearer TOKEN' --json '{"name": "Moto 16", "design": {"pot_gap_mm": 16}}'
+```bash
+spare=$(api $ann /prototypes --json '{"name": "Moto", "design": '"$design"'}' | jq -r .id)
+api $ann /prototypes/$spare -X PATCH --json '{"name": "Moto 16", "design": {"pot_gap_mm": 16}}' | jq
+```
 
 The reply has the form of a new prototype's, with the bench test of the stove as it now is: 32 percent, where it was 31. Whatever you leave out stays as it is, and so do the prototype's `id`, its place in your list and any entry that you've handed in. It works even if you have 1,000 prototypes.
 
@@ -104,40 +177,44 @@ A key is yours alone, and lasts for 24 hours from the write that used it, across
 | 429 `too_many` | You've used 5,000 keys in the last 24 hours, and this is a new one. Repeats and writes without a key still work, and no other player is held up |
 | 507 | The server's memory is 70 percent full, and you've used 1,000 keys in the last 24 hours |
 
-## An exercise
+### An exercise
 
-Tess, a trainer, has joined as Ann did above. She sets a village with a kitchen from a field visit. Put the two players' tokens in place of TESS and ANN, and the id that comes back in place of VILLAGE.
+This also goes on from the first example. Tess, a trainer, sets a village with a kitchen from a field visit.
 
-    curl 127.0.0.1:8080/villages -H 'Authorization: Bearer TESS' --json '{
-      "name": "Kajiado",
-      "households": [{
-        "id": "resian", "story": "Resian is out with the goats at midday.",
-        "people": 7, "fuel": "branches", "rainy_days_percent": 5,
-        "old_stove": {"name": "three-stone fire", "design": {"wall_mm": 2, "firebox_cm": 24, "air_opening_cm2": 200, "pot_gap_mm": 45}},
-        "tolerance": {"smoke_percent": 100, "fuel_percent": 110, "days_before_retry": 5},
-        "schedule": [
-          {"mealtime": "breakfast", "dishes": [{"dish": "chai", "pot": "sufuria", "minutes_allowed": 25, "minutes_away": 0}]},
-          {"mealtime": "supper", "dishes": [{"dish": "ugali", "pot": "sufuria", "minutes_allowed": 45, "minutes_away": 0}]}
-        ]
-      }]
-    }'
+```bash
+tess=$(sign_up tess)
+api $tess /villages --json '{
+  "name": "Kajiado",
+  "households": [{
+    "id": "resian", "story": "Resian is out with the goats at midday.",
+    "people": 7, "fuel": "branches", "rainy_days_percent": 5,
+    "old_stove": {"name": "three-stone fire", "design": {"wall_mm": 2, "firebox_cm": 24, "air_opening_cm2": 200, "pot_gap_mm": 45}},
+    "tolerance": {"smoke_percent": 100, "fuel_percent": 110, "days_before_retry": 5},
+    "schedule": [
+      {"mealtime": "breakfast", "dishes": [{"dish": "chai", "pot": "sufuria", "minutes_allowed": 25, "minutes_away": 0}]},
+      {"mealtime": "supper", "dishes": [{"dish": "ugali", "pot": "sufuria", "minutes_allowed": 45, "minutes_away": 0}]}
+    ]
+  }]
+}' | jq .name
+```
 
-Ann finds it, builds a stove for it, and lends that to each of its households.
+Ann finds it, builds a stove for it, and lends that to its household. After four weeks the stove has a score there, and she hands it in. Any sooner, that gets 409 `not_scored`.
 
-    curl 127.0.0.1:8080/villages -H 'Authorization: Bearer ANN'
-    curl 127.0.0.1:8080/villages/VILLAGE -H 'Authorization: Bearer ANN'
-    curl 127.0.0.1:8080/prototypes -H 'Authorization: Bearer ANN' --json '{"name": "Kuni", "design": {"wall_mm": 35, "firebox_cm": 18, "air_opening_cm2": 90, "pot_gap_mm": 16}}'
-    curl 127.0.0.1:8080/loans -H 'Authorization: Bearer ANN' --json '{"prototype": "PROTOTYPE", "village": "VILLAGE", "household": "resian"}'
-
-Four weeks take 280 seconds. The stove then has a score there, and she hands it in. Any sooner, that gets 409 `not_scored`.
-
-    curl '127.0.0.1:8080/prototypes/PROTOTYPE/results?village=VILLAGE' -H 'Authorization: Bearer ANN'
-    curl 127.0.0.1:8080/villages/VILLAGE/entries -H 'Authorization: Bearer ANN' --json '{"prototype": "PROTOTYPE"}'
+```bash
+village=$(api $ann /villages | jq -r '.villages[0].id')
+design='{"wall_mm": 35, "firebox_cm": 18, "air_opening_cm2": 90, "pot_gap_mm": 16}'
+kuni=$(api $ann /prototypes --json '{"name": "Kuni", "design": '"$design"'}' | jq -r .id)
+api $ann /loans --json '{"prototype": "'$kuni'", "village": "'$village'", "household": "resian"}' | jq .is_out
+until api $ann "/prototypes/$kuni/results?village=$village" | jq -e .score > /dev/null; do sleep 1; done
+api $ann /villages/$village/entries --json '{"prototype": "'$kuni'"}' | jq .score
+```
 
 Tess reads the entries, and deletes the village when the class is over.
 
-    curl 127.0.0.1:8080/villages/VILLAGE/entries -H 'Authorization: Bearer TESS'
-    curl -X DELETE 127.0.0.1:8080/villages/VILLAGE -H 'Authorization: Bearer TESS'
+```bash
+api $tess /villages/$village/entries | jq
+api $tess /villages/$village -X DELETE
+```
 
 An entry has the player's name, the prototype's name and design, its score and each household's percentage. Tess sees nothing else of Ann's. It stays as it was until Ann's next entry there replaces it, even with a worse one. The highest score comes first, and in a tie the earlier entry. Two players' names may look alike, as "ann" does with a Cyrillic "а", so a name alone doesn't show whose entry it is.
 
@@ -167,83 +244,15 @@ A village is never edited, and a player can keep 20. Anything outside these limi
 
 Savings are measured against the old stove, so it has to work. It's tried on each of her dishes, with and without three guests, and has to work both dry and rainy, whatever her `rainy_days_percent` is. If the pot or the fuel doesn't fit, it tips, or a dish is undercooked or scorched, the reply is 400 `old_stove_fails`, with the household, the dish and the need.
 
-## What's proved, and what isn't
-
-A cook checks nine needs in turn: the pot fits, the base is steady, the fuel fits, enough heat, gentle heat, ready in time, smoke, leaving the fire, and thrift.
-
-**Proved of every meal of a loan**
-- Each day has that household's meals for that day. Each is worked out for the loan's own design and for that household's old stove, on the same potful.
-- The heat that reaches the pot, the walls and the air never exceeds what was in the fuel that the meal is charged for. With the smoke, it adds up to exactly what the fuel gave, and the meal is charged for just that fuel, rounded up to a gram.
-- A meal counts as cooked on your stove only if the dish came out, and the cook's checks of the pot, the base and the fuel passed. A failed dish wastes just what your stove burned under it.
-- Every rejection, failure and grumble names its meal's dish, and a need whose check your stove fails for that dish on the day that's cited. If that's being ready in time or leaving the fire, it fails at the same mealtime.
-- After a failure or a grumble, she rejects your stove for that dish for her `days_before_retry`, times the number of such letdowns. Those two needs count only at the mealtime where they let her down, and rejections don't prolong a grudge.
-- At any other meal she complains of the first check that fails, and uses your stove without a word if none does.
-- She never faults a load that lasts as long as the dish takes.
-
-**Proved of what you read**
-- Savings come only from meals that were cooked on your stove. Less the fuel wasted on failed dishes, they equal the usual fuel minus the fuel burned.
-- The diary has each day once, in its own week. The weeks' meals, fuel, savings and waiting add up to the loan's total.
-- A week lists all of its failed dishes, rejections and grumbles by dish and need, with the right counts, and no others.
-- Results are about the original six, or about all the households of the village that's named. If it has been deleted, they're still about its households, as long as you have a loan there.
-- There's a score just when all of those households have a loan of that prototype, in that village, with 28 days played, and `waiting_for` has just those that don't.
-- Each household with a loan of that prototype there has a row, with the figures of the loan that it names. That loan is chosen as "Playing" says, where the one lent last is the one with the highest id.
-- The score is worked out as "Playing" says, from the percentages shown, which are one for each household, in the village's order. It can't be above 0 unless a meal was cooked on the stove.
-- A prototype's bench test is run on the measurements that are shown beside it. Its results have its current name, and the bench efficiency of its current measurements.
-- An entry that's handed in has that prototype's name and design, each household's percentage from the four-week loan that counts there, and their average.
-
-**Proved of every route and job**, and also checked at each change to the data
-- Players change only their own prototypes, loans, villages and entries, except that deleting a village deletes all of its entries. A village is never edited. While a prototype has loans, it isn't deleted and its measurements don't change.
-- A new loan has the design of one of your prototypes, and true copies of its household and of its village's list of households. It keeps all of those, and its start and its day length.
-- An entry is saved only with the figures that its player's stove has in that village at that moment.
-- A new or changed name of a prototype, a village or an old stove isn't blank and has no control character, and a new story has none but tabs and line breaks. Which characters those are is only tested.
-- Days that were played are never changed, and a loan that has come back never goes out again or gains a day.
-- No day is played before it has ended, counting from the loan's saved start, or beyond its `days_agreed`.
-
-**Also proved**
-- The heat model can't crash, whatever the design, dish, pot and fuel.
-- When a loan catches up with the clock or is recalled, it plays each of its agreed days that has ended, and no other. Its `next_day_ends` is just when the next one can be played.
-- No correction or other change can make a loan's design differ from its prototype's.
-- Only `POST /join` makes an account. While there's a join code, it does so only after a check of the code has passed.
-- A saved prototype or loan can only be opened for its owner, and an entry only for its player and its village's author.
-- The check of a new village refuses it just when a household's id is used twice, or an old stove fails one of the first five needs. It tries every meal that a loan could bring.
-- A loan's page, its diary and its days, and the refusals of those, don't depend on another player's prototypes or loans, or on any village. That says nothing of how long a reply takes.
-
-**Where the proofs stop**
-- They trust the library's store and sign-in.
-- They say what's in an answer, and not that you get one. That a valid request isn't refused, and that nothing outside the heat model crashes, is only tested.
-- They take as given how the bench test is worked out, how a cook checks each need, and each household's meals, rain and guests.
-- They end at the functions that work out a bench test, a total, a diary, a score or an entry. Calling those for the right player, and putting their answers in the JSON, is only tested.
-- Saved meals aren't worked out again. So if the model's figures or a cook's rules are changed, what's proved of every meal applies to the loans that begin after that. Nor are the old stoves of saved villages tried again.
-
-**Only checked at each change to the data**
-- A household has only one of a player's stoves at a time.
-- A player's prototypes, loans, villages and entries are within the quotas.
-
-**Only tested**
-- The physics' trade-offs, the bench test's figures, the menus, rain and guests, and each need's threshold and place in the order.
-- That a cook gives up only on a dish that wouldn't begin to cook within her hour.
-- The words and figures in a complaint's reason and in a diary's entry.
-- That a loan starts when you make it, and lasts the `weeks` that you asked for unless you recall it.
-- That your prototypes, loans and diaries stay until you delete them or leave.
-- That a later loan gets a higher id, and the order of `waiting_for`, of the entries, and of the results' rows while there's no score.
-- A village's limits, and that `POST /villages` runs its check. That a copy of a household plays as she does.
-- That an entry has its player's name, and goes only when she replaces it or leaves, or with its village. That a player's villages go when she leaves.
-- That a correction changes just the fields that it gives, within their limits, and is made whole or not at all. That it leaves entries as they were.
-- What an idempotency key does, and the limits on what's kept for it.
-- That data from before there were villages still opens, and that old names and loans still work under today's rules.
-- The pages of `GET /loans` and `GET /villages`, and that the lists, the results and the writes give away nothing of other players.
-- That `JOIN_CODE` is read, that just its exact text passes the check, that guesses are limited, and that it's in no reply or log.
-- That the days are played on time, through crashes, disk faults and a restart with another `DAY_SECONDS`.
-
-The 100 MB for an account was measured by hand. With its keys and its other quotas full, one took 83 MB, and 2,000 entries would add about 4 MB. That leaves out requests that are under way.
-
-The model's figures are invented, and haven't been compared with measurements of real stoves.
-
 ## The code
 
-In src/, each line builds on the ones before it.
-- **Physics:** stove, kitchen, heat, fire, cooking, bench.
-- **Cooks:** village, wording, cast (the original six), needs, old_stove, meals.
-- **Records:** tally, stay, diary, score, loan, entry.
-- **Server:** state, access, join_code, the routes (accounts, households, prototypes, loans, villages, reports, entries) and main.
-- **Proofs that nothing calls:** proofs/stay and privacy. The other claims are beside their code.
+In src/, each group builds on the ones before it.
+- **The physics** is in stove, kitchen, heat, fire, cooking and bench.
+- **The cooks** are in wording, village, cast (the original six), needs, old_stove and meals.
+- **A loan's records** are in tally, stay, diary, score, loan and entry.
+- **The stored data** is in state, with each table's rules in rules/. access says who may open a row, and earnings says which loans count and what they earned.
+- **The routes** are in accounts, households, prototypes, loans, diaries, results, villages and entries. They use join_code and paging, and main serves them.
+
+Claims are beside their code, except for those in proofs/stay and privacy, which nothing calls. A module's tests are in its .tests file. They share the stoves and households in samples.tests, and the requests in scenes.tests. The scripts in test/ run the built server, and one of them runs the first example above.
+
+To check a change, run `stet prove --thorough` and then `stet test --thorough --scripts`.

@@ -31,7 +31,7 @@ test "each need is the one that some stove fails" {
   expect unmet(:wanjiku, :ugali, rocket) is none
 }
 
-test "she checks her needs in the order that NOTES.md gives" {
+test "she checks her needs in the order that README.md gives" {
   expect Need.all == [
     :pot_fits,
     :steady_base,
