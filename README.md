@@ -81,7 +81,7 @@ The quotas, and the rule that a household has one of your stoves at a time, are 
 
 The server listens on `HOST` and `PORT` (127.0.0.1 and 8080), and keeps its data in the folder `DATA` (data). A game day lasts `DAY_SECONDS` (10), which can be 1 to 86400, and a loan keeps the day length that it began with. Data from older builds still opens, but a build from before there were villages can't read what this one saves, so back it up first.
 
-**Set `JOIN_CODE` whenever others can reach the server.** Without it anyone can join, and nobody can remove another player's account.
+**Set `JOIN_CODE` whenever others can reach the server.** Without it anyone can join. An account can only be deleted by its own player.
 
 With it set, `POST /join` needs exactly that text as `code` in its body, and otherwise answers 403 `bad_join_code`. The code appears in no reply or log. Players who have joined don't need it again, so you can change it at any restart. The server won't start if it's set but empty.
 

@@ -34,8 +34,7 @@ pub fn serve(trial: Trial, earlier: [Meal]) -> Meal {
     firing == trial.new and firing.doneness is :done and fits(trial)
   }
 
-  // No complaint is unfair, whatever was saved before. It's of this meal, or repeats an earlier
-  // one.
+  // A complaint is fair to this meal or to an earlier one, whatever was saved before.
   claim if result.complaint() is some(why) {
     is_fair(why, trial, trial) or earlier.any(meal => {
       remembered(meal, trial) is some(cited)
